@@ -1,0 +1,116 @@
+// A fit lays a wording's syllables over a rhythm's cells. No fit can put a pause inside a word.
+import ./lexicon { Syllable }
+import ./rhythm { Beat, Cell }
+import ./sounds { Stress }
+
+// A syllable too many or too few upsets a line more than a stress in the wrong place does.
+pub const clash_cost = 1
+pub const extra_cost = 2
+pub const gap_cost = 2
+
+pub table suits(stress: Stress, beat: Beat) -> Bool {
+  :strong | :weak   => false
+  :weak   | :strong => false
+  _       | _       => true
+}
+
+// Each cell holds a run of syllables. A run of one that suits it is free. Otherwise the cell has a
+// gap, or it has a clash or extra syllables, or both.
+pub fn cell_cost(beat: Beat, run: [Syllable]) -> Int {
+  claim result >= 0
+  claim (result == 0) == is_matched(beat, run)
+
+  if run.is_empty() {
+    return if beat.is_required() { gap_cost } else { 0 }
+  }
+
+  is_suited = run.any(syllable => suits(syllable.stress, beat))
+  (run.size - 1) * extra_cost + if is_suited { 0 } else { clash_cost }
+}
+
+// What the brief asks of each cell in a perfect fit, said without the costs.
+pub spec fn is_matched(beat: Beat, run: [Syllable]) -> Bool {
+  match beat {
+    :strong => run.size == 1 and run[0].stress != :weak
+    :weak => run.size == 1 and run[0].stress != :strong
+    :either => run.size == 1
+    :optional => run.size <= 1
+  }
+}
+
+// A layout is a list of cuts, and cell `at` holds the syllables in `cuts[at]..cuts[at + 1]`. So
+// every syllable is in just one cell, in order. What follows a pause has to begin a word.
+pub spec fn is_layout(cells: [Cell], syllables: [Syllable], cuts: [Int]) -> Bool {
+  syllables.size <= Size.max_items()
+    and cuts.size == cells.size + 1
+    and cuts[0] == 0
+    and cuts[cells.size] == syllables.size
+    and every at in 0..cells.size {
+      0 <= cuts[at] <= cuts[at + 1] <= syllables.size
+        and (not cells[at].has_pause
+          or cuts[at + 1] == syllables.size
+          or syllables[cuts[at + 1]].position == 0)
+    }
+}
+
+// What a layout's cells cost, from cell `at` to the end.
+pub spec fn cost_from(cells: [Cell], syllables: [Syllable], cuts: [Int], at: Int) -> Int {
+  require is_layout(cells, syllables, cuts) and 0 <= at <= cells.size
+  decreases cells.size - at
+
+  if at == cells.size { return 0 }
+  cell_cost(cells[at].beat, syllables[cuts[at]..cuts[at + 1]])
+    + cost_from(cells, syllables, cuts, at + 1)
+}
+
+pub type Fit {
+  pub readonly cells: List<Cell>,
+  pub readonly syllables: List<Syllable>,
+  pub readonly cuts: List<Int>,
+  pub readonly cost: Int,
+}
+  claim is_layout(@cells, @syllables, @cuts)
+  claim @cost == cost_from(@cells, @syllables, @cuts, 0)
+
+pub fn Fit.new(
+  take cells: List<Cell>,
+  take syllables: List<Syllable>,
+  take cuts: List<Int>,
+) -> Fit {
+  proved require is_layout(cells, syllables, cuts)
+  claim result.cells == cells and result.syllables == syllables and result.cuts == cuts
+
+  var cost = 0
+  for at in reverse 0..cells.size {
+    invariant cost == cost_from(cells, syllables, cuts, at)
+
+    cost += cell_cost(cells[at].beat, syllables[cuts[at]..cuts[at + 1]])
+  }
+
+  Fit { cells, syllables, cuts, cost }
+}
+
+// The syllables that are in one cell.
+pub fn Fit.run(self, at: Size) -> [Syllable] {
+  require at < @cells.size
+
+  @syllables[@cuts[at]..@cuts[at + 1]]
+}
+
+pub fn Fit.is_perfect(self) -> Bool {
+  claim result == every at in 0..@cells.size { is_matched(@cells[at].beat, @run(at)) }
+
+  proof costs_nothing_if_matched(@cells, @syllables, @cuts, 0)
+  @cost == 0
+}
+
+proof fn costs_nothing_if_matched(cells: [Cell], syllables: [Syllable], cuts: [Int], from: Int) {
+  require is_layout(cells, syllables, cuts) and 0 <= from <= cells.size
+  decreases cells.size - from
+  claim cost_from(cells, syllables, cuts, from) >= 0
+  claim (cost_from(cells, syllables, cuts, from) == 0) == every at in from..cells.size {
+    is_matched(cells[at].beat, syllables[cuts[at]..cuts[at + 1]])
+  }
+
+  if from < cells.size { costs_nothing_if_matched(cells, syllables, cuts, from + 1) }
+}
