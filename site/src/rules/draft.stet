@@ -25,6 +25,8 @@ pub data Slot { alternatives: List<Alternative> }
 // `picks` has the ids of the alternatives that it's made from.
 pub data Wording { key text: Text, words: List<Text>, picks: List<Int> }
 
+pub fn Wording.has_all(self, picks: [Int]) -> Bool { picks.all(id => @picks.has(id)) }
+
 // `choices` has the slots where there's something to choose.
 pub data Draft { choices: List<Slot> = [], wordings: List<Wording> = [] }
 

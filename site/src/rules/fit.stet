@@ -1,6 +1,6 @@
 // A fit lays a wording's syllables over a rhythm's cells. No fit can put a pause inside a word.
-import ./lexicon { Syllable }
 import ./rhythm { Beat, Cell }
+import ./scan { Syllable }
 import ./sounds { Stress }
 
 // A syllable too many or too few upsets a line more than a stress in the wrong place does.

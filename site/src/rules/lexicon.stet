@@ -1,7 +1,7 @@
 // The translator's own word on how words are said, which always comes before the page's guess.
 import json { Json }
 import ./guess { guess }
-import ./sounds { Sounds, Stress }
+import ./sounds { Sounds }
 
 // Confirming a guess is a correction that happens to agree with it.
 pub type Lexicon { pub readonly corrections: Map<Text, Sounds> }
@@ -11,10 +11,17 @@ pub fn Lexicon.new() -> Lexicon { Lexicon { corrections: Map() } }
 
 pub data Word { key spelling: Text, sounds: Sounds, is_guess: Bool }
 
+// The word is hers if she has corrected it, and is marked as a guess if she hasn't.
+pub spec fn Lexicon.agrees_with(self, spelling: Str, word: Word) -> Bool {
+  if word.spelling != spelling { return false }
+  match @corrections.get(spelling) {
+    some(hers) => word.sounds == hers and not word.is_guess
+    none => word.is_guess
+  }
+}
+
 pub fn Lexicon.look_up(self, spelling: Str) -> Word {
-  claim result.spelling == spelling
-  claim result.is_guess == not @corrections.has(spelling)
-  claim if @corrections.get(spelling) is some(hers) { result.sounds == hers }
+  claim @agrees_with(spelling, result)
 
   match @corrections.get(spelling) {
     some(hers) => Word { spelling, sounds: hers, is_guess: false }
@@ -52,35 +59,4 @@ pub fn Lexicon.forget(edit self, spelling: Str) {
   }
 
   @corrections.swap_remove(spelling)
-}
-
-// One syllable of a line. `position` counts from 0 within its word.
-pub data Syllable {
-  text: Text,
-  stress: Stress,
-  word: Text,
-  position: Int,
-  ends_word: Bool,
-  is_guess: Bool,
-}
-
-pub fn Word.syllables(self) -> List<Syllable> {
-  claim result.size == @sounds.size
-  claim every at, syllable in result {
-    syllable.text == @sounds[at].text
-      and syllable.stress == @sounds[at].stress
-      and syllable.word == @spelling
-      and syllable.is_guess == @is_guess
-      and syllable.position == at
-      and syllable.ends_word == (at == result.size - 1)
-  }
-
-  List.filled_by(@sounds.size, at => Syllable {
-    text: @sounds[at].text,
-    stress: @sounds[at].stress,
-    word: @spelling,
-    position: at,
-    ends_word: at == @sounds.size - 1,
-    is_guess: @is_guess,
-  })
 }

@@ -1,7 +1,7 @@
 // Finds the cheapest way to lay some syllables over a row of cells.
 import ./fit { Fit, cell_cost, cost_from, is_layout }
-import ./lexicon { Syllable }
 import ./rhythm { Cell }
+import ./scan { Syllable }
 
 pub fn best_fit(cells: [Cell], take syllables: List<Syllable>) -> Fit {
   require cells.size >= 1

@@ -1,11 +1,16 @@
 import ./lexicon { Word }
 import ./rhythm { Rhythm }
+import ./scan { syllables_of }
 import ./sounds
 
 // The words are in the notation of sounds.stet, so these tests don't depend on any guess.
 pub fn fit_of(pattern: Str, line: Str) -> Fit {
   syllables = line.words().list().flat_map(notation => {
-    Word { spelling: notation, sounds: sounds.from_notation(notation), is_guess: false }.syllables()
+    syllables_of(Word {
+      spelling: notation,
+      sounds: sounds.from_notation(notation),
+      is_guess: false,
+    })
   })
 
   best_fit(Rhythm(pattern).cells, syllables)

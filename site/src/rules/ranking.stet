@@ -1,0 +1,45 @@
+// Fits every wording of a line to its rhythm, and puts the closest first.
+import ./draft { Wording }
+import ./fit { Fit }
+import ./lexicon { Lexicon, Word }
+import ./rhythm { Rhythm }
+import ./scan { is_scan, scan }
+import ./search { best_fit }
+
+pub data Candidate { wording: Wording, fit: Fit }
+
+// Wordings that fit equally well stay in the order that they were typed.
+pub fn rank(wordings: [Wording], rhythm: Rhythm, lexicon: Lexicon) -> List<Candidate> {
+  claim is_permutation(result.map(candidate => candidate.wording), wordings)
+  claim every at in 1..result.size { result[at - 1].fit.cost <= result[at].fit.cost }
+  claim every candidate in result {
+    candidate.fit.cells == rhythm.cells
+      and is_scan(candidate.fit.syllables, candidate.wording.words, lexicon)
+  }
+
+  // The wordings share most of their words, so each word is looked up once.
+  var seen = Map<Text, Word>(), candidates = List<Candidate>()
+  for wording in wordings {
+    fit = best_fit(rhythm.cells, scan(wording.words, lexicon, edit seen))
+    candidates.push(Candidate { wording, fit })
+  }
+
+  candidates.sort_by(candidate => candidate.fit.cost)
+  candidates
+}
+
+// The candidates that are made from all of the held alternatives, still in their order.
+pub fn sift(ranked: [Candidate], held: [Int]) -> List<Candidate> {
+  ranked.filter(candidate => candidate.wording.has_all(held))
+}
+
+// Holding an alternative lets go of any that can't be in the same wording, such as its rivals.
+pub fn with_held(ranked: [Candidate], held: [Int], id: Int) -> List<Int> {
+  held.filter(other => ranked.any(candidate => candidate.wording.has_all([other, id]))) + [id]
+}
+
+// The cost of the best wording that would be left if this alternative were held too.
+pub fn best_cost_with(ranked: [Candidate], held: [Int], id: Int) -> Int? {
+  picks = with_held(ranked, held, id)
+  ranked.first_where(candidate => candidate.wording.has_all(picks))?.fit.cost
+}

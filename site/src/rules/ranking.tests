@@ -1,0 +1,54 @@
+import ./draft { read_draft }
+import ./sounds
+
+fn ranked(pattern: Str, draft: Str, lexicon: Lexicon = Lexicon()) -> List<Candidate> {
+  rank(read_draft(draft).wordings, Rhythm(pattern), lexicon)
+}
+
+fn listed(candidates: [Candidate]) -> Text {
+  candidates.map(candidate => "{candidate.wording.text} {candidate.fit.cost}").join(", ")
+}
+
+fn id_of(draft: Str, text: Str) -> Int {
+  alternatives = read_draft(draft).choices.flat_map(slot => slot.alternatives)
+  alternatives.first_where(alternative => alternative.text == text)?.id else panic("no such text")
+}
+
+test "the closest comes first, and ties stay as they were typed" {
+  expect listed(ranked("wSw", "the [sea / ocean / blue sea / river]"))
+    == "the ocean 0, the river 0, the blue sea 1, the sea 2"
+}
+
+test "a correction changes the ranking" {
+  var lexicon = Lexicon()
+  expect listed(ranked("Sw", "[fire / red sun]", lexicon: lexicon)) == "red sun 1, fire 2"
+  lexicon.correct("fire", sounds.from_notation("FI-re"))
+  expect listed(ranked("Sw", "[fire / red sun]", lexicon: lexicon)) == "fire 0, red sun 1"
+}
+
+test "holding an alternative sifts the ranking, and lets go of its rival" {
+  draft = "[cold / silver] [stream / water]"
+  candidates = ranked("SwS", draft)
+  (cold, silver, water) = (id_of(draft, "cold"), id_of(draft, "silver"), id_of(draft, "water"))
+  expect listed(sift(candidates, [water])) == "cold water 2, silver water 2"
+  expect with_held(candidates, [cold, water], silver) == [water, silver]
+  expect best_cost_with(candidates, [], silver) == 0
+  expect best_cost_with(candidates, [water], silver) == 2
+}
+
+type Sample = the | moon | water | away | memory | you
+
+// This doesn't use the fit's own idea of where a word begins.
+test "a pause only ever has whole words before it" (rhythm: Rhythm, words: List<Sample>) {
+  spellings = words[..min(words.size, 12)].map(word => Text(word.name))
+  beginnings = List.filled_by(spellings.size + 1, count => spellings[..count].join(""))
+  for candidate in rank(read_draft(spellings.join(" ")).wordings, rhythm, Lexicon()) {
+    var said = ""
+    for at, cell in rhythm.cells {
+      said.add(candidate.fit.run(at).map(syllable => syllable.text).join(""))
+      if cell.has_pause { expect beginnings.has(said) }
+    }
+
+    expect said == spellings.join("")
+  }
+}
