@@ -1,0 +1,64 @@
+// What's drawn in each cell of a fit, and what's said of the fit as a whole.
+import ./fit { Fit, is_matched, suits }
+import ./rhythm { Beat }
+import ./scan { Syllable }
+
+// One of a cell's syllables is seated there, and any others are extra.
+pub data Tile { beat: Beat, syllables: List<Syllable>, seated: Size }
+
+pub fn tile_at(fit: Fit, at: Size) -> Tile {
+  require at < fit.cells.size
+  claim result.syllables == fit.run(at) and result.beat == fit.cells[at].beat
+
+  // A cell shows no flaw just when it's matched.
+  claim is_matched(result.beat, result.syllables)
+    == not (result.has_clash() or result.has_gap() or result.extras() > 0)
+
+  (beat, run) = (fit.cells[at].beat, fit.run(at))
+  seated = run.find_where(syllable => suits(syllable.stress, beat)) else 0
+  Tile { beat, syllables: run, seated }
+}
+
+pub fn Tile.has_clash(self) -> Bool {
+  @syllables.get(@seated) is some(syllable) and not suits(syllable.stress, @beat)
+}
+
+pub fn Tile.has_gap(self) -> Bool { @syllables.is_empty() and @beat.is_required() }
+
+pub fn Tile.extras(self) -> Int { max(0, @syllables.size - 1) }
+
+// Says what's wrong with the seated syllable, if anything is.
+pub fn Tile.complaint(self) -> Str? {
+  if @has_gap() { return "missing" }
+  if not @has_clash() { return none }
+  if @beat == :strong { "too weak" } else { "too strong" }
+}
+
+pub type Verdict = perfect | flawed(clashes: Int, extras: Int, gaps: Int)
+
+pub fn verdict(fit: Fit) -> Verdict {
+  claim (result is :perfect)
+    == every at in 0..fit.cells.size { is_matched(fit.cells[at].beat, fit.run(at)) }
+
+  if fit.is_perfect() { return :perfect }
+  tiles = List.filled_by(fit.cells.size, at => tile_at(fit, at))
+  :flawed(
+    tiles.count(tile => tile.has_clash()),
+    tiles.sum(tile => tile.extras()),
+    tiles.count(tile => tile.has_gap()),
+  )
+}
+
+pub fn Verdict.label(self) -> Text {
+  :flawed(clashes, extras, gaps) = self else return "Perfect fit"
+  var flaws = List<Text>()
+  if clashes > 0 { flaws.push(clashes.with_noun("clash", "clashes")) }
+  if extras > 0 { flaws.push("{extras} extra") }
+  if gaps > 0 { flaws.push("{gaps} missing") }
+  flaws.join(", ")
+}
+
+// How many different words of a fit are only guessed.
+pub fn count_guesses(fit: Fit) -> Int {
+  Set.of(fit.syllables.filter(syllable => syllable.is_guess).map(syllable => syllable.word)).size
+}
