@@ -1,0 +1,30 @@
+// What the page tests share.
+import test_tabs { BrowserTab, css }
+
+// Reads a row of cells back as a pattern, such as "Sw|So".
+pub fn pattern_in(tab: BrowserTab, row: Str) -> Text {
+  var pattern = ""
+  for phrase in 1..=tab.count(css("{row} .phrase")) {
+    within = "{row} .phrase:nth-child({phrase})"
+    for at in 1..=tab.count(css("{within} .cell")) {
+      beat = tab.attribute(css("{within} .cell:nth-child({at})"), "data-beat") else "?"
+      pattern.add(if beat == "strong" { "S" } else { beat[..1] })
+    }
+
+    if tab.count(css("{within} .pause")) == 1 { pattern.add("|") }
+  }
+
+  pattern
+}
+
+// Reads back what's written in a row's cells, with a bar for each pause.
+pub fn cells_in(tab: BrowserTab, row: Str) -> Text {
+  phrases = List.filled_by(tab.count(css("{row} .phrase")), phrase => {
+    cells = tab.texts(css("{row} .phrase:nth-child({phrase + 1}) .cell"))
+    cells.map(cell => "[{cell.words().list().join(" ")}]").join("")
+  })
+
+  phrases.join("|")
+}
+
+pub fn line(number: Int) -> Text { ".line[data-line='{number}']" }

@@ -1,0 +1,30 @@
+// All that's saved: the poems, and the corrections that they share.
+import json { Json }
+import ./lexicon { Lexicon }
+import ./rhythm { Rhythm }
+
+// `draft` is the English as it's typed, and `kept` is the wording that she has settled on.
+pub data Line {
+  key id: Int,
+  original: Text = "",
+  rhythm: Rhythm,
+  draft: Text = "",
+  kept: Text? = none,
+}
+
+pub data Poem { key id: Int, title: Text, lines: List<Line> } where lines.size >= 1
+
+pub data Notebook { poems: List<Poem>, lexicon: Lexicon } where poems.size >= 1
+pub Notebook is Json
+
+// Where she's working. Another tab may have removed the poem or the line, and then the first stands
+// in for it.
+pub data Place { poem: Int = 0, line: Int = 0 }
+
+pub fn Notebook.poem_or_first(self, id: Int) -> Poem {
+  @poems.first_where(poem => poem.id == id) else @poems[0]
+}
+
+pub fn Poem.line_or_first(self, id: Int) -> Line {
+  @lines.first_where(line => line.id == id) else @lines[0]
+}

@@ -1,0 +1,74 @@
+// The pieces that a row of cells is drawn from, in the poem and in the ranking.
+import icons { Icon }
+import ../rules/fit { Fit }
+import ../rules/rhythm { Rhythm }
+import ../rules/scan { Syllable }
+import ../rules/tiles { Tile, count_guesses, verdict }
+
+// A row wraps at its pauses first, so a phrase stays together where there's room.
+pub view Phrases(rhythm: Rhythm, cell: view(Size), children: view(), ...div) {
+  <div class="phrases" ...>
+    for phrase in rhythm.phrases() {
+      <div class="phrase">
+        for at in phrase.from..phrase.to { cell(at) }
+        if rhythm.cells[phrase.to - 1].has_pause {
+          <span class="pause" role="img" aria-label="Pause"></span>
+        }
+      </div>
+    }
+    children()
+  </div>
+}
+
+// What a wording puts in one cell.
+pub view Filling(tile: Tile) {
+  for at, syllable in tile.syllables key at {
+    <span
+      class="syllable"
+      class.extra={at != tile.seated}
+      class.guess={syllable.is_guess}
+      class.long={syllable.text.char_count() > 6}
+      data-stress={syllable.stress}
+    >
+      {written(syllable)}
+    </span>
+  }
+  if tile.complaint() is some(complaint) { <small class="complaint">{complaint}</small> }
+}
+
+// Words are looked up in lower case, which suits all of them but "I".
+fn written(syllable: Syllable) -> Text {
+  if syllable.word == "i" or syllable.word.starts_with("i'") {
+    return syllable.text.replace_first("i", "I")
+  }
+
+  if syllable.ends_word { syllable.text } else { "{syllable.text}-" }
+}
+
+// Says in words what a cell shows, for a screen reader.
+pub fn describe(tile: Tile) -> Text {
+  var parts = List<Text>()
+  for at, syllable in tile.syllables {
+    extra = if at == tile.seated { "" } else { "extra " }
+    guessed = if syllable.is_guess { " (a guess)" } else { "" }
+    parts.push("{extra}{syllable.text}{guessed}")
+  }
+
+  if tile.complaint() is some(complaint) { parts.push(complaint) }
+  parts.join(", ")
+}
+
+pub view VerdictBadge(fit: Fit) {
+  live found = verdict(fit)
+  live guesses = count_guesses(fit)
+
+  <span class="judgment">
+    if @guesses > 0 {
+      <small class="guesses">{@guesses.with_noun("guess", "guesses")}</small>
+    }
+    <span class="verdict" class.perfect={@found is :perfect}>
+      if @found is :perfect { <Icon name={icons.check}/> }
+      {@found.label()}
+    </span>
+  </span>
+}

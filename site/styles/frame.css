@@ -1,0 +1,22 @@
+/* The masthead, and the columns under it. */
+html, body { background: var(--paper); color: var(--ink) }
+
+.app { max-width: 92rem; margin-inline: auto; padding: 0 1.5rem 3rem }
+
+.masthead { display: flex; flex-wrap: wrap; align-items: center; gap: .5rem 1.5rem; padding-block: .9rem }
+.masthead h1 { display: flex; align-items: center; gap: .6rem; margin: 0; font-size: 1.4rem; white-space: nowrap }
+
+.logo { display: flex; align-items: end; gap: 2px }
+.logo i { width: 7px; height: 20px; border-radius: 2px; background: var(--strong) }
+.logo i:nth-child(2) { height: 11px; background: #8fb5a2 }
+.logo i:nth-child(3) { height: 16px; margin-left: 4px; background: #d9b24f }
+
+.desk { display: grid; grid-template-columns: repeat(2, minmax(0, 1fr)); align-items: start; gap: 1.5rem }
+
+@media (max-width: 64rem) {
+  .desk { grid-template-columns: minmax(0, 1fr) }
+}
+
+@media (max-width: 36rem) {
+  .app { padding-inline: .6rem }
+}
