@@ -9,6 +9,6 @@ test "a first visit shows a sijo, with the closest wording in each line's cells"
   expect pattern_in(tab, line(2)) == "SwSw|SwSo"
   expect cells_in(tab, line(2)) == "[why][so][proud-][ly]|[rush][a-][way][]"
   expect tab.texts(css("{line(2)} .verdict")) == ["Perfect fit"]
-  expect cells_in(tab, line(4)) == "[turn-][ing][home-][ward]|[is][nev- er][ea-][sy]"
+  expect cells_in(tab, line(4)) == "[turn-][ing][home-][ward]|[is nev-][er][ea-][sy]"
   expect tab.texts(css("{line(4)} .verdict")) == ["1 extra"]
 }

@@ -35,9 +35,9 @@ pub fn best_fit(cells: [Cell], take syllables: List<Syllable>) -> Fit {
   Fit(cells, syllables, cuts)
 }
 
-// Where a cell's run ends, and what it and all the later cells then cost. `holes` counts the cells
-// among them that are left empty in the middle of a word, which only settles ties.
-data Move { to: Int, cost: Int, holes: Int = 0 }
+// Where a cell's run ends, and what it and all the later cells then cost. Their `awkwardness`
+// only settles ties.
+data Move { to: Int, cost: Int, awkwardness: Int }
 
 // Works back from the last cell, which takes whatever is left. `result[at][from]` is the best move
 // for cell `at`, if its run begins at syllable `from`.
@@ -50,6 +50,7 @@ fn plan(cells: [Cell], syllables: [Syllable]) -> List<List<Move>> {
   moves[last] = List.filled_by(syllables.size + 1, from => Move {
     to: syllables.size,
     cost: cell_cost(cells[last].beat, syllables[from..]),
+    awkwardness: awkwardness(cells[last], syllables, from, syllables.size),
   })
 
   for at in reverse 0..last { moves[at] = best_moves(cells[at], syllables, moves[at + 1]) }
@@ -74,9 +75,8 @@ fn best_move(cell: Cell, syllables: [Syllable], from: Int, later: [Move]) -> Mov
     next = move(cell, syllables, from, to, later)
 
     // Of equal moves, the shortest that fills the cell wins, so flaws gather at a phrase's end.
-    is_tied = next.cost == best.cost
-    is_neater = next.holes < best.holes or (next.holes == best.holes and to > from)
-    if next.cost < best.cost or (is_tied and is_neater) { best = next }
+    is_neater = (next.awkwardness, to == from) <= (best.awkwardness, false)
+    if next.cost < best.cost or (next.cost == best.cost and is_neater) { best = next }
   }
 
   best
@@ -87,12 +87,23 @@ fn may_end(cell: Cell, syllables: [Syllable], to: Int) -> Bool {
 }
 
 fn move(cell: Cell, syllables: [Syllable], from: Int, to: Int, later: [Move]) -> Move {
-  is_hole = from == to and to < syllables.size and syllables[to].position > 0
   Move {
     to,
     cost: cell_cost(cell.beat, syllables[from..to]) + later[to].cost,
-    holes: later[to].holes + if is_hole { 1 } else { 0 },
+    awkwardness: awkwardness(cell, syllables, from, to) + later[to].awkwardness,
   }
+}
+
+// It reads badly to leave a cell empty in the middle of a word, or to call a stressed syllable the
+// extra one.
+fn awkwardness(cell: Cell, syllables: [Syllable], from: Int, to: Int) -> Int {
+  if from == to {
+    return if to < syllables.size and syllables[to].position > 0 { 1 } else { 0 }
+  }
+
+  if to - from == 1 { return 0 }
+  stressed = syllables[from..to].count(syllable => syllable.stress == :strong)
+  if cell.beat == :weak { stressed } else { max(0, stressed - 1) }
 }
 
 spec fn is_best_move(

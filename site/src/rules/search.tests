@@ -40,6 +40,10 @@ test "a clash, an extra syllable and a gap each spoil a fit" {
   expect not fit_of(each("SS", "S", "SwS"), "WA-ter").is_perfect()
 }
 
+test "where there's a choice, the extra syllable isn't a stressed one" {
+  expect laid_out("Sw", "~is NEV-er") == ("is+nev er", 2)
+}
+
 test "a word stays on one side of a pause, even where the stresses would fit across it" {
   expect laid_out("wSwS", "the WA-ter FALLS") == ("the wa ter falls", 0)
   expect laid_out("wS|wS", "the WA-ter FALLS") == ("the wa+ter _ falls", 4)

@@ -15,7 +15,9 @@ pub fn tile_at(fit: Fit, at: Size) -> Tile {
     == not (result.has_clash() or result.has_gap() or result.extras() > 0)
 
   (beat, run) = (fit.cells[at].beat, fit.run(at))
-  seated = run.find_where(syllable => suits(syllable.stress, beat)) else 0
+  first_suited = run.find_where(syllable => suits(syllable.stress, beat))
+  first_stressed = run.find_where(syllable => syllable.stress == :strong and beat != :weak)
+  seated = first_stressed else first_suited else 0
   Tile { beat, syllables: run, seated }
 }
 

@@ -12,7 +12,7 @@ test "a verdict counts each kind of flaw" {
 }
 
 test "the syllable that suits a cell is seated, and the others are extra" {
-  tile = tile_at(fit_of("S", "a-WAY"), 0)
+  tile = tile_at(fit_of("S", each("a-WAY", "~is HERE")), 0)
   expect tile.seated == 1 and tile.extras() == 1 and tile.complaint() is none
 }
 
