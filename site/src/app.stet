@@ -1,14 +1,18 @@
 // Verse Rhythm Grid: paint a poem's rhythm, and sift a translation's wordings by it.
-import ./desk
+import widgets/shortcuts
+import widgets/tooltips
+import ./commands { commands, obey }
 import ./views/grid { Grid }
+import ./views/masthead { Masthead }
 
 view Page() {
-  <div class="app">
-    <header class="masthead">
-      <h1><span class="logo" aria-hidden="true"><i></i><i></i><i></i></span>"Verse Rhythm Grid"</h1>
-    </header>
+  var listener = shortcuts.Listener()
+
+  <div class="app" on.keydown={if @listener.press(event, commands) is some(order) { obey(order) }}>
+    <Masthead/>
     <main class="desk">
       <Grid/>
     </main>
+    <tooltips.Tooltips/>
   </div>
 }

@@ -1,9 +1,16 @@
 // The page's state. Other files read it here, and change it only through these functions.
 import storage
+import extra/undo
 import ./rules/example
-import ./rules/notebook { Place }
+import ./rules/notebook { Line, Notebook, Place }
 
-live store = storage.slot("notebook", example.first_notebook(), area: :unsent)
+// Undo would erase another tab's work, so the history ends when that tab saves.
+live store = storage.slot(
+  "notebook",
+  example.first_notebook(),
+  area: :unsent,
+  on.outside_change: forget_history(),
+)
 
 var place = Place {}
 
@@ -12,3 +19,55 @@ pub live poem = @store.value.poem_or_first(@place.poem)
 pub live line = @poem.line_or_first(@place.line)
 
 pub fn select_line(id: Int) { @place = Place { poem: @poem.id, line: id } }
+
+// Undo goes back to the place where a change was made, so that it can be seen.
+data Snapshot { notebook: Notebook, place: Place }
+
+var history = undo.History<Snapshot>.new(max_steps: 200)
+
+// Changes that have the same name, such as the cells of one stroke, are undone together.
+var open_step: Text? = none
+
+pub live can_undo = @history.can_undo()
+pub live can_redo = @history.can_redo()
+
+fn snapshot() -> Snapshot {
+  Snapshot { notebook: @store.value, place: Place { poem: @poem.id, line: @line.id } }
+}
+
+fn change(make_change: pure fn(edit Notebook), step: Text? = none) {
+  before = snapshot()
+  @store.change(notebook => make_change(edit notebook))
+  if @store.value == before.notebook { return }
+  if step is none or step != @open_step { @history.record(before) }
+  @open_step = step
+}
+
+pub fn end_step() { @open_step = none }
+
+// Changes the line that's selected.
+pub fn change_line(make_change: pure fn(edit Line), step: Text? = none) {
+  (poem_id, line_id) = (@poem.id, @line.id)
+  change(notebook => notebook.change_line(poem_id, line_id, make_change), step: step)
+}
+
+pub fn go_back() {
+  var now = snapshot()
+  if @history.undo(edit now) { restore(now) }
+}
+
+pub fn go_forward() {
+  var now = snapshot()
+  if @history.redo(edit now) { restore(now) }
+}
+
+fn restore(snapshot: Snapshot) {
+  @store.set(snapshot.notebook)
+  @place = snapshot.place
+  end_step()
+}
+
+fn forget_history() {
+  @history.clear()
+  end_step()
+}

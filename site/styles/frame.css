@@ -20,3 +20,5 @@ html, body { background: var(--paper); color: var(--ink) }
 @media (max-width: 36rem) {
   .app { padding-inline: .6rem }
 }
+
+.masthead-buttons { display: flex; align-items: center; gap: .15rem; margin-inline-start: auto }

@@ -14,3 +14,23 @@
 .original { overflow: hidden; font-family: var(--font-verse); text-overflow: ellipsis; white-space: nowrap }
 .original:empty { display: none }
 .balance { flex: none; color: var(--faint-ink) }
+
+.line .cell { cursor: pointer; user-select: none }
+.line .cell:hover { filter: brightness(1.06); outline: 2px solid var(--faint-ink); outline-offset: 1px }
+.add-cell { margin: .35rem 0 0 .2rem; color: var(--faint-ink) }
+
+/* The tools stay in reach above a long poem. */
+.tools { position: sticky; top: 0; z-index: 2; padding: .4rem 0 .35rem; background: var(--paper) }
+.tool-row { display: flex; flex-wrap: wrap; gap: .25rem }
+.tool { flex: 1; gap: .35rem; padding-inline: .45rem; border-color: var(--rule); background: var(--sheet); color: var(--ink); font-size: .85rem }
+.tool[aria-pressed=true] { border-color: var(--strong); box-shadow: inset 0 0 0 1.5px var(--strong); font-weight: 600 }
+.tool .pause { height: 1rem; margin: 0 .15rem }
+.swatch { flex: none; box-sizing: border-box; width: 1rem; height: 1rem; border: 1px solid #0003; border-radius: 4px; background: var(--fill) }
+.swatch[data-beat=optional] { border: 1.5px dashed var(--faint-ink) }
+.tool-hint { margin: .35rem .2rem 0; color: var(--faint-ink); font-size: .82rem }
+
+@media (max-width: 36rem) {
+  .tool-row { flex-wrap: nowrap; gap: .15rem }
+  .tool { flex-direction: column; gap: .1rem; min-width: 0; height: auto; padding: .35rem 0; font-size: .68rem }
+  .line { padding-inline: .4rem }
+}

@@ -28,3 +28,16 @@ pub fn Notebook.poem_or_first(self, id: Int) -> Poem {
 pub fn Poem.line_or_first(self, id: Int) -> Line {
   @lines.first_where(line => line.id == id) else @lines[0]
 }
+
+// Does nothing if the poem has gone.
+pub fn Notebook.change_poem(edit self, id: Int, make_change: fn(edit Poem)) {
+  if edit @poems.first_where(poem => poem.id == id) is some(poem) { make_change(edit poem) }
+}
+
+pub fn Notebook.change_line(edit self, poem_id: Int, line_id: Int, make_change: fn(edit Line)) {
+  @change_poem(poem_id, poem => {
+    if edit poem.lines.first_where(line => line.id == line_id) is some(line) {
+      make_change(edit line)
+    }
+  })
+}

@@ -6,10 +6,10 @@ pub const max_cells = 32
 
 // What a cell asks for. `letter` stands for it in a pattern such as "SwS|Swo".
 pub table Beat | label: Str | letter: Char | meaning: Str {
-  strong       | "Strong"   | 'S'          | "Needs a stressed syllable"
-  weak         | "Weak"     | 'w'          | "Needs an unstressed syllable"
-  either       | "Either"   | 'e'          | "Needs a syllable, stressed or not"
-  optional     | "Optional" | 'o'          | "Takes any one syllable, or none"
+  strong       | "Strong"   | 'S'          | "A strong cell needs a stressed syllable"
+  weak         | "Weak"     | 'w'          | "A weak cell needs an unstressed syllable"
+  either       | "Either"   | 'e'          | "This cell needs a syllable, stressed or not"
+  optional     | "Optional" | 'o'          | "An optional cell takes any one syllable, or none"
 }
 
 pub fn Beat.is_required(self) -> Bool { self != :optional }
@@ -78,14 +78,14 @@ pub fn Rhythm.apply(edit self, tool: Tool, at: Int) {
   }
 }
 
-// The new cell joins the same phrase, so it takes over the pause.
+// The new cell joins the same phrase, so it takes over the pause, unless that ends the line.
 fn Rhythm.insert_after(edit self, at: Size) {
   require at < @cells.size
 
   if @cells.size == max_cells { return }
-  added = Cell { beat: :either, has_pause: @cells[at].has_pause }
-  @cells[at].has_pause = false
-  @cells.insert(at + 1, added)
+  has_pause = @cells[at].has_pause and at < @cells.size - 1
+  if has_pause { @cells[at].has_pause = false }
+  @cells.insert(at + 1, Cell { beat: :either, has_pause })
 }
 
 // A phrase that loses its last cell still ends in its pause.

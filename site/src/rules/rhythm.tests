@@ -19,6 +19,10 @@ test "adding or erasing at the end of a phrase keeps its pause" {
   expect after("S|wS", :erase, 0) == "wS"
 }
 
+test "a cell that's added after a last pause begins a new phrase" {
+  expect after("Sw|", :insert, 1) == "Sw|e"
+}
+
 test "a line is never left empty or too long" {
   expect after("S", :erase, 0) == "S"
   expect after("w".repeat(32), :insert, 0) == "w".repeat(32)

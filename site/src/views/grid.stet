@@ -1,13 +1,19 @@
 // The poem as a grid, with a row of painted cells for each line.
+import icons
 import ../desk
+import ../painting
 import ../rules/fit { Fit }
 import ../rules/notebook { Line }
+import ../rules/rhythm { max_cells }
 import ../rules/sifting { sift_line }
 import ../rules/tiles { Tile, tile_at }
+import ./buttons { IconButton }
 import ./cells { Filling, Phrases, VerdictBadge, describe }
+import ./palette { Palette }
 
 pub view Grid() {
   <section class="grid" aria-label="The poem's rhythm">
+    <Palette/>
     <ol class="lines">
       for at, line in desk.poem.lines key line.id {
         <li><LineRow line={line} number={at + 1}/></li>
@@ -36,22 +42,42 @@ view LineRow(line: Line, number: Int) {
     </div>
     <Phrases rhythm={line.rhythm} role="group" aria-label="Cells of line {number}">
       view cell(at) {
-        <PaintedCell line={line} at={at} fit={@standing?.fit}/>
+        <PaintedCell line={line} number={number} at={at} fit={@standing?.fit}/>
       }
+      <IconButton
+        class="add-cell"
+        label="Add a cell to line {number}"
+        icon={icons.plus}
+        disabled={line.rhythm.cells.size == max_cells}
+        on.click={painting.use_tool(:insert, line.id, line.rhythm.cells.size - 1)}
+      />
     </Phrases>
   </div>
 }
 
-view PaintedCell(line: Line, at: Size, fit: Fit?) {
+// Only a line's first cell is a stop for the Tab key, and the arrows reach the others.
+view PaintedCell(line: Line, number: Int, at: Size, fit: Fit?) {
   cell = line.rhythm.cells.get(at) else return
-  tile: Tile? = if fit is some(found) and at < found.cells.size { tile_at(found, at) } else { none }
+  tile = find_tile(fit, at)
 
-  <div
-    class="cell"
-    data-beat={cell.beat}
+  <button
+    id={painting.cell_id(line.id, at)}
+    class="plain cell"
     class.clash={tile?.has_clash() else false}
     class.gap={tile?.has_gap() else false}
+    data-beat={cell.beat}
+    tabindex={if at == 0 { 0 } else { -1 }}
+    aria-label="Line {number}, cell {at + 1}"
+    aria-description="{cell.beat.label}. {tile.map(describe) else ""}"
+    on.pointerdown={painting.press(event, line.id, at)}
+    on.pointerenter={painting.reach(line.id, at)}
+    on.click={painting.use_tool(painting.tool, line.id, at)}
+    on.keydown={painting.press_key(event, line.id, at)}
   >
     if tile is some(filled) { <Filling tile={filled}/> }
-  </div>
+  </button>
+}
+
+fn find_tile(fit: Fit?, at: Size) -> Tile? {
+  if fit is some(found) and at < found.cells.size { tile_at(found, at) } else { none }
 }
