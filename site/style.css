@@ -2,6 +2,7 @@
 @import "./styles/frame.css";
 @import "./styles/cells.css";
 @import "./styles/grid.css";
+@import "./styles/workbench.css";
 
 @palette { color: #2f4a7c; gray: warm }
 

@@ -2,8 +2,10 @@
 import widgets/shortcuts
 import widgets/tooltips
 import ./commands { commands, obey }
+import ./desk
 import ./views/grid { Grid }
 import ./views/masthead { Masthead }
+import ./views/workbench { Workbench }
 
 view Page() {
   var listener = shortcuts.Listener()
@@ -12,6 +14,7 @@ view Page() {
     <Masthead/>
     <main class="desk">
       <Grid/>
+      <Workbench line={desk.line}/>
     </main>
     <tooltips.Tooltips/>
   </div>

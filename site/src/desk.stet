@@ -20,6 +20,12 @@ pub live line = @poem.line_or_first(@place.line)
 
 pub fn select_line(id: Int) { @place = Place { poem: @poem.id, line: id } }
 
+// Goes up or down the poem, and stops at its ends.
+pub fn step_line(steps: Int) {
+  at = @poem.lines.find_where(other => other.id == @line.id) else return
+  select_line(@poem.lines[(at + steps).clamp(0, @poem.lines.size - 1)].id)
+}
+
 // Undo goes back to the place where a change was made, so that it can be seen.
 data Snapshot { notebook: Notebook, place: Place }
 
@@ -49,6 +55,12 @@ pub fn end_step() { @open_step = none }
 pub fn change_line(make_change: pure fn(edit Line), step: Text? = none) {
   (poem_id, line_id) = (@poem.id, @line.id)
   change(notebook => notebook.change_line(poem_id, line_id, make_change), step: step)
+}
+
+pub fn type_draft(text: Str) { change_line(step: "typing", it => it.draft = text) }
+
+pub fn toggle_kept(wording: Str) {
+  change_line(it => it.kept = if it.kept == wording { none } else { Text(wording) })
 }
 
 pub fn go_back() {

@@ -1,5 +1,5 @@
 // What the page tests share.
-import test_tabs { BrowserTab, css }
+import test_tabs { BrowserTab, css, open_tab }
 
 // Reads a row of cells back as a pattern, such as "Sw|So".
 pub fn pattern_in(tab: BrowserTab, row: Str) -> Text {
@@ -28,3 +28,15 @@ pub fn cells_in(tab: BrowserTab, row: Str) -> Text {
 }
 
 pub fn line(number: Int) -> Text { ".line[data-line='{number}']" }
+
+pub fn candidate(rank: Int) -> Text { ".candidates > li:nth-child({rank})" }
+
+// Gives the first line, whose rhythm is "SeS|SwwS", another draft.
+pub fn open_with_draft(draft: Str) -> BrowserTab {
+  tab = open_tab("/")
+  tab.type("Your English", draft)
+  tab
+}
+
+pub fn wordings(tab: BrowserTab) -> List<Text> { tab.texts(css(".candidates .wording")) }
+pub fn verdicts(tab: BrowserTab) -> List<Text> { tab.texts(css(".candidates .verdict")) }

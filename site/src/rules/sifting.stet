@@ -36,3 +36,9 @@ fn fit_alone(text: Str, rhythm: Rhythm, lexicon: Lexicon) -> Candidate {
 pub fn Sifting.standing(self) -> Candidate? {
   if @kept is some(kept) { kept } else { @ranked.first() }
 }
+
+// The kept wording, if it isn't in the ranking.
+pub fn Sifting.kept_apart(self) -> Candidate? {
+  kept = try @kept
+  if @ranked.any(other => other.wording.text == kept.wording.text) { none } else { kept }
+}

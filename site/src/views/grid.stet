@@ -1,5 +1,5 @@
 // The poem as a grid, with a row of painted cells for each line.
-import icons
+import icons { Icon }
 import ../desk
 import ../painting
 import ../rules/fit { Fit }
@@ -38,6 +38,11 @@ view LineRow(line: Line, number: Int) {
         <span class="original" lang="ko">{line.original}</span>
         <small class="balance">{line.rhythm.balance()}</small>
       </button>
+      if line.kept is not none {
+        <span class="kept-mark" role="img" aria-label="Kept" data-tip="You've kept this wording">
+          <Icon name={icons.bookmark}/>
+        </span>
+      }
       if @standing is some(candidate) { <VerdictBadge fit={candidate.fit}/> }
     </div>
     <Phrases rhythm={line.rhythm} role="group" aria-label="Cells of line {number}">

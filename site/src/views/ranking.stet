@@ -1,0 +1,92 @@
+// A line's wordings, closest first, each laid out in the line's cells.
+import icons { Icon }
+import ../desk
+import ../rules/fit { Fit, clash_cost, extra_cost }
+import ../rules/notebook { Line }
+import ../rules/ranking { Candidate }
+import ../rules/sifting { Sifting }
+import ../rules/tiles { tile_at }
+import ./cells { Filling, Phrases, VerdictBadge }
+
+const page_size = 8
+
+pub view Ranking(line: Line, sifting: Sifting) {
+  if sifting.kept_apart() is some(kept) {
+    <div class="part kept-apart">
+      <h3>"Kept from an earlier draft"</h3>
+      <CandidateRow candidate={kept} line={line}/>
+    </div>
+  }
+  if not sifting.ranked.is_empty() {
+    <Candidates line={line} candidates={sifting.ranked}/>
+  } else if sifting.problem is none {
+    <p class="blank">
+      "Type this line in English, and each way of wording it will be laid over your rhythm here."
+    </p>
+  }
+}
+
+view Candidates(line: Line, candidates: [Candidate]) {
+  var limit = page_size
+  live perfect = candidates.count(candidate => candidate.fit.is_perfect())
+
+  <div class="part">
+    <header>
+      <h3>"Closest first"</h3>
+      <p class="tally" role="status">
+        "{candidates.size.with_noun("wording", "wordings")}, {@perfect.with_commas()} perfect"
+      </p>
+    </header>
+    <ol class="candidates">
+      for candidate in candidates[..min(@limit, candidates.size)] key candidate.wording.text {
+        <li><CandidateRow candidate={candidate} line={line}/></li>
+      }
+    </ol>
+    <footer>
+      <p class="hint">
+        "A clash counts {clash_cost} against a wording, and an extra or a missing syllable counts {extra_cost}."
+      </p>
+      if candidates.size > @limit {
+        <button on.click={@limit += 2 * page_size}>"Show more"</button>
+      }
+    </footer>
+  </div>
+}
+
+view CandidateRow(candidate: Candidate, line: Line) {
+  text = candidate.wording.text
+  is_kept = line.kept == text
+
+  <div class="candidate" class.kept={is_kept}>
+    <div class="candidate-head">
+      <p class="wording">{text}</p>
+      <VerdictBadge fit={candidate.fit}/>
+    </div>
+    <div class="candidate-body">
+      <Phrases rhythm={line.rhythm}>
+        view cell(at) { <FittedCell fit={candidate.fit} at={at}/> }
+      </Phrases>
+      <div class="candidate-buttons">
+        <button
+          class="small keep"
+          aria-label="Keep “{text}”"
+          aria-pressed={is_kept}
+          on.click={desk.toggle_kept(text)}
+        >
+          <Icon name={icons.bookmark}/>
+          if is_kept { "Kept" } else { "Keep" }
+        </button>
+      </div>
+    </div>
+  </div>
+}
+
+view FittedCell(fit: Fit, at: Size) {
+  if at >= fit.cells.size { return }
+
+  tile = tile_at(fit, at)
+
+  <div class="cell" class.clash={tile.has_clash()} class.gap={tile.has_gap()} data-beat={tile.beat}>
+    <Filling tile={tile}/>
+  </div>
+}

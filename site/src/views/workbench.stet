@@ -1,0 +1,72 @@
+// Where one line is worked on: its alternatives are typed, and its wordings are ranked.
+import icons
+import ../desk
+import ../rules/draft { Problem }
+import ../rules/notebook { Line }
+import ../rules/sifting { sift_line }
+import ./buttons { IconButton }
+import ./ranking { Ranking }
+
+pub view Workbench(line: Line) {
+  <section id="workbench" class="workbench" aria-label="Wordings">
+    <Heading line={line}/>
+    <LineWork key={"{desk.poem.id} {line.id}"} line={line}/>
+  </section>
+}
+
+view Heading(line: Line) {
+  lines = desk.poem.lines
+  at = lines.find_where(other => other.id == line.id) else return
+
+  <header class="workbench-head">
+    <h2>"Line {at + 1}"</h2>
+    <span class="original" lang="ko">{line.original}</span>
+    <div class="head-buttons">
+      <IconButton
+        label="Previous line"
+        icon={icons.chevron_up}
+        disabled={at == 0}
+        on.click={desk.step_line(-1)}
+      />
+      <IconButton
+        label="Next line"
+        icon={icons.chevron_down}
+        disabled={at == lines.size - 1}
+        on.click={desk.step_line(1)}
+      />
+    </div>
+  </header>
+}
+
+view LineWork(line: Line) {
+  live sifting = sift_line(line.draft, line.kept, line.rhythm, desk.lexicon)
+
+  <DraftField text={line.draft} problem={@sifting.problem}/>
+  <Ranking line={line} sifting={@sifting}/>
+}
+
+view DraftField(text: Str, problem: Problem?) {
+  <textarea
+    id="draft"
+    class="draft"
+    placeholder="The [bright / full] moon [fills / floods] the hills"
+    autocapitalize="off"
+    aria-label="Your English"
+    aria-describedby="draft-hint"
+    aria-invalid={problem is not none}
+    value={text}
+    on.input={desk.type_draft(value)}
+    on.blur={desk.end_step()}
+  ></textarea>
+  if problem is some(found) {
+    <p id="draft-hint" class="problem" role="alert">{found.advice}</p>
+  } else {
+    <p id="draft-hint" class="hint">
+      "Put alternatives in brackets, as in "
+      <code>"[bright / full]"</code>
+      " or "
+      <code>"[so / ]"</code>
+      ", or a whole wording on a new row."
+    </p>
+  }
+}

@@ -1,0 +1,68 @@
+import test_tabs { css, open_tab }
+import ../pages { candidate, cells_in, line, open_with_draft, verdicts, wordings }
+
+with test_tabs
+
+test "wordings are ranked, and each flaw shows in its cell" {
+  tab = open_with_draft("Cold white stream [hidden / the / / high] in the hills")
+  expect wordings(tab).map(text => Text(text.trim_prefix("Cold white stream ")))
+    == ["high in the hills", "the in the hills", "hidden in the hills", "in the hills"]
+  expect verdicts(tab) == ["Perfect fit", "1 clash", "1 extra", "1 missing"]
+  expect tab.texts(css(".tally")) == ["4 wordings, 1 perfect"]
+  expect cells_in(tab, candidate(1)) == "[cold][white][stream]|[high][in][the][hills]"
+  expect cells_in(tab, candidate(2)) == "[cold][white][stream]|[the too weak][in][the][hills]"
+  expect cells_in(tab, candidate(3)) == "[cold][white][stream]|[hid-][den][in][the hills]"
+  expect tab.texts(css("{candidate(3)} .extra")) == ["the"]
+  expect cells_in(tab, candidate(4)) == "[cold][white][stream]|[in][the][missing][hills]"
+  expect cells_in(tab, line(1)) == cells_in(tab, candidate(1))
+}
+
+test "a kept wording stands in the poem, even after the draft has changed" {
+  tab = open_with_draft("Cold white stream [high / ] in the hills")
+  tab.click("Keep “Cold white stream in the hills”")
+  expect tab.texts(css("{line(1)} .verdict")) == ["1 missing"]
+  expect tab.count(css("{line(1)} .kept-mark")) == 1 and tab.count(css(".kept-apart")) == 0
+  tab.type("Your English", "Cold white stream high in the hills")
+  tab.reload()
+  expect tab.texts(css(".kept-apart .wording")) == ["Cold white stream in the hills"]
+  expect tab.texts(css("{line(1)} .verdict")) == ["1 missing"]
+  tab.click("Keep “Cold white stream in the hills”")
+  expect tab.texts(css("{line(1)} .verdict")) == ["Perfect fit"]
+}
+
+test "a long ranking is shown a piece at a time, and counted whole" {
+  tab = open_tab("/")
+  expect tab.texts(css(".tally")) == ["24 wordings, 2 perfect"]
+  expect wordings(tab).size == 8
+  tab.click("Show more")
+  expect wordings(tab).size == 24 and not tab.is_visible("Show more")
+}
+
+test "a draft that can't be read gets advice, and no verdict" {
+  tab = open_with_draft("moon / sun")
+  expect tab.is_visible("Put alternatives in brackets, as in [moon / moonlight].")
+  expect wordings(tab).is_empty() and tab.count(css("{line(1)} .verdict")) == 0
+}
+
+test "an empty line is never a perfect fit, even where every cell is optional" {
+  tab = open_with_draft("…")
+  tab.focus("Line 1, cell 1")
+  for _ in 0..7 { tab.press("o") }
+  expect tab.count(css("{line(1)} [data-beat=optional]")) == 7
+  expect tab.count(css("{line(1)} .verdict")) == 0 and tab.count(css(".blank")) == 1
+}
+
+test "each line has its own draft, and its typing is undone by itself" {
+  tab = open_with_draft("one")
+  tab.type("Your English", "one two")
+  expect tab.is_disabled("Previous line")
+  tab.click("Next line")
+  expect tab.value("Your English").starts_with("why so")
+  tab.type("Your English", "three")
+  tab.click("Work on line 6")
+  expect tab.is_disabled("Next line")
+  tab.click("Undo")
+  expect tab.is_visible("Line 2") and tab.value("Your English").starts_with("why so")
+  tab.click("Undo")
+  expect tab.is_visible("Line 1") and tab.value("Your English").starts_with("[Emerald")
+}
