@@ -3,6 +3,7 @@
 @import "./styles/cells.css";
 @import "./styles/grid.css";
 @import "./styles/workbench.css";
+@import "./styles/words.css";
 
 @palette { color: #2f4a7c; gray: warm }
 

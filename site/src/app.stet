@@ -2,9 +2,11 @@
 import widgets/shortcuts
 import widgets/tooltips
 import ./commands { commands, obey }
+import ./correcting
 import ./desk
 import ./views/grid { Grid }
 import ./views/masthead { Masthead }
+import ./views/word_editor { WordEditor }
 import ./views/workbench { Workbench }
 
 view Page() {
@@ -16,6 +18,9 @@ view Page() {
       <Grid/>
       <Workbench line={desk.line}/>
     </main>
+    if correcting.spelling is some(spelling) {
+      <WordEditor key={spelling} word={desk.lexicon.look_up(spelling)}/>
+    }
     <tooltips.Tooltips/>
   </div>
 }

@@ -3,6 +3,7 @@ import storage
 import extra/undo
 import ./rules/example
 import ./rules/notebook { Line, Notebook, Place }
+import ./rules/sounds { Sounds }
 
 // Undo would erase another tab's work, so the history ends when that tab saves.
 live store = storage.slot(
@@ -62,6 +63,14 @@ pub fn type_draft(text: Str) { change_line(step: "typing", it => it.draft = text
 pub fn toggle_kept(wording: Str) {
   change_line(it => it.kept = if it.kept == wording { none } else { Text(wording) })
 }
+
+pub fn correct(spelling: Str, sounds: Sounds) {
+  change(notebook => notebook.lexicon.correct(spelling, sounds))
+}
+
+pub fn confirm(spellings: List<Text>) { change(notebook => notebook.lexicon.confirm(spellings)) }
+
+pub fn forget(spelling: Str) { change(notebook => notebook.lexicon.forget(spelling)) }
 
 pub fn go_back() {
   var now = snapshot()

@@ -17,6 +17,8 @@
   transition: background-color .15s, color .15s;
 }
 
+.cell:hover { outline: 2px solid var(--faint-ink); outline-offset: 1px }
+
 /* Each beat has a mark as well as a color. */
 .cell::before {
   content: ""; position: absolute; top: 7px; left: calc(50% - 4.5px); box-sizing: border-box; width: 9px; height: 9px;

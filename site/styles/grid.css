@@ -15,8 +15,7 @@
 .original:empty { display: none }
 .balance { flex: none; color: var(--faint-ink) }
 
-.line .cell { cursor: pointer; user-select: none }
-.line .cell:hover { filter: brightness(1.06); outline: 2px solid var(--faint-ink); outline-offset: 1px }
+.line .cell { user-select: none }
 .add-cell { margin: .35rem 0 0 .2rem; color: var(--faint-ink) }
 
 /* The tools stay in reach above a long poem. */

@@ -19,7 +19,7 @@
 .part > footer { display: flex; align-items: center; justify-content: space-between; gap: 1rem; margin-top: .5rem }
 .part > footer button { flex: none }
 .part h3 { margin: 0; color: var(--faint-ink); font: 600 .72rem var(--font-sans); letter-spacing: .08em; text-transform: uppercase }
-.tally { margin: 0; color: var(--faint-ink); font-size: .82rem }
+.tally, .aside { margin: 0; color: var(--faint-ink); font-size: .82rem }
 
 .candidates { margin: 0; padding: 0; list-style: none }
 .candidates > li { margin: 0; border-top: 1px solid var(--rule) }

@@ -9,6 +9,7 @@ import ./words { words_in }
 pub data Sifting {
   problem: Problem?,
   choices: List<Slot>,
+  words: List<Text>,
   ranked: List<Candidate>,
   kept: Candidate?,
 }
@@ -20,11 +21,13 @@ pub fn sift_line(text: Str, kept: Text?, rhythm: Rhythm, lexicon: Lexicon) -> Si
     Draft {}
   }
 
+  fitted = kept.map(wording => fit_alone(wording, rhythm, lexicon))
   Sifting {
     problem,
     choices: draft.choices,
+    words: words_of(text, draft.wordings, fitted?.wording.words else []),
     ranked: rank(draft.wordings, rhythm, lexicon),
-    kept: kept.map(wording => fit_alone(wording, rhythm, lexicon)),
+    kept: fitted,
   }
 }
 
@@ -41,4 +44,15 @@ pub fn Sifting.standing(self) -> Candidate? {
 pub fn Sifting.kept_apart(self) -> Candidate? {
   kept = try @kept
   if @ranked.any(other => other.wording.text == kept.wording.text) { none } else { kept }
+}
+
+// Each word of the line once, in the order that it was typed.
+fn words_of(text: Str, wordings: [Wording], kept: [Text]) -> List<Text> {
+  var found = Set.of(kept)
+  for wording in wordings {
+    for word in wording.words { found.add(word) }
+  }
+
+  typed = words_in(text)
+  found.keys().sorted_by(word => typed.find(word) else typed.size)
 }

@@ -1,12 +1,13 @@
 // A line's wordings, closest first, each laid out in the line's cells.
 import icons { Icon }
+import ../correcting
 import ../desk
 import ../rules/fit { Fit, clash_cost, extra_cost }
 import ../rules/notebook { Line }
 import ../rules/ranking { Candidate }
 import ../rules/sifting { Sifting }
 import ../rules/tiles { tile_at }
-import ./cells { Filling, Phrases, VerdictBadge }
+import ./cells { Filling, Phrases, VerdictBadge, describe }
 
 const page_size = 8
 
@@ -81,12 +82,23 @@ view CandidateRow(candidate: Candidate, line: Line) {
   </div>
 }
 
+// A click opens the cell's word. The keyboard reaches each word in the list above instead.
 view FittedCell(fit: Fit, at: Size) {
   if at >= fit.cells.size { return }
 
   tile = tile_at(fit, at)
 
-  <div class="cell" class.clash={tile.has_clash()} class.gap={tile.has_gap()} data-beat={tile.beat}>
+  <button
+    class="plain cell"
+    class.clash={tile.has_clash()}
+    class.gap={tile.has_gap()}
+    data-beat={tile.beat}
+    tabindex="-1"
+    aria-label="{tile.beat.label}: {describe(tile)}"
+    on.click={
+      if tile.syllables.get(tile.seated) is some(syllable) { correcting.open(syllable.word) }
+    }
+  >
     <Filling tile={tile}/>
-  </div>
+  </button>
 }

@@ -5,6 +5,7 @@ import ../rules/draft { Problem }
 import ../rules/notebook { Line }
 import ../rules/sifting { sift_line }
 import ./buttons { IconButton }
+import ./line_words { LineWords }
 import ./ranking { Ranking }
 
 pub view Workbench(line: Line) {
@@ -42,6 +43,7 @@ view LineWork(line: Line) {
   live sifting = sift_line(line.draft, line.kept, line.rhythm, desk.lexicon)
 
   <DraftField text={line.draft} problem={@sifting.problem}/>
+  <LineWords spellings={@sifting.words}/>
   <Ranking line={line} sifting={@sifting}/>
 }
 

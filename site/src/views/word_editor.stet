@@ -1,0 +1,124 @@
+// The dialog in which a word's syllables and stress are corrected.
+import icons
+import unicode
+import widgets/dialog
+import ../correcting
+import ../desk
+import ../rules/lexicon { Word }
+import ../rules/respelling { hyphenated, join_sounds, respell, split_sound }
+import ../rules/sounds { Sound, Sounds, Stress }
+import ./buttons { IconButton }
+
+pub view WordEditor(word: Word) {
+  var draft: List<Sound> = word.sounds
+  var typed = hyphenated(word.sounds)
+
+  fn retype(text: Str) {
+    @typed = text
+
+    // The old stresses come back if the field is emptied and typed again.
+    @draft = respell(text, @draft + word.sounds[min(@draft.size, word.sounds.size)..])
+  }
+
+  fn split(at: Size, letter: Size) {
+    split_sound(edit @draft, at, letter)
+    @typed = hyphenated(@draft)
+  }
+
+  fn join(at: Size) {
+    join_sounds(edit @draft, at)
+    @typed = hyphenated(@draft)
+  }
+
+  fn save() {
+    desk.correct(word.spelling, Sounds.of(@draft) else return)
+    correcting.close()
+  }
+
+  fn forget() {
+    desk.forget(word.spelling)
+    correcting.close()
+  }
+
+  <dialog.Dialog class="word-editor" aria-label="Correct a word" on.close={correcting.close()}>
+    <form on.submit={save()}>
+      <h2>"How is “{word.spelling}” said?"</h2>
+      <p class="hint">
+        if word.is_guess { "This is the page's guess. " } else { "This is how you've set it. " }
+        "Click between two letters to cut a syllable there."
+      </p>
+      <div class="sounds" tabindex="-1">
+        for at, sound in @draft key at {
+          if at > 0 {
+            <IconButton
+              class="join"
+              label="Join {@draft[at - 1].text} and {sound.text}"
+              icon={icons.link}
+              on.click={join(at - 1)}
+            />
+          }
+          <SoundCard
+            sound={sound}
+            number={at + 1}
+            on.split={split(at, value)}
+            on.stress={@draft[at].stress = value}
+          />
+        }
+        if @draft.is_empty() { <p class="problem">"A word needs at least one syllable."</p> }
+      </div>
+      <label>
+        "Or type its syllables, with hyphens"
+        <input
+          autocapitalize="off"
+          autocomplete="off"
+          spellcheck="false"
+          value={@typed}
+          on.input={retype(value)}
+        />
+      </label>
+      <p class="hint">"What you save holds wherever this word comes, in all your poems."</p>
+      <footer>
+        if not word.is_guess {
+          <button type="button" class="ghost forget" on.click={forget()}>
+            "Go back to the guess"
+          </button>
+        }
+        <button type="button" on.click={correcting.close()}>"Cancel"</button>
+        <button class="primary" autofocus disabled={@draft.is_empty()}>
+          if word.is_guess and @draft == word.sounds { "Confirm" } else { "Save" }
+        </button>
+      </footer>
+    </form>
+  </dialog.Dialog>
+}
+
+view SoundCard(sound: Sound, number: Int, on.split: Size, on.stress: Stress) {
+  <div class="sound">
+    <div class="letters" data-beat={sound.stress}>
+      for at, letter in unicode.graphemes(sound.text).list() key at {
+        if at > 0 {
+          <button
+            type="button"
+            class="plain cut"
+            tabindex="-1"
+            aria-label="Cut syllable {number} after letter {at}"
+            on.click={on.split(at)}
+          ></button>
+        }
+        <span>{letter}</span>
+      }
+    </div>
+    for stress in Stress.all {
+      <button
+        type="button"
+        class="small ghost stress"
+        aria-label="Syllable {number}: {stress.label}"
+        aria-pressed={sound.stress == stress}
+        on.click={on.stress(stress)}
+      >
+        <span class="swatch" data-beat={stress}></span>
+        {stress.label}
+      </button>
+    }
+  </div>
+}

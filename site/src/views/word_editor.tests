@@ -1,0 +1,80 @@
+import test_tabs { BrowserTab, css }
+import ../pages { candidate, cells_in, line, open_with_draft, verdicts }
+
+with test_tabs
+
+const field = "Or type its syllables, with hyphens"
+
+fn open_fire() -> BrowserTab {
+  tab = open_with_draft("Cold white stream, fire and smoke")
+  tab.click("Correct “fire”")
+  tab
+}
+
+fn guessed(tab: BrowserTab) -> Text { tab.texts(css("{candidate(1)} .syllable.guess")).join(" ") }
+
+test "a correction overrides the guess in every line, and outlasts a reload" {
+  tab = open_fire()
+  expect verdicts(tab) == ["1 missing"]
+  tab.click("Cut syllable 1 after letter 2")
+  expect tab.value(field) == "fi-re"
+  tab.click("Save")
+  tab.reload()
+  expect verdicts(tab) == ["Perfect fit"]
+  expect cells_in(tab, line(1)) == "[cold][white][stream]|[fi-][re][and][smoke]"
+  tab.click("Next line")
+  tab.type("Your English", "FIRE!")
+  expect tab.texts(css("{line(2)} .syllable")) == ["fi-", "re"]
+}
+
+test "a guess stays marked until its own word is confirmed" {
+  tab = open_fire()
+  expect guessed(tab) == "cold white stream fire and smoke"
+  tab.click("Confirm")
+  expect guessed(tab) == "cold white stream and smoke"
+  expect tab.texts(css("{line(1)} .guesses")) == ["5 guesses"]
+  expect tab.texts(css(".word .guess")).join(" ") == "cold white stream and smoke"
+  tab.click("Keep “Cold white stream, fire and smoke”")
+  expect guessed(tab) == "cold white stream and smoke"
+  tab.click("confirm all 5")
+  expect guessed(tab) == "" and tab.is_visible("All confirmed")
+  expect tab.count(css("{line(1)} .guess, {line(1)} .guesses")) == 0
+  expect tab.texts(css("{line(2)} .guesses")) == ["5 guesses"]
+}
+
+test "confirming the rest leaves a correction alone, and it can be given up" {
+  tab = open_fire()
+  tab.type(field, "fi er")
+  tab.click("Syllable 1: Unstressed")
+  tab.press_in(field, "enter")
+  tab.click("confirm all 5")
+  expect cells_in(tab, candidate(1)) == "[cold][white][stream]|[fi- too weak][er][and][smoke]"
+  tab.click("Correct “fire”")
+  tab.click("Go back to the guess")
+  expect guessed(tab) == "fire"
+}
+
+test "a correction that's abandoned changes nothing" {
+  tab = open_fire()
+  tab.type(field, "f-i-r-e")
+  if each(true, false) { tab.press("escape") } else { tab.click("Cancel") }
+  expect guessed(tab) == "cold white stream fire and smoke"
+  tab.click("Correct “fire”")
+  expect tab.value(field) == "fire"
+}
+
+test "a word can't be saved with no syllables" {
+  tab = open_fire()
+  tab.type(field, "-")
+  expect tab.is_disabled("Save") and tab.is_visible("A word needs at least one syllable.")
+  tab.type(field, "fi-er")
+  expect tab.attribute("Syllable 1: Stressed", "aria-pressed") == "true"
+}
+
+test "a click on a cell in the ranking opens its word, whose syllables can be joined" {
+  tab = open_with_draft("Emerald stream, deep in the hills")
+  tab.click(css("{candidate(1)} .cell", text: "em-"))
+  tab.click("Join er and ald")
+  tab.click("Save")
+  expect cells_in(tab, candidate(1)) == "[em-][erald][stream]|[deep][in][the][hills]"
+}
