@@ -21,6 +21,18 @@
 .part h3 { margin: 0; color: var(--faint-ink); font: 600 .72rem var(--font-sans); letter-spacing: .08em; text-transform: uppercase }
 .tally, .aside { margin: 0; color: var(--faint-ink); font-size: .82rem }
 
+.part h3 + .aside:not(:last-child) { margin-inline-end: auto }
+
+.choices { display: flex; flex-wrap: wrap; gap: .35rem .5rem; margin-bottom: .6rem }
+.slot { display: flex; flex-wrap: wrap; overflow: hidden; border: 1px solid var(--rule); border-radius: 1rem }
+.choice { display: inline-flex; align-items: center; gap: .25rem; width: auto; padding: .2rem .55rem; border-radius: 0; font: .95rem/1.4 var(--font-verse); outline-offset: -2px }
+.choice + .choice { border-inline-start: 1px solid var(--rule) }
+.choice:hover { background: var(--paper) }
+.choice svg { width: .8rem; color: var(--good); stroke-width: 3 }
+.choice small { color: var(--flaw); font: 700 .7rem var(--font-sans) }
+.choice[aria-pressed=true] { background: var(--strong); color: var(--on-strong) }
+.choice[aria-pressed=true] :is(svg, small) { color: inherit }
+
 .candidates { margin: 0; padding: 0; list-style: none }
 .candidates > li { margin: 0; border-top: 1px solid var(--rule) }
 .candidate { margin-inline: -.6rem; padding: .5rem .6rem .7rem; border-radius: 10px }

@@ -2,12 +2,14 @@
 import icons { Icon }
 import ../correcting
 import ../desk
+import ../rules/draft { Slot }
 import ../rules/fit { Fit, clash_cost, extra_cost }
 import ../rules/notebook { Line }
-import ../rules/ranking { Candidate }
+import ../rules/ranking { Candidate, sift }
 import ../rules/sifting { Sifting }
 import ../rules/tiles { tile_at }
 import ./cells { Filling, Phrases, VerdictBadge, describe }
+import ./choices { Choices }
 
 const page_size = 8
 
@@ -19,7 +21,8 @@ pub view Ranking(line: Line, sifting: Sifting) {
     </div>
   }
   if not sifting.ranked.is_empty() {
-    <Candidates line={line} candidates={sifting.ranked}/>
+    // What's held goes by place in the draft, so it's let go when that changes.
+    <Candidates key={line.draft} line={line} ranked={sifting.ranked} slots={sifting.choices}/>
   } else if sifting.problem is none {
     <p class="blank">
       "Type this line in English, and each way of wording it will be laid over your rhythm here."
@@ -27,19 +30,26 @@ pub view Ranking(line: Line, sifting: Sifting) {
   }
 }
 
-view Candidates(line: Line, candidates: [Candidate]) {
+view Candidates(line: Line, ranked: [Candidate], slots: [Slot]) {
   var limit = page_size
-  live perfect = candidates.count(candidate => candidate.fit.is_perfect())
+  var held = List<Int>()
+  live sifted = sift(ranked, @held)
+  live perfect = @sifted.count(candidate => candidate.fit.is_perfect())
 
   <div class="part">
     <header>
       <h3>"Closest first"</h3>
+      if not slots.is_empty() { <p class="aside">"Click an alternative to hold it."</p> }
       <p class="tally" role="status">
-        "{candidates.size.with_noun("wording", "wordings")}, {@perfect.with_commas()} perfect"
+        if not @held.is_empty() { "{@sifted.size.with_commas()} of " }
+        "{ranked.size.with_noun("wording", "wordings")}, {@perfect.with_commas()} perfect"
       </p>
     </header>
+    if not slots.is_empty() {
+      <Choices slots={slots} ranked={ranked} held={edit @held}/>
+    }
     <ol class="candidates">
-      for candidate in candidates[..min(@limit, candidates.size)] key candidate.wording.text {
+      for candidate in @sifted[..min(@limit, @sifted.size)] key candidate.wording.text {
         <li><CandidateRow candidate={candidate} line={line}/></li>
       }
     </ol>
@@ -47,7 +57,7 @@ view Candidates(line: Line, candidates: [Candidate]) {
       <p class="hint">
         "A clash counts {clash_cost} against a wording, and an extra or a missing syllable counts {extra_cost}."
       </p>
-      if candidates.size > @limit {
+      if @sifted.size > @limit {
         <button on.click={@limit += 2 * page_size}>"Show more"</button>
       }
     </footer>

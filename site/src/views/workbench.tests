@@ -66,3 +66,28 @@ test "each line has its own draft, and its typing is undone by itself" {
   tab.click("Undo")
   expect tab.is_visible("Line 1") and tab.value("Your English").starts_with("[Emerald")
 }
+
+test "holding an alternative sifts the ranking, and says what each of the others would cost" {
+  tab = open_with_draft("Cold white [stream / water] [high / the] in the hills")
+  expect tab.texts(css(".choice")) == ["stream", "water 2", "high", "the 1"]
+  tab.click("Hold water")
+  expect verdicts(tab) == ["1 extra", "1 clash, 1 extra"]
+  expect tab.texts(css(".tally")) == ["2 of 4 wordings, 0 perfect"]
+  expect tab.texts(css(".choice")) == ["stream", "water 2", "high 2", "the 3"]
+  tab.click("Hold the")
+  tab.click("Hold stream")
+  expect wordings(tab) == ["Cold white stream the in the hills"]
+  tab.click("Hold the")
+  expect verdicts(tab) == ["Perfect fit", "1 clash"]
+}
+
+test "what's held is let go when the draft changes" {
+  tab = open_with_draft("[stream / water]")
+  tab.click("Hold water")
+  tab.type("Your English", "[stream / river / brook]")
+  expect wordings(tab).size == 3
+}
+
+test "an alternative that would leave the line empty can't be held" {
+  expect open_with_draft("[stream / ]").is_disabled("Hold (nothing)")
+}
