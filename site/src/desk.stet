@@ -1,8 +1,10 @@
 // The page's state. Other files read it here, and change it only through these functions.
 import storage
+import extra/sortable
 import extra/undo
 import ./rules/example
-import ./rules/notebook { Line, Notebook, Place }
+import ./rules/notebook { Line, Notebook, Place, Poem }
+import ./rules/rhythm { Rhythm }
 import ./rules/sounds { Sounds }
 
 // Undo would erase another tab's work, so the history ends when that tab saves.
@@ -52,10 +54,48 @@ fn change(make_change: pure fn(edit Notebook), step: Text? = none) {
 
 pub fn end_step() { @open_step = none }
 
+// Changes the poem that's open.
+fn change_poem(make_change: pure fn(edit Poem)) {
+  id = @poem.id
+  change(notebook => notebook.change_poem(id, make_change))
+}
+
 // Changes the line that's selected.
 pub fn change_line(make_change: pure fn(edit Line), step: Text? = none) {
   (poem_id, line_id) = (@poem.id, @line.id)
   change(notebook => notebook.change_line(poem_id, line_id, make_change), step: step)
+}
+
+pub fn add_line() {
+  change_poem(it => it.add_line())
+  select_line(@poem.lines[@poem.lines.size - 1].id)
+}
+
+// The selection goes to the line that takes its place, or else to the last.
+pub fn remove_line() {
+  id = @line.id
+  at = @poem.lines.find_where(other => other.id == id) else return
+  change_poem(it => it.remove_line(id))
+  select_line(@poem.lines[min(at, @poem.lines.size - 1)].id)
+}
+
+pub fn move_line(move: sortable.Move<Int>) {
+  select_line(move.id)
+  change_poem(it => move.apply(edit it.lines, other => other.id))
+}
+
+pub fn set_rhythm(rhythm: Rhythm) { change_line(it => it.rhythm = rhythm) }
+
+pub fn share_rhythm() {
+  rhythm = @line.rhythm
+  change_poem(it => for edit other in it.lines { other.rhythm = rhythm })
+}
+
+pub fn set_original(original: Str, traced: Rhythm?) {
+  change_line(it => {
+    it.original = original
+    if traced is some(rhythm) { it.rhythm = rhythm }
+  })
 }
 
 pub fn type_draft(text: Str) { change_line(step: "typing", it => it.draft = text) }

@@ -1,8 +1,13 @@
 /* The poem's lines. */
 .lines { display: grid; grid-template-columns: minmax(0, 1fr); gap: 2px; margin: 0; padding: 0; list-style: none }
 
-.line { padding: .35rem .75rem .7rem; border: 1px solid transparent; border-radius: 12px }
-.line.selected { border-color: var(--rule); background: var(--sheet); box-shadow: 0 2px 10px #3b2f1414 }
+.lines > li { gap: 0; padding: .25rem .7rem .6rem .1rem; border: 1px solid transparent; border-radius: 12px; background: var(--paper) }
+.lines > li:has(.selected) { border-color: var(--rule); background: var(--sheet); box-shadow: 0 2px 10px #3b2f1414 }
+.lines > li > :not(button) { flex: 1; min-width: 0 }
+
+/* This is the handle that a line is dragged by. */
+.lines > li > button { width: 1.5rem; min-width: 0; opacity: .45 }
+.lines > li:hover > button, .lines > li > button:focus-visible { opacity: 1 }
 
 .line-head { display: flex; flex-wrap: wrap; align-items: center; gap: 0 .4rem; margin-bottom: .25rem }
 .line-name { display: flex; flex: 1 1 10rem; align-items: center; justify-content: start; gap: .6rem; min-width: 0; min-height: 2rem; text-align: start }
@@ -31,5 +36,7 @@
 @media (max-width: 36rem) {
   .tool-row { flex-wrap: nowrap; gap: .15rem }
   .tool { flex-direction: column; gap: .1rem; min-width: 0; height: auto; padding: .35rem 0; font-size: .68rem }
-  .line { padding-inline: .4rem }
+  .lines > li { padding-inline: 0 .3rem }
 }
+
+.add-line { margin-top: .4rem }

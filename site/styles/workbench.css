@@ -3,7 +3,8 @@
 
 .workbench-head { display: flex; align-items: center; gap: .75rem; margin-bottom: .5rem }
 .workbench-head h2 { flex: none; margin: 0; font-size: 1.25rem }
-.workbench-head .original { color: var(--faint-ink) }
+.workbench-head .original { display: block; flex: 0 1 auto; width: auto; min-width: 0; color: var(--faint-ink) }
+.workbench-head .original:hover { color: var(--ink); text-decoration: underline }
 .head-buttons { display: flex; flex: none; align-items: center; margin-inline-start: auto }
 
 .draft { display: block; width: 100%; min-height: 3rem; padding: .55rem .75rem; font: 1.1rem/1.5 var(--font-verse); resize: none }

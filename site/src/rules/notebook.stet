@@ -41,3 +41,15 @@ pub fn Notebook.change_line(edit self, poem_id: Int, line_id: Int, make_change: 
     }
   })
 }
+
+// The new line has the last one's rhythm, which is the likeliest to be wanted.
+pub fn Poem.add_line(edit self) {
+  id = (@lines.map(line => line.id).max() else 0) + 1
+  @lines.push(Line { id, rhythm: @lines[@lines.size - 1].rhythm })
+}
+
+// A poem's only line stays.
+pub fn Poem.remove_line(edit self, id: Int) {
+  at = @lines.find_where(line => line.id == id) else return
+  if @lines.size > 1 { @lines.remove(at) }
+}

@@ -1,5 +1,6 @@
 // The poem as a grid, with a row of painted cells for each line.
 import icons { Icon }
+import extra/sortable { Sortable }
 import ../desk
 import ../painting
 import ../rules/fit { Fit }
@@ -14,12 +15,30 @@ import ./palette { Palette }
 pub view Grid() {
   <section class="grid" aria-label="The poem's rhythm">
     <Palette/>
-    <ol class="lines">
-      for at, line in desk.poem.lines key line.id {
-        <li><LineRow line={line} number={at + 1}/></li>
-      }
-    </ol>
+    <Sortable
+      class="lines"
+      items={desk.poem.lines}
+      id={line => line.id}
+      name={line => "Line {number_of(line)}"}
+      label="Lines"
+      by_handle_only={true}
+      on.move={desk.move_line(value)}
+    >
+      view row(line) { <LineRow line={line} number={number_of(line)}/> }
+    </Sortable>
+    <button class="ghost add-line" on.click={add_line()}>
+      <Icon name={icons.plus}/>"Add a line"
+    </button>
   </section>
+}
+
+fn add_line() {
+  desk.add_line()
+  Window.focus("draft")
+}
+
+fn number_of(line: Line) -> Int {
+  (desk.poem.lines.find_where(other => other.id == line.id) else 0) + 1
 }
 
 view LineRow(line: Line, number: Int) {

@@ -5,6 +5,7 @@ import ../rules/draft { Problem }
 import ../rules/notebook { Line }
 import ../rules/sifting { sift_line }
 import ./buttons { IconButton }
+import ./line_menu { LineMenu, OriginalEditor }
 import ./line_words { LineWords }
 import ./ranking { Ranking }
 
@@ -16,12 +17,20 @@ pub view Workbench(line: Line) {
 }
 
 view Heading(line: Line) {
+  var is_editing = false
+
   lines = desk.poem.lines
   at = lines.find_where(other => other.id == line.id) else return
 
   <header class="workbench-head">
     <h2>"Line {at + 1}"</h2>
-    <span class="original" lang="ko">{line.original}</span>
+    <button class="plain original" aria-label="Edit the original" on.click={@is_editing = true}>
+      if line.original.is_empty() {
+        "Add the original"
+      } else {
+        <span lang="ko">{line.original}</span>
+      }
+    </button>
     <div class="head-buttons">
       <IconButton
         label="Previous line"
@@ -35,8 +44,12 @@ view Heading(line: Line) {
         disabled={at == lines.size - 1}
         on.click={desk.step_line(1)}
       />
+      <LineMenu line={line} on.edit_original={@is_editing = true}/>
     </div>
   </header>
+  if @is_editing {
+    <OriginalEditor key={line.id} line={line} on.close={@is_editing = false}/>
+  }
 }
 
 view LineWork(line: Line) {

@@ -1,0 +1,47 @@
+// Traces a rhythm from a Korean line, in which each block of Hangul is one syllable.
+import unicode
+import ./rhythm { Cell, Rhythm }
+
+// Slashes mark the phrases, or spaces do if there are none. Korean has no stress to copy, so every
+// cell takes either. Returns none if there's no Korean, or more than a line can hold.
+pub fn trace_rhythm(original: Str) -> Rhythm? {
+  text = unicode.nfc(original)
+  phrases = if text.has('/') { text.split_text("/") } else { unicode.words(text) }
+  var cells = List<Cell>()
+  for phrase in phrases {
+    syllables = phrase.char_list().count(is_syllable)
+    if syllables == 0 { continue }
+    if not cells.is_empty() { cells[cells.size - 1].has_pause = true }
+    cells.grow_by(syllables, Cell { beat: :either })
+  }
+
+  Rhythm.from_cells(cells)
+}
+
+// An older poem may be written partly in Chinese characters, which are a syllable each too.
+fn is_syllable(letter: Char) -> Bool { letter is '가'..='힣' or unicode.script(letter) == :han }
+
+// Rhythms to start from.
+pub table Preset | label: Str               | pattern: Str {
+  short_half     | "Sijo, half a line"      | "eee|eeee"
+  opening_line   | "Sijo, an opening line"  | "eee|eeee|eeeo|eeee"
+  closing_line   | "Sijo, the closing line" | "eee|eeeeeo|eeee|eee"
+  folk_song      | "Folk song, three beats" | "eee|eeee|eeeee"
+  falling        | "Falling, in two halves" | "SwSw|SwSo"
+  rising         | "Rising, in two halves"  | "wSwS|wSwS"
+  pentameter     | "Iambic pentameter"      | "wSwS|wSwSwSo"
+}
+
+test "each block is a cell, and the phrases are parted by slashes or else by spaces" {
+  expect trace_rhythm("수이 감을 / 자랑 마라.")?.pattern() == "eeee|eeee"
+  expect trace_rhythm("수이 감을 — 자랑")?.pattern() == "ee|ee|ee"
+  expect trace_rhythm(unicode.nfd("靑山裏 벽계수야"))?.pattern() == "eee|eeee"
+}
+
+test "there's nothing to trace in English, or in a line that's too long" {
+  expect trace_rhythm(each("", "blue stream", "가".repeat(33))) is none
+}
+
+test "every preset is a rhythm" {
+  for preset in Preset.all { expect Rhythm(preset.pattern).pattern() == preset.pattern }
+}
