@@ -1,4 +1,5 @@
 // Verse Rhythm Grid: paint a poem's rhythm, and sift a translation's wordings by it.
+import widgets/dialog
 import widgets/shortcuts
 import widgets/tooltips
 import ./commands { commands, obey }
@@ -21,6 +22,7 @@ view Page() {
     if correcting.spelling is some(spelling) {
       <WordEditor key={spelling} word={desk.lexicon.look_up(spelling)}/>
     }
+    <dialog.ConfirmDialog/>
     <tooltips.Tooltips/>
   </div>
 }

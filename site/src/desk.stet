@@ -15,13 +15,25 @@ live store = storage.slot(
   on.outside_change: forget_history(),
 )
 
-var place = Place {}
+// Each tab has its own place, and starts from the last that any tab had.
+live last_place = storage.slot("place", Place {}, shows_notice: false)
+var place = @last_place.value
 
+pub live notebook = @store.value
 pub live lexicon = @store.value.lexicon
 pub live poem = @store.value.poem_or_first(@place.poem)
 pub live line = @poem.line_or_first(@place.line)
 
-pub fn select_line(id: Int) { @place = Place { poem: @poem.id, line: id } }
+fn go_to(next: Place) {
+  if next == @place { return }
+  @place = next
+  @last_place.set(next)
+  end_step()
+}
+
+pub fn open_poem(id: Int) { go_to(Place { poem: id }) }
+
+pub fn select_line(id: Int) { go_to(Place { poem: @poem.id, line: id }) }
 
 // Goes up or down the poem, and stops at its ends.
 pub fn step_line(steps: Int) {
@@ -46,7 +58,7 @@ fn snapshot() -> Snapshot {
 
 fn change(make_change: pure fn(edit Notebook), step: Text? = none) {
   before = snapshot()
-  @store.change(notebook => make_change(edit notebook))
+  @store.change(it => make_change(edit it))
   if @store.value == before.notebook { return }
   if step is none or step != @open_step { @history.record(before) }
   @open_step = step
@@ -55,16 +67,30 @@ fn change(make_change: pure fn(edit Notebook), step: Text? = none) {
 pub fn end_step() { @open_step = none }
 
 // Changes the poem that's open.
-fn change_poem(make_change: pure fn(edit Poem)) {
+fn change_poem(make_change: pure fn(edit Poem), step: Text? = none) {
   id = @poem.id
-  change(notebook => notebook.change_poem(id, make_change))
+  change(it => it.change_poem(id, make_change), step: step)
 }
 
 // Changes the line that's selected.
 pub fn change_line(make_change: pure fn(edit Line), step: Text? = none) {
   (poem_id, line_id) = (@poem.id, @line.id)
-  change(notebook => notebook.change_line(poem_id, line_id, make_change), step: step)
+  change(it => it.change_line(poem_id, line_id, make_change), step: step)
 }
+
+pub fn add_poem(title: Str, original: Str) {
+  change(it => it.add_poem(title, original))
+  open_poem(@notebook.poems[@notebook.poems.size - 1].id)
+}
+
+pub fn remove_poem(id: Int) {
+  change(it => it.remove_poem(id))
+  open_poem(@poem.id)
+}
+
+pub fn take_in(backup: Notebook) { change(it => it.take_in(backup)) }
+
+pub fn type_title(title: Str) { change_poem(step: "title", it => it.title = title) }
 
 pub fn add_line() {
   change_poem(it => it.add_line())
@@ -104,13 +130,11 @@ pub fn toggle_kept(wording: Str) {
   change_line(it => it.kept = if it.kept == wording { none } else { Text(wording) })
 }
 
-pub fn correct(spelling: Str, sounds: Sounds) {
-  change(notebook => notebook.lexicon.correct(spelling, sounds))
-}
+pub fn correct(spelling: Str, sounds: Sounds) { change(it => it.lexicon.correct(spelling, sounds)) }
 
-pub fn confirm(spellings: List<Text>) { change(notebook => notebook.lexicon.confirm(spellings)) }
+pub fn confirm(spellings: List<Text>) { change(it => it.lexicon.confirm(spellings)) }
 
-pub fn forget(spelling: Str) { change(notebook => notebook.lexicon.forget(spelling)) }
+pub fn forget(spelling: Str) { change(it => it.lexicon.forget(spelling)) }
 
 pub fn go_back() {
   var now = snapshot()
@@ -124,7 +148,7 @@ pub fn go_forward() {
 
 fn restore(snapshot: Snapshot) {
   @store.set(snapshot.notebook)
-  @place = snapshot.place
+  go_to(snapshot.place)
   end_step()
 }
 

@@ -22,3 +22,10 @@ html, body { background: var(--paper); color: var(--ink) }
 }
 
 .masthead-buttons { display: flex; align-items: center; gap: .15rem; margin-inline-start: auto }
+
+.poem-picker { display: flex; flex: 1 1 16rem; align-items: center; gap: .4rem; min-width: 0 }
+.poem-picker > button { flex: none; gap: .2rem }
+.title { flex: 1; width: 100%; min-width: 0; border-color: transparent; background: none; box-shadow: none; font: italic 1.1rem var(--font-verse); text-overflow: ellipsis }
+.title:hover { border-color: var(--rule) }
+.source { min-height: 8rem }
+dialog [role=status]:empty { display: none }

@@ -60,3 +60,15 @@ pub fn Lexicon.forget(edit self, spelling: Str) {
 
   @corrections.swap_remove(spelling)
 }
+
+// Where both have a word, the correction that's already here stays.
+pub fn Lexicon.take_in(edit self, other: Lexicon) {
+  claim every spelling, hers in old @corrections { @corrections.get(spelling) == hers }
+  claim every spelling, theirs in other.corrections {
+    (old @corrections).has(spelling) or @corrections.get(spelling) == theirs
+  }
+
+  for spelling, theirs in other.corrections {
+    if not @corrections.has(spelling) { @corrections[spelling] = theirs }
+  }
+}

@@ -1,7 +1,9 @@
 // All that's saved: the poems, and the corrections that they share.
 import json { Json }
+import unicode
 import ./lexicon { Lexicon }
 import ./rhythm { Rhythm }
+import ./tracing { Preset, trace_rhythm }
 
 // `draft` is the English as it's typed, and `kept` is the wording that she has settled on.
 pub data Line {
@@ -20,6 +22,7 @@ pub Notebook is Json
 // Where she's working. Another tab may have removed the poem or the line, and then the first stands
 // in for it.
 pub data Place { poem: Int = 0, line: Int = 0 }
+pub Place is Json
 
 pub fn Notebook.poem_or_first(self, id: Int) -> Poem {
   @poems.first_where(poem => poem.id == id) else @poems[0]
@@ -52,4 +55,51 @@ pub fn Poem.add_line(edit self) {
 pub fn Poem.remove_line(edit self, id: Int) {
   at = @lines.find_where(line => line.id == id) else return
   if @lines.size > 1 { @lines.remove(at) }
+}
+
+// Each row of the original becomes a line, with its phrases traced where they can be.
+pub fn Notebook.add_poem(edit self, title: Str, original: Str) {
+  var rows = original.lines().map(unicode.trim).filter(row => not row.is_empty())
+  if rows.is_empty() { rows.push("") }
+  lines = List.filled_by(rows.size, at => Line {
+    id: at + 1,
+    original: rows[at],
+    rhythm: trace_rhythm(rows[at]) else Rhythm(Preset.short_half.pattern),
+  })
+
+  @poems.push(Poem { id: @new_poem_id(), title: unicode.trim(title), lines })
+}
+
+fn Notebook.new_poem_id(self) -> Int { (@poems.map(poem => poem.id).max() else 0) + 1 }
+
+// A blank poem takes the place of the last one. The corrections stay, whatever poems go.
+pub fn Notebook.remove_poem(edit self, id: Int) {
+  at = @poems.find_where(poem => poem.id == id) else return
+  if @poems.size == 1 { @add_poem("", "") }
+  @poems.remove(at)
+}
+
+pub fn Poem.name(self) -> Str {
+  if @title.is_blank() { "Untitled" } else { @title }
+}
+
+// Brings in the poems and the corrections of a backup that aren't here, and replaces nothing.
+pub fn Notebook.take_in(edit self, backup: Notebook) {
+  claim every spelling, hers in old @lexicon.corrections {
+    @lexicon.corrections.get(spelling) == hers
+  }
+
+  for poem in backup.poems {
+    // A file can be edited by hand, so its ids aren't trusted.
+    var lines = poem.lines
+    for at in 0..lines.size { lines[at].id = at + 1 }
+    if @poems.any(here => here.title == poem.title and are_alike(here.lines, lines)) { continue }
+    @poems.push(Poem { id: @new_poem_id(), title: poem.title, lines })
+  }
+
+  @lexicon.take_in(backup.lexicon)
+}
+
+fn are_alike(some_lines: [Line], others: [Line]) -> Bool {
+  some_lines.map(line => Line { ..line, id: 0 }) == others.map(line => Line { ..line, id: 0 })
 }

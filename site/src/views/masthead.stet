@@ -2,10 +2,12 @@
 import icons
 import ../desk
 import ./buttons { IconButton }
+import ./poems { PoemPicker }
 
 pub view Masthead() {
   <header class="masthead">
     <h1><span class="logo" aria-hidden="true"><i></i><i></i><i></i></span>"Verse Rhythm Grid"</h1>
+    <PoemPicker/>
     <div class="masthead-buttons">
       <IconButton
         label="Undo"

@@ -1,0 +1,86 @@
+// The open poem's title, and the menu that opens, begins, deletes and backs up poems.
+import icons { Icon }
+import widgets/dialog
+import widgets/menus { Menu, MenuItem, RadioItem }
+import ../desk
+import ./backup { BackupDialog }
+
+type Sheet = new_poem | backup
+
+pub view PoemPicker() {
+  var sheet: Sheet? = none
+
+  <div class="poem-picker">
+    <Menu aria-label="Poems">
+      view label() { "Poems" <Icon name={icons.chevron_down}/> }
+      for poem in desk.notebook.poems key poem.id {
+        <RadioItem checked={poem.id == desk.poem.id} on.click={desk.open_poem(poem.id)}>
+          {poem.name()}
+        </RadioItem>
+      }
+      <hr/>
+      <MenuItem on.click={@sheet = :new_poem}>"New poem…"</MenuItem>
+      <MenuItem on.click={@sheet = :backup}>"Back up or restore…"</MenuItem>
+      <MenuItem class="danger" on.click={delete_poem()}>"Delete this poem"</MenuItem>
+    </Menu>
+    <input
+      key={desk.poem.id}
+      class="title"
+      aria-label="Title"
+      placeholder="Untitled"
+      value={desk.poem.title}
+      on.input={desk.type_title(value)}
+      on.blur={desk.end_step()}
+    />
+  </div>
+  match @sheet {
+    some(:new_poem) => <NewPoemDialog on.close={@sheet = none}/>
+    some(:backup) => <BackupDialog on.close={@sheet = none}/>
+    none => {}
+  }
+}
+
+// Undo lasts only until the page is closed, and a whole poem is a lot to lose.
+action delete_poem() {
+  skip if running
+
+  (id, name) = (desk.poem.id, Text(desk.poem.name()))
+  detail = "Its rhythms and wordings go with it. Your corrections to words stay."
+  if await dialog.confirm(
+    "Delete “{name}”?",
+    detail: detail,
+    accept: "Delete",
+    is_destructive: true,
+  ) {
+    desk.remove_poem(id)
+  }
+}
+
+view NewPoemDialog(on.close) {
+  var title = ""
+  var original = ""
+
+  fn begin() {
+    desk.add_poem(@title, @original)
+    on.close()
+  }
+
+  <dialog.AlertDialog aria-label="New poem" on.close={on.close()}>
+    <form on.submit={begin()}>
+      <h2>"New poem"</h2>
+      <label>"Its title" <input value={edit @title}/></label>
+      <label>
+        "The original, if you have it"
+        <textarea class="source" lang="ko" value={edit @original}></textarea>
+      </label>
+      <p class="hint">
+        "Each row becomes a line, with a cell for each Korean syllable. Put a slash where a pause "
+        "belongs, or each space will get one."
+      </p>
+      <footer>
+        <button type="button" on.click={on.close()}>"Cancel"</button>
+        <button class="primary">"Begin"</button>
+      </footer>
+    </form>
+  </dialog.AlertDialog>
+}

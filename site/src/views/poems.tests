@@ -1,0 +1,96 @@
+import test_tabs { BrowserTab, css, open_tab }
+import ../pages { line, pattern_in }
+
+with test_tabs
+
+fn choose(tab: BrowserTab, item: Str) {
+  tab.click("Poems")
+  tab.click(item)
+}
+
+fn titles(tab: BrowserTab) -> List<Text> {
+  tab.click("Poems")
+  found = tab.texts(css("[role=menuitemradio]"))
+  tab.press("escape")
+  found
+}
+
+fn begin_azaleas(tab: BrowserTab) {
+  choose(tab, "New poem…")
+  tab.type("Its title", "Azaleas")
+  tab.type("The original, if you have it", "나 보기가 / 역겨워\n\n가실 때에는")
+  tab.click("Begin")
+}
+
+fn restore(tab: BrowserTab, contents: [u8]) {
+  tab.add_file("backup.json", "application/json", contents)
+  tab.type(css("input[type=file]"), "backup.json")
+}
+
+test "a new poem is traced from its original, and is still open after a reload" {
+  tab = open_tab("/")
+  begin_azaleas(tab)
+  tab.reload()
+  expect tab.value("Title") == "Azaleas" and tab.count(css(".line")) == 2
+  expect (pattern_in(tab, line(1)), pattern_in(tab, line(2))) == ("eeee|eee", "ee|eee")
+  tab.type("Your English", "When you go")
+  choose(tab, "Green Stream, by Hwang Jini")
+  expect tab.value("Your English").starts_with("[Emerald")
+  tab.click("Undo")
+  expect tab.value("Title") == "Azaleas" and tab.value("Your English") == ""
+}
+
+test "a poem can be begun with nothing filled in, and named later" {
+  tab = open_tab("/")
+  choose(tab, "New poem…")
+  tab.click("Begin")
+  expect pattern_in(tab, line(1)) == "eee|eeee"
+  expect titles(tab) == ["Green Stream, by Hwang Jini", "Untitled"]
+  tab.type("Title", "Snow")
+  expect titles(tab)[1] == "Snow"
+}
+
+test "deleting the only poem leaves a blank one, and keeps the corrections" {
+  tab = open_tab("/")
+  tab.click("confirm all 12")
+  choose(tab, "Delete this poem")
+  tab.click("Cancel")
+  expect tab.count(css(".line")) == 6
+  choose(tab, "Delete this poem")
+  tab.click("Delete")
+  expect titles(tab) == ["Untitled"]
+  tab.type("Your English", "deep water")
+  expect tab.is_visible("All confirmed")
+}
+
+test "two tabs can work on different poems" {
+  (first, second) = (open_tab("/"), open_tab("/"))
+  begin_azaleas(second)
+  first.type("Your English", "stream")
+  second.type("Your English", "flowers")
+  expect (first.value("Your English"), second.value("Your English")) == ("stream", "flowers")
+}
+
+test "a backup adds what another browser lacks, once, and leaves its corrections alone" {
+  home = open_tab("/")
+  home.click("confirm all 12")
+  begin_azaleas(home)
+  choose(home, "Back up or restore…")
+  home.click("Download a backup")
+  backup = home.downloads()[0].body
+
+  away = open_tab("/", browser: "laptop")
+  away.click("Correct “emerald”")
+  away.click("Join er and ald")
+  away.click("Save")
+  choose(away, "Back up or restore…")
+  restore(away, backup)
+  expect away.is_visible("Added 1 poem and 11 words.")
+  restore(away, backup)
+  expect away.is_visible("Added 0 poems and 0 words.")
+  restore(away, backup[..100])
+  expect away.is_visible("That file isn't a backup from this page, so nothing has changed.")
+  away.click("Close")
+  expect titles(away) == ["Green Stream, by Hwang Jini", "Azaleas"]
+  expect away.texts(css(".word"))[0] == "em·erald"
+}
