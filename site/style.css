@@ -4,6 +4,7 @@
 @import "./styles/grid.css";
 @import "./styles/workbench.css";
 @import "./styles/words.css";
+@import "./styles/reading.css";
 
 @palette { color: #2f4a7c; gray: warm }
 

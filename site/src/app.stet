@@ -1,28 +1,39 @@
 // Verse Rhythm Grid: paint a poem's rhythm, and sift a translation's wordings by it.
 import widgets/dialog
 import widgets/shortcuts
+import widgets/tabs
+import widgets/toasts
 import widgets/tooltips
 import ./commands { commands, obey }
 import ./correcting
 import ./desk
+import ./views/glossary { Glossary }
 import ./views/grid { Grid }
-import ./views/masthead { Masthead }
+import ./views/masthead { Masthead, Screen }
+import ./views/reading { Reading }
 import ./views/word_editor { WordEditor }
 import ./views/workbench { Workbench }
 
 view Page() {
   var listener = shortcuts.Listener()
+  var screen = Screen.grid
 
   <div class="app" on.keydown={if @listener.press(event, commands) is some(order) { obey(order) }}>
-    <Masthead/>
-    <main class="desk">
-      <Grid/>
-      <Workbench line={desk.line}/>
+    <Masthead screen={edit @screen}/>
+    <main>
+      <tabs.Panel id="screens">
+        match @screen {
+          :grid => <div class="desk"><Grid/><Workbench line={desk.line}/></div>
+          :reading => <Reading on.revise={@screen = :grid}/>
+          :glossary => <Glossary/>
+        }
+      </tabs.Panel>
     </main>
     if correcting.spelling is some(spelling) {
       <WordEditor key={spelling} word={desk.lexicon.look_up(spelling)}/>
     }
     <dialog.ConfirmDialog/>
+    <toasts.ToastList/>
     <tooltips.Tooltips/>
   </div>
 }

@@ -29,3 +29,6 @@ html, body { background: var(--paper); color: var(--ink) }
 .title:hover { border-color: var(--rule) }
 .source { min-height: 8rem }
 dialog [role=status]:empty { display: none }
+
+[role=tabpanel] { margin: 0; padding: 0; outline: 0 }
+.screens { flex: none; margin: 0 }

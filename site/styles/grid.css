@@ -6,7 +6,7 @@
 .lines > li > :not(button) { flex: 1; min-width: 0 }
 
 /* This is the handle that a line is dragged by. */
-.lines > li > button { width: 1.5rem; min-width: 0; opacity: .45 }
+.lines > li > button { width: 1.5rem; min-width: 0; padding: 0; opacity: .45 }
 .lines > li:hover > button, .lines > li > button:focus-visible { opacity: 1 }
 
 .line-head { display: flex; flex-wrap: wrap; align-items: center; gap: 0 .4rem; margin-bottom: .25rem }

@@ -4,8 +4,9 @@
 .word:hover { background: var(--rule) }
 .word.confirmed { background: var(--good-wash) }
 .word svg { width: .8rem; color: var(--good) }
-.word [data-stress=strong] { font-weight: 700 }
-.word [data-stress=either], .syllable[data-stress=either] { font-style: italic }
+.sounded-out { font-family: var(--font-verse); font-size: 1rem }
+.sounded-out [data-stress=strong] { font-weight: 700 }
+.sounded-out [data-stress=either], .syllable[data-stress=either] { font-style: italic }
 .aside .link { font-size: inherit }
 
 dialog { background: var(--sheet) }

@@ -3,6 +3,7 @@ import icons { Icon }
 import ../correcting
 import ../desk
 import ../rules/lexicon { Word }
+import ../rules/sounds { Sound }
 
 pub view LineWords(spellings: [Text]) {
   live words = spellings.map(spelling => desk.lexicon.look_up(spelling))
@@ -29,7 +30,7 @@ pub view LineWords(spellings: [Text]) {
   </div>
 }
 
-pub view WordButton(word: Word) {
+view WordButton(word: Word) {
   <button
     class="plain word"
     class.confirmed={not word.is_guess}
@@ -37,12 +38,16 @@ pub view WordButton(word: Word) {
     aria-description={if word.is_guess { "A guess" } else { "Confirmed" }}
     on.click={correcting.open(word.spelling)}
   >
-    <span class.guess={word.is_guess}>
-      for at, sound in word.sounds key at {
-        if at > 0 { "·" }
-        <span data-stress={sound.stress}>{sound.text}</span>
-      }
-    </span>
+    <SoundedOut class={if word.is_guess { "guess" } else { "" }} sounds={word.sounds}/>
     if not word.is_guess { <Icon name={icons.check}/> }
   </button>
+}
+
+pub view SoundedOut(sounds: [Sound], ...span) {
+  <span class="sounded-out" ...>
+    for at, sound in sounds key at {
+      if at > 0 { "·" }
+      <span data-stress={sound.stress}>{sound.text}</span>
+    }
+  </span>
 }

@@ -1,13 +1,30 @@
 // The bar across the top of the page.
 import icons
+import widgets/tabs
 import ../desk
 import ./buttons { IconButton }
 import ./poems { PoemPicker }
 
-pub view Masthead() {
+pub table Screen | label: Str {
+  grid           | "Grid"
+  reading        | "Translation"
+  glossary       | "Your words"
+}
+
+pub view Masthead(edit screen: Screen) {
   <header class="masthead">
     <h1><span class="logo" aria-hidden="true"><i></i><i></i><i></i></span>"Verse Rhythm Grid"</h1>
     <PoemPicker/>
+    <tabs.Tabs
+      id="screens"
+      class="screens"
+      aria-label="Screens"
+      items={Screen.all}
+      selected={@screen}
+      on.select={@screen = value}
+    >
+      view label(tab) { {tab.label} }
+    </tabs.Tabs>
     <div class="masthead-buttons">
       <IconButton
         label="Undo"

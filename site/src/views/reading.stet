@@ -1,0 +1,92 @@
+// The translation as it stands, facing the original.
+import browser
+import icons { Icon }
+import widgets/toasts
+import ../desk
+import ../rules/notebook { Line }
+import ../rules/ranking { Candidate }
+import ../rules/rhythm { Rhythm }
+import ../rules/sifting { sift_line }
+import ./cells { Phrases, VerdictBadge }
+
+data Verse { line: Line, standing: Candidate? }
+
+pub view Reading(on.revise) {
+  live verses = desk.poem.lines.map(line => Verse {
+    line,
+    standing: sift_line(line.draft, line.kept, line.rhythm, desk.lexicon).standing(),
+  })
+
+  live english = @verses.map(verse => verse.standing?.wording.text else "").join("\n")
+
+  fn revise(line_id: Int) {
+    desk.select_line(line_id)
+    on.revise()
+  }
+
+  <article class="reading">
+    <h2>{desk.poem.name()}</h2>
+    <ol class="verses" class.facing={@verses.any(verse => not verse.line.original.is_empty())}>
+      for verse in @verses key verse.line.id {
+        <VerseRow verse={verse} on.revise={revise(verse.line.id)}/>
+      }
+    </ol>
+    <footer>
+      <p class="hint">{progress(@verses)}</p>
+      <button disabled={@english.is_blank()} on.click={copy_text(@english)}>
+        <Icon name={icons.copy_icon}/>"Copy the English"
+      </button>
+      <button disabled={@english.is_blank()} on.click={download(@english)}>
+        <Icon name={icons.download}/>"Download"
+      </button>
+    </footer>
+  </article>
+}
+
+view VerseRow(verse: Verse, on.revise) {
+  <li>
+    <p class="facing-original" lang="ko">{verse.line.original}</p>
+    <div class="verse">
+      <button
+        class="plain english"
+        class.unsettled={verse.line.kept is none}
+        on.click={on.revise()}
+      >
+        {verse.standing?.wording.text else "Not translated yet"}
+      </button>
+      <div class="verse-notes">
+        <Beads rhythm={verse.line.rhythm}/>
+        if verse.standing is some(candidate) { <VerdictBadge fit={candidate.fit}/> }
+      </div>
+    </div>
+  </li>
+}
+
+view Beads(rhythm: Rhythm) {
+  <Phrases class="beads" rhythm={rhythm} aria-hidden="true">
+    view cell(at) {
+      <span class="swatch" data-beat={rhythm.cells.get(at)?.beat}></span>
+    }
+  </Phrases>
+}
+
+fn progress(verses: [Verse]) -> Text {
+  kept = verses.count(verse => verse.line.kept is not none)
+  if kept == verses.size { return "You've kept a wording for every line." }
+  "You've kept {kept} of {verses.size.with_noun("line", "lines")}. The gray ones show their closest wording."
+}
+
+action copy_text(text: Text) {
+  skip if running
+
+  if await Clipboard.write(text) {
+    toasts.show("Copied.", kind: :success)
+  } else {
+    toasts.show("This browser wouldn't copy it. Try Download.", kind: :error)
+  }
+}
+
+fn download(english: Str) {
+  name = desk.poem.name()
+  Files.download(File(["{name}\n\n{english}\n"], "{name}.txt"))
+}

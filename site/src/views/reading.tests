@@ -1,0 +1,36 @@
+import test_tabs { css, open_tab }
+
+with test_tabs
+
+const english = """
+  Emerald stream among the hills,
+  why so proudly rush away?
+
+  turning homeward is never easy.
+  Bright moonlight fills the empty hills;
+  why not linger here and rest?
+  """
+
+test "the translation has each line's kept wording, or else its closest" {
+  tab = open_tab("/")
+  tab.click("Keep “Emerald stream among the hills,”")
+  tab.click("Work on line 3")
+  tab.type("Your English", "")
+  tab.click("Translation")
+  expect tab.texts(css(".english")).join("\n") == english.replace("\n\n", "\nNot translated yet\n")
+  expect tab.texts(css(".verdict"))
+    == ["1 extra", "Perfect fit", "1 extra", "Perfect fit", "Perfect fit"]
+  expect tab.count(css(".english.unsettled")) == 5
+  expect tab.is_visible("You've kept 1 of 6 lines. The gray ones show their closest wording.")
+  tab.click("Copy the English")
+  expect tab.copied() == english
+  tab.click("Download")
+  expect tab.downloads()[0].text() == "Green Stream, by Hwang Jini\n\n{english}\n"
+}
+
+test "a click on a line goes back to work on it" {
+  tab = open_tab("/")
+  tab.click("Translation")
+  tab.click("turning homeward is never easy.")
+  expect tab.is_visible("Line 4")
+}
