@@ -14,10 +14,12 @@
   box-sizing: border-box; width: var(--cell); min-height: 2.9rem; padding: 1.15rem 0 0;
   border: 0; border-radius: 7px; background: var(--fill); color: var(--on-fill);
   font: 1rem/1.5 var(--font-verse); text-align: center; white-space: normal;
-  transition: background-color .15s, color .15s;
+  transition: background-color .15s, color .15s, translate .08s;
 }
 
 .cell:hover { outline: 2px solid var(--faint-ink); outline-offset: 1px }
+
+.cell.sounding { translate: 0 -5px; outline: 3px solid #d9a521; outline-offset: 1px }
 
 /* Each beat has a mark as well as a color. */
 .cell::before {
@@ -44,6 +46,9 @@
   margin-top: auto; border-radius: 0 0 5px 5px; background: var(--flaw); color: var(--sheet);
   font: 600 .62rem/1.05rem var(--font-sans); letter-spacing: -.02em; white-space: nowrap;
 }
+
+.play { color: var(--faint-ink) }
+.play svg { width: .9rem; fill: currentColor }
 
 .judgment { display: inline-flex; flex: none; align-items: center; gap: .5rem }
 .guesses { color: var(--faint-ink); font-size: .75rem; text-decoration: underline dotted 1.5px; text-underline-offset: 3px }

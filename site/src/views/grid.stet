@@ -2,13 +2,15 @@
 import icons { Icon }
 import extra/sortable { Sortable }
 import ../desk
+import ../drum
 import ../painting
 import ../rules/fit { Fit }
 import ../rules/notebook { Line }
 import ../rules/rhythm { max_cells }
+import ../rules/score { rhythm_score }
 import ../rules/sifting { sift_line }
 import ../rules/tiles { Tile, tile_at }
-import ./buttons { IconButton }
+import ./buttons { IconButton, PlayButton }
 import ./cells { Filling, Phrases, VerdictBadge, describe }
 import ./palette { Palette }
 
@@ -63,6 +65,11 @@ view LineRow(line: Line, number: Int) {
         </span>
       }
       if @standing is some(candidate) { <VerdictBadge fit={candidate.fit}/> }
+      <PlayButton
+        label="Hear the rhythm of line {number}"
+        name={drum_name(line)}
+        on.play={drum.toggle(drum_name(line), rhythm_score(line.rhythm))}
+      />
     </div>
     <Phrases rhythm={line.rhythm} role="group" aria-label="Cells of line {number}">
       view cell(at) {
@@ -89,6 +96,7 @@ view PaintedCell(line: Line, number: Int, at: Size, fit: Fit?) {
     class="plain cell"
     class.clash={tile?.has_clash() else false}
     class.gap={tile?.has_gap() else false}
+    class.sounding={drum.is_sounding(drum_name(line), at)}
     data-beat={cell.beat}
     tabindex={if at == 0 { 0 } else { -1 }}
     aria-label="Line {number}, cell {at + 1}"
@@ -101,6 +109,8 @@ view PaintedCell(line: Line, number: Int, at: Size, fit: Fit?) {
     if tile is some(filled) { <Filling tile={filled}/> }
   </button>
 }
+
+fn drum_name(line: Line) -> Text { "rhythm {desk.poem.id} {line.id}" }
 
 fn find_tile(fit: Fit?, at: Size) -> Tile? {
   if fit is some(found) and at < found.cells.size { tile_at(found, at) } else { none }

@@ -2,12 +2,15 @@
 import icons { Icon }
 import ../correcting
 import ../desk
+import ../drum
 import ../rules/draft { Slot }
 import ../rules/fit { Fit, clash_cost, extra_cost }
 import ../rules/notebook { Line }
 import ../rules/ranking { Candidate, sift }
+import ../rules/score { fit_score }
 import ../rules/sifting { Sifting }
 import ../rules/tiles { tile_at }
+import ./buttons { PlayButton }
 import ./cells { Filling, Phrases, VerdictBadge, describe }
 import ./choices { Choices }
 
@@ -67,6 +70,7 @@ view Candidates(line: Line, ranked: [Candidate], slots: [Slot]) {
 view CandidateRow(candidate: Candidate, line: Line) {
   text = candidate.wording.text
   is_kept = line.kept == text
+  drum_name = "wording {text}"
 
   <div class="candidate" class.kept={is_kept}>
     <div class="candidate-head">
@@ -75,9 +79,16 @@ view CandidateRow(candidate: Candidate, line: Line) {
     </div>
     <div class="candidate-body">
       <Phrases rhythm={line.rhythm}>
-        view cell(at) { <FittedCell fit={candidate.fit} at={at}/> }
+        view cell(at) {
+          <FittedCell fit={candidate.fit} at={at} is_sounding={drum.is_sounding(drum_name, at)}/>
+        }
       </Phrases>
       <div class="candidate-buttons">
+        <PlayButton
+          label="Hear “{text}”"
+          name={drum_name}
+          on.play={drum.toggle(drum_name, fit_score(candidate.fit))}
+        />
         <button
           class="small keep"
           aria-label="Keep “{text}”"
@@ -93,7 +104,7 @@ view CandidateRow(candidate: Candidate, line: Line) {
 }
 
 // A click opens the cell's word. The keyboard reaches each word in the list above instead.
-view FittedCell(fit: Fit, at: Size) {
+view FittedCell(fit: Fit, at: Size, is_sounding: Bool) {
   if at >= fit.cells.size { return }
 
   tile = tile_at(fit, at)
@@ -102,6 +113,7 @@ view FittedCell(fit: Fit, at: Size) {
     class="plain cell"
     class.clash={tile.has_clash()}
     class.gap={tile.has_gap()}
+    class.sounding={is_sounding}
     data-beat={tile.beat}
     tabindex="-1"
     aria-label="{tile.beat.label}: {describe(tile)}"
