@@ -5,6 +5,7 @@ import extra/undo
 import ./rules/example
 import ./rules/notebook { Line, Notebook, Place, Poem }
 import ./rules/rhythm { Rhythm }
+import ./rules/sifting { sift_line }
 import ./rules/sounds { Sounds }
 
 // Undo would erase another tab's work, so the history ends when that tab saves.
@@ -23,6 +24,7 @@ pub live notebook = @store.value
 pub live lexicon = @store.value.lexicon
 pub live poem = @store.value.poem_or_first(@place.poem)
 pub live line = @poem.line_or_first(@place.line)
+pub live sifting = sift_line(@line.draft, @line.kept, @line.rhythm, @lexicon)
 
 fn go_to(next: Place) {
   if next == @place { return }

@@ -36,11 +36,11 @@ pub fn read_draft(text: Str) -> Draft fails Problem {
     slots = read_slots(row, edit next_id)
     count += count_combinations(slots)
     if count > max_wordings { fail Problem.too_many }
+    if longest_wording(slots).char_count() > max_letters { fail Problem.too_long }
     choices.extend(slots.filter(slot => slot.alternatives.size > 1))
 
     // Different picks can come to the same words, which are listed once.
     for wording in combine(slots) {
-      if wording.text.char_count() > max_letters { fail Problem.too_long }
       if wording.words.is_empty() { continue }
       wordings.get_or_insert(wording.text, Wording { ..wording, picks: [] }).picks
         .extend(wording.picks)
@@ -96,6 +96,11 @@ fn count_combinations(slots: [Slot]) -> Int {
   }
 
   count
+}
+
+fn longest_wording(slots: [Slot]) -> Text {
+  longest = slots.filter_map(slot => slot.alternatives.max_by(it => it.text.char_count())?.text)
+  tidy(longest.join(""))
 }
 
 // The wordings come in the order that they were typed, with the last slot changing fastest.

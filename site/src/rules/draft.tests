@@ -39,6 +39,7 @@ test "a draft is taken up to its limits, and refused past them" {
   expect texts(ten.repeat(40)) fails Problem.too_many
   expect texts("é".repeat(160)).size == 1
   expect texts("é".repeat(161)) fails Problem.too_long
+  expect texts("[a / bb]" + "c".repeat(159)) fails Problem.too_long
 }
 
 type Key = open | close | slash | space | row | letter

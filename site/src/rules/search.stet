@@ -1,5 +1,5 @@
 // Finds the cheapest way to lay some syllables over a row of cells.
-import ./fit { Fit, cell_cost, cost_from, is_layout }
+import ./fit { Fit, cell_cost, cost_from, extra_cost, is_layout }
 import ./rhythm { Cell }
 import ./scan { Syllable }
 
@@ -70,16 +70,22 @@ fn best_move(cell: Cell, syllables: [Syllable], from: Int, later: [Move]) -> Mov
   claim is_best_move(cell, syllables, from, later, result)
 
   var best = move(cell, syllables, from, syllables.size, later)
-  for to in reverse from..syllables.size {
-    if not may_end(cell, syllables, to) { continue }
+  for to in from..syllables.size {
+    // Most runs are so long that their extra syllables alone rule them out.
+    least = (to - from - 1) * extra_cost + later[to].cost
+    if least > best.cost or not may_end(cell, syllables, to) { continue }
     next = move(cell, syllables, from, to, later)
-
-    // Of equal moves, the shortest that fills the cell wins, so flaws gather at a phrase's end.
-    is_neater = (next.awkwardness, to == from) <= (best.awkwardness, false)
-    if next.cost < best.cost or (next.cost == best.cost and is_neater) { best = next }
+    if next.cost < best.cost or (next.cost == best.cost and is_neater(next, best, from)) {
+      best = next
+    }
   }
 
   best
+}
+
+// Of equal moves, the shortest that fills the cell wins, so flaws gather at a phrase's end.
+fn is_neater(one: Move, other: Move, from: Int) -> Bool {
+  (one.awkwardness, one.to == from, one.to) < (other.awkwardness, other.to == from, other.to)
 }
 
 fn may_end(cell: Cell, syllables: [Syllable], to: Int) -> Bool {

@@ -44,8 +44,16 @@ fn number_of(line: Line) -> Int {
 }
 
 view LineRow(line: Line, number: Int) {
-  live standing = sift_line(line.draft, line.kept, line.rhythm, desk.lexicon).standing()
   live is_selected = desk.line.id == line.id
+
+  // The selected line has been sifted already, and that's the one that changes at each keystroke.
+  live sifting = if @is_selected {
+    desk.sifting
+  } else {
+    sift_line(line.draft, line.kept, line.rhythm, desk.lexicon)
+  }
+
+  live standing = @sifting.standing()
 
   <div class="line" class.selected={@is_selected} data-line={number}>
     <div class="line-head">

@@ -24,8 +24,7 @@ pub view Ranking(line: Line, sifting: Sifting) {
     </div>
   }
   if not sifting.ranked.is_empty() {
-    // What's held goes by place in the draft, so it's let go when that changes.
-    <Candidates key={line.draft} line={line} ranked={sifting.ranked} slots={sifting.choices}/>
+    <Candidates line={line} ranked={sifting.ranked} slots={sifting.choices}/>
   } else if sifting.problem is none {
     <p class="blank">
       "Type this line in English, and each way of wording it will be laid over your rhythm here."
@@ -38,6 +37,13 @@ view Candidates(line: Line, ranked: [Candidate], slots: [Slot]) {
   var held = List<Int>()
   live sifted = sift(ranked, @held)
   live perfect = @sifted.count(candidate => candidate.fit.is_perfect())
+
+  // What's held goes by its place in the draft, so it's let go when that changes.
+  task let_go {
+    restart on line.draft
+
+    @held = []
+  }
 
   <div class="part">
     <header>
@@ -52,7 +58,7 @@ view Candidates(line: Line, ranked: [Candidate], slots: [Slot]) {
       <Choices slots={slots} ranked={ranked} held={edit @held}/>
     }
     <ol class="candidates">
-      for candidate in @sifted[..min(@limit, @sifted.size)] key candidate.wording.text {
+      for place, candidate in @sifted[..min(@limit, @sifted.size)] key place {
         <li><CandidateRow candidate={candidate} line={line}/></li>
       }
     </ol>

@@ -3,16 +3,19 @@ import icons
 import ../desk
 import ../rules/draft { Problem }
 import ../rules/notebook { Line }
-import ../rules/sifting { sift_line }
 import ./buttons { IconButton }
 import ./line_menu { LineMenu, OriginalEditor }
 import ./line_words { LineWords }
 import ./ranking { Ranking }
 
 pub view Workbench(line: Line) {
+  live place = "{desk.poem.id} {line.id}"
+
   <section id="workbench" class="workbench" aria-label="Wordings">
     <Heading line={line}/>
-    <LineWork key={"{desk.poem.id} {line.id}"} line={line}/>
+    <DraftField key={@place} text={line.draft} problem={desk.sifting.problem}/>
+    <LineWords spellings={desk.sifting.words}/>
+    <Ranking key={@place} line={line} sifting={desk.sifting}/>
   </section>
 }
 
@@ -50,14 +53,6 @@ view Heading(line: Line) {
   if @is_editing {
     <OriginalEditor key={line.id} line={line} on.close={@is_editing = false}/>
   }
-}
-
-view LineWork(line: Line) {
-  live sifting = sift_line(line.draft, line.kept, line.rhythm, desk.lexicon)
-
-  <DraftField text={line.draft} problem={@sifting.problem}/>
-  <LineWords spellings={@sifting.words}/>
-  <Ranking line={line} sifting={@sifting}/>
 }
 
 view DraftField(text: Str, problem: Problem?) {
