@@ -5,6 +5,7 @@
 @import "./styles/workbench.css";
 @import "./styles/words.css";
 @import "./styles/reading.css";
+@import "./styles/help.css";
 
 @palette { color: #2f4a7c; gray: warm }
 

@@ -1,4 +1,4 @@
-import test_tabs { css, open_tab }
+import test_tabs { becomes_true, css, open_tab, role }
 import ./pages { cells_in, line, pattern_in }
 
 with test_tabs
@@ -29,3 +29,48 @@ const largest_draft = "[Emerald / Jade-green / Clear blue / Silver / Cold] "
   + "[water / stream / river / brook / torrent] [among / deep in / down from / high in] "
   + "the [mountains / hills / valleys / peaks], "
   + "[do not boast / never brag / why be proud / say no more / sing no more] of running"
+
+test "the welcome stays away once it's hidden, and the help is still there" {
+  tab = open_tab("/")
+  tab.click("Hide this")
+  tab.reload()
+  expect not tab.is_visible("Hide this")
+  tab.click("How it works")
+  expect tab.is_visible("A pause has to come between two words.")
+}
+
+test "J and K go from line to line" {
+  tab = open_tab("/")
+  for key in ["k", "j", "j", "j", "k"] { tab.press(key) }
+  expect tab.is_visible("Line 3")
+}
+
+test "saved work that can't be read is reported" {
+  tab = open_tab("/")
+  expect tab.count(role(:alert)) == 0
+  tab.store(:unsent, "notebook", `{"poems":[]}`)
+  tab.reload()
+  expect tab.has_text(role(:alert), "couldn't be read") and tab.count(css(".line")) == 6
+}
+
+test "every screen fits a phone, even with a long line" {
+  tab = open_tab("/")
+  tab.resize(360, 740)
+  tab.click("More for this line")
+  tab.click("Start from a rhythm")
+  tab.click("Iambic pentameter")
+  tab.type("Your English", "[Incomprehensibilities / streams]")
+  tab.click("confirm all 2")
+  for screen in ["Translation", "Your words", "Grid"] {
+    tab.click(screen)
+    expect not tab.overflows_horizontally(css("html"))
+  }
+
+  tab.click("Work on line 2")
+  expect becomes_true(2s, () => 0.0 <= tab.bounding_box("Your English").y < 700.0)
+}
+
+test "nothing that's clicked or typed at random breaks the page" {
+  set_time_limit(3m)
+  open_tab("/").run_random_steps(150)
+}

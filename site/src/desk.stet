@@ -20,6 +20,7 @@ live store = storage.slot(
 live last_place = storage.slot("place", Place {}, shows_notice: false)
 var place = @last_place.value
 
+pub live is_unreadable = @store.is_unreadable
 pub live notebook = @store.value
 pub live lexicon = @store.value.lexicon
 pub live poem = @store.value.poem_or_first(@place.poem)

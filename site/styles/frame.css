@@ -11,7 +11,7 @@ html, body { background: var(--paper); color: var(--ink) }
 .logo i:nth-child(2) { height: 11px; background: #8fb5a2 }
 .logo i:nth-child(3) { height: 16px; margin-left: 4px; background: #d9b24f }
 
-.desk { display: grid; grid-template-columns: repeat(2, minmax(0, 1fr)); align-items: start; gap: 1.5rem }
+.desk { display: grid; grid-template-columns: repeat(2, minmax(0, 1fr)); align-items: start; gap: .4rem 1.5rem }
 
 @media (max-width: 64rem) {
   .desk { grid-template-columns: minmax(0, 1fr) }
@@ -32,3 +32,9 @@ dialog [role=status]:empty { display: none }
 
 [role=tabpanel] { margin: 0; padding: 0; outline: 0 }
 .screens { flex: none; margin: 0 }
+
+@media (max-width: 44rem) {
+  .masthead { gap: .3rem .5rem; padding-block: .5rem }
+  .masthead h1 { font-size: 1.15rem }
+  .poem-picker, .screens { flex-basis: 100%; order: 1 }
+}

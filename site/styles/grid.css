@@ -6,11 +6,11 @@
 .lines > li > :not(button) { flex: 1; min-width: 0 }
 
 /* This is the handle that a line is dragged by. */
-.lines > li > button { width: 1.5rem; min-width: 0; padding: 0; opacity: .45 }
+.lines > li > button { width: 1.5rem; min-width: 0; padding-inline: 6px; opacity: .45 }
 .lines > li:hover > button, .lines > li > button:focus-visible { opacity: 1 }
 
 .line-head { display: flex; flex-wrap: wrap; align-items: center; gap: 0 .4rem; margin-bottom: .25rem }
-.line-name { display: flex; flex: 1 1 10rem; align-items: center; justify-content: start; gap: .6rem; min-width: 0; min-height: 2rem; text-align: start }
+.line-name { display: flex; flex: 1 1 8rem; align-items: center; justify-content: start; gap: .6rem; min-width: 0; min-height: 2rem; text-align: start }
 .line-number {
   display: grid; flex: none; place-items: center; width: 1.45rem; height: 1.45rem; border: 1px solid var(--rule); border-radius: 50%;
   color: var(--faint-ink); font-size: .78rem; font-weight: 600;
@@ -21,7 +21,7 @@
 .balance { flex: none; color: var(--faint-ink) }
 
 .line .cell { user-select: none }
-.add-cell { margin: .35rem 0 0 .2rem; color: var(--faint-ink) }
+.add-cell { margin-inline-end: -.4rem; color: var(--faint-ink) }
 
 /* The tools stay in reach above a long poem. */
 .tools { position: sticky; top: 0; z-index: 2; padding: .4rem 0 .35rem; background: var(--paper) }
@@ -37,6 +37,7 @@
   .tool-row { flex-wrap: nowrap; gap: .15rem }
   .tool { flex-direction: column; gap: .1rem; min-width: 0; height: auto; padding: .35rem 0; font-size: .68rem }
   .lines > li { padding-inline: 0 .3rem }
+  .line-head > :is(.judgment, .badge) { flex-basis: 100%; order: 1; margin-bottom: .15rem }
 }
 
 .add-line { margin-top: .4rem }

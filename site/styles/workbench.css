@@ -36,12 +36,11 @@
 
 .candidates { margin: 0; padding: 0; list-style: none }
 .candidates > li { margin: 0; border-top: 1px solid var(--rule) }
-.candidate { margin-inline: -.6rem; padding: .5rem .6rem .7rem; border-radius: 10px }
+.candidate { margin-inline: -.6rem; padding: .35rem .6rem .7rem; border-radius: 10px }
 .candidate.kept { background: var(--paper) }
-.candidate-head { display: flex; flex-wrap: wrap; align-items: baseline; justify-content: space-between; gap: 0 .75rem; margin-bottom: .35rem }
-.wording { min-width: 0; margin: 0; font: 1.05rem/1.4 var(--font-verse); overflow-wrap: anywhere }
-.candidate-body { display: flex; flex-wrap: wrap; align-items: start; gap: .4rem }
-.candidate-buttons { display: flex; align-items: center; gap: .15rem; margin: .45rem 0 0 auto }
+.candidate-head { display: flex; flex-wrap: wrap; align-items: center; gap: 0 .3rem; margin-bottom: .3rem }
+.wording { flex: 1 1 14rem; min-width: 0; margin: 0; font: 1.05rem/1.4 var(--font-verse); overflow-wrap: anywhere }
+.candidate-buttons { display: flex; align-items: center; gap: .15rem; margin-inline-start: auto }
 
 .keep[aria-pressed=true] { border-color: var(--strong); background: var(--strong); color: var(--on-strong) }
 .keep[aria-pressed=true] svg, .kept-mark svg { fill: currentColor }

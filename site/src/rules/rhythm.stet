@@ -8,7 +8,7 @@ pub const max_cells = 32
 pub table Beat | label: Str | letter: Char | meaning: Str {
   strong       | "Strong"   | 'S'          | "A strong cell needs a stressed syllable"
   weak         | "Weak"     | 'w'          | "A weak cell needs an unstressed syllable"
-  either       | "Either"   | 'e'          | "This cell needs a syllable, stressed or not"
+  either       | "Either"   | 'e'          | "An either cell needs a syllable, stressed or not"
   optional     | "Optional" | 'o'          | "An optional cell takes any one syllable, or none"
 }
 

@@ -6,7 +6,7 @@ import ../rules/scan { Syllable }
 import ../rules/tiles { Tile, count_guesses, verdict }
 
 // A row wraps at its pauses first, so a phrase stays together where there's room.
-pub view Phrases(rhythm: Rhythm, cell: view(Size), children: view(), ...div) {
+pub view Phrases(rhythm: Rhythm, cell: view(Size), ...div) {
   <div class="phrases" ...>
     for phrase in rhythm.phrases() {
       <div class="phrase">
@@ -16,7 +16,6 @@ pub view Phrases(rhythm: Rhythm, cell: view(Size), children: view(), ...div) {
         }
       </div>
     }
-    children()
   </div>
 }
 

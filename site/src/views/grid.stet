@@ -34,6 +34,12 @@ pub view Grid() {
   </section>
 }
 
+// On a narrow screen the workbench is below the poem, and out of sight.
+fn work_on(line: Line) {
+  desk.select_line(line.id)
+  if Window.matches_media("(max-width: 64rem)") { Window.scroll_to("workbench") }
+}
+
 fn add_line() {
   desk.add_line()
   Window.focus("draft")
@@ -53,44 +59,52 @@ view LineRow(line: Line, number: Int) {
     sift_line(line.draft, line.kept, line.rhythm, desk.lexicon)
   }
 
-  live standing = @sifting.standing()
+  live fit = @sifting.standing()?.fit
 
   <div class="line" class.selected={@is_selected} data-line={number}>
-    <div class="line-head">
-      <button
-        class="plain line-name"
-        aria-label="Work on line {number}"
-        aria-pressed={@is_selected}
-        on.click={desk.select_line(line.id)}
-      >
-        <span class="line-number">{number}</span>
-        <span class="original" lang="ko">{line.original}</span>
-        <small class="balance">{line.rhythm.balance()}</small>
-      </button>
-      if line.kept is not none {
-        <span class="kept-mark" role="img" aria-label="Kept" data-tip="You've kept this wording">
-          <Icon name={icons.bookmark}/>
-        </span>
-      }
-      if @standing is some(candidate) { <VerdictBadge fit={candidate.fit}/> }
-      <PlayButton
-        label="Hear the rhythm of line {number}"
-        name={drum_name(line)}
-        on.play={drum.toggle(drum_name(line), rhythm_score(line.rhythm))}
-      />
-    </div>
+    <LineHead line={line} number={number} fit={@fit} has_problem={@sifting.problem is not none}/>
     <Phrases rhythm={line.rhythm} role="group" aria-label="Cells of line {number}">
       view cell(at) {
-        <PaintedCell line={line} number={number} at={at} fit={@standing?.fit}/>
+        <PaintedCell line={line} number={number} at={at} fit={@fit}/>
       }
-      <IconButton
-        class="add-cell"
-        label="Add a cell to line {number}"
-        icon={icons.plus}
-        disabled={line.rhythm.cells.size == max_cells}
-        on.click={painting.use_tool(:insert, line.id, line.rhythm.cells.size - 1)}
-      />
     </Phrases>
+  </div>
+}
+
+view LineHead(line: Line, number: Int, fit: Fit?, has_problem: Bool) {
+  <div class="line-head">
+    <button
+      class="plain line-name"
+      aria-label="Work on line {number}"
+      aria-pressed={desk.line.id == line.id}
+      on.click={work_on(line)}
+    >
+      <span class="line-number">{number}</span>
+      <span class="original" lang="ko">{line.original}</span>
+      <small class="balance">{line.rhythm.balance()}</small>
+    </button>
+    if line.kept is not none {
+      <span class="kept-mark" role="img" aria-label="Kept" data-tip="You've kept this wording">
+        <Icon name={icons.bookmark}/>
+      </span>
+    }
+    if fit is some(found) {
+      <VerdictBadge fit={found}/>
+    } else if has_problem {
+      <span class="badge warning">"Check the English"</span>
+    }
+    <IconButton
+      class="add-cell"
+      label="Add a cell to line {number}"
+      icon={icons.plus}
+      disabled={line.rhythm.cells.size == max_cells}
+      on.click={painting.use_tool(:insert, line.id, line.rhythm.cells.size - 1)}
+    />
+    <PlayButton
+      label="Hear the rhythm of line {number}"
+      name={drum_name(line)}
+      on.play={drum.toggle(drum_name(line), rhythm_score(line.rhythm))}
+    />
   </div>
 }
 

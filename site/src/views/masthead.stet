@@ -3,6 +3,7 @@ import icons
 import widgets/tabs
 import ../desk
 import ./buttons { IconButton }
+import ./help { Help }
 import ./poems { PoemPicker }
 
 pub table Screen | label: Str {
@@ -12,6 +13,8 @@ pub table Screen | label: Str {
 }
 
 pub view Masthead(edit screen: Screen) {
+  var shows_help = false
+
   <header class="masthead">
     <h1><span class="logo" aria-hidden="true"><i></i><i></i><i></i></span>"Verse Rhythm Grid"</h1>
     <PoemPicker/>
@@ -38,6 +41,12 @@ pub view Masthead(edit screen: Screen) {
         disabled={not desk.can_redo}
         on.click={desk.go_forward()}
       />
+      <IconButton
+        label="How it works"
+        icon={icons.circle_question_mark}
+        on.click={@shows_help = true}
+      />
     </div>
   </header>
+  if @shows_help { <Help on.close={@shows_help = false}/> }
 }

@@ -82,13 +82,6 @@ view CandidateRow(candidate: Candidate, line: Line) {
     <div class="candidate-head">
       <p class="wording">{text}</p>
       <VerdictBadge fit={candidate.fit}/>
-    </div>
-    <div class="candidate-body">
-      <Phrases rhythm={line.rhythm}>
-        view cell(at) {
-          <FittedCell fit={candidate.fit} at={at} is_sounding={drum.is_sounding(drum_name, at)}/>
-        }
-      </Phrases>
       <div class="candidate-buttons">
         <PlayButton
           label="Hear “{text}”"
@@ -106,6 +99,11 @@ view CandidateRow(candidate: Candidate, line: Line) {
         </button>
       </div>
     </div>
+    <Phrases rhythm={line.rhythm}>
+      view cell(at) {
+        <FittedCell fit={candidate.fit} at={at} is_sounding={drum.is_sounding(drum_name, at)}/>
+      }
+    </Phrases>
   </div>
 }
 

@@ -42,6 +42,7 @@ test "a draft that can't be read gets advice, and no verdict" {
   tab = open_with_draft("moon / sun")
   expect tab.is_visible("Put alternatives in brackets, as in [moon / moonlight].")
   expect wordings(tab).is_empty() and tab.count(css("{line(1)} .verdict")) == 0
+  expect tab.has_text(css(line(1)), "Check the English")
 }
 
 test "an empty line is never a perfect fit, even where every cell is optional" {
