@@ -12,6 +12,7 @@ import ../rules/sifting { sift_line }
 import ../rules/tiles { Tile, tile_at }
 import ./buttons { IconButton, PlayButton }
 import ./cells { Filling, Phrases, VerdictBadge, describe }
+import ./original { Original }
 import ./palette { Palette }
 
 pub view Grid() {
@@ -80,7 +81,7 @@ view LineHead(line: Line, number: Int, fit: Fit?, has_problem: Bool) {
       on.click={work_on(line)}
     >
       <span class="line-number">{number}</span>
-      <span class="original" lang="ko">{line.original}</span>
+      <Original class="original" text={line.original}/>
       <small class="balance">{line.rhythm.balance()}</small>
     </button>
     if line.kept is not none {

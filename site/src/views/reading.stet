@@ -8,6 +8,7 @@ import ../rules/ranking { Candidate }
 import ../rules/rhythm { Rhythm }
 import ../rules/sifting { sift_line }
 import ./cells { Phrases, VerdictBadge }
+import ./original { Original }
 
 data Verse { line: Line, standing: Candidate? }
 
@@ -45,7 +46,7 @@ pub view Reading(on.revise) {
 
 view VerseRow(verse: Verse, on.revise) {
   <li>
-    <p class="facing-original" lang="ko">{verse.line.original}</p>
+    <p class="facing-original"><Original text={verse.line.original}/></p>
     <div class="verse">
       <button
         class="plain english"

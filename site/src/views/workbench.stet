@@ -6,6 +6,7 @@ import ../rules/notebook { Line }
 import ./buttons { IconButton }
 import ./line_menu { LineMenu, OriginalEditor }
 import ./line_words { LineWords }
+import ./original { Original }
 import ./ranking { Ranking }
 
 pub view Workbench(line: Line) {
@@ -31,7 +32,7 @@ view Heading(line: Line) {
       if line.original.is_empty() {
         "Add the original"
       } else {
-        <span lang="ko">{line.original}</span>
+        <Original text={line.original}/>
       }
     </button>
     <div class="head-buttons">
