@@ -49,7 +49,7 @@ data Snapshot { notebook: Notebook, place: Place }
 
 var history = undo.History<Snapshot>.new(max_steps: 200)
 
-// Changes that have the same name, such as the cells of one stroke, are undone together.
+// Changes that have the same name, such as the keystrokes in one field, are undone together.
 var open_step: Text? = none
 
 pub live can_undo = @history.can_undo()

@@ -11,36 +11,41 @@ pub fn use_tool(used: Tool, line_id: Int, at: Int) {
   desk.change_line(line => line.rhythm.apply(used, at))
 }
 
-// A stroke stays in the line where it began. `at` is the last cell that it reached.
-data Stroke { line_id: Int, beat: Beat, at: Int }
+// A stroke stays in the line where it began, and covers the cells `from..=to`. The line is refitted
+// only when it ends, since that can move the cells from under the pointer.
+data Stroke { line_id: Int, beat: Beat, from: Int, to: Int }
 
 var stroke: Stroke? = none
+
+// The paint that the stroke has put on a cell so far.
+pub fn wet_paint(line_id: Int, at: Int) -> Beat? {
+  wet = try @stroke
+  if wet.line_id == line_id and wet.from <= at <= wet.to { wet.beat } else { none }
+}
 
 // A finger that lands on a cell may be about to scroll, so it paints only with a tap.
 pub fn press(event: PointerEvent, line_id: Int, at: Int) {
   if event.touch or event.button != 0 { return }
   :brush(beat) = @tool else return
   desk.select_line(line_id)
-  desk.end_step()
-  @stroke = Stroke { line_id, beat, at }
-  reach(line_id, at)
+  @stroke = Stroke { line_id, beat, from: at, to: at }
 }
 
-// A quick pointer skips cells, so this paints all of those since the last.
+// A quick pointer skips cells, and those are painted too.
 pub fn reach(line_id: Int, at: Int) {
-  Stroke { beat, at: from, .. } = @stroke else return
-  if @stroke?.line_id != line_id or desk.line.id != line_id { return }
-  @stroke = Stroke { line_id, beat, at }
-  desk.change_line(step: "stroke", line => {
-    for passed in min(from, at)..=max(from, at) { line.rhythm.apply(:brush(beat), passed) }
-  })
+  if @stroke is some(wet) and wet.line_id == line_id {
+    @stroke = Stroke { ..wet, from: min(wet.from, at), to: max(wet.to, at) }
+  }
 }
 
 task end_stroke {
   run while @stroke is not none
 
   await Window.wait_for(["pointerup", "pointercancel", "blur"])
-  @stroke = none
+  wet = @stroke.take() else return
+  desk.select_line(wet.line_id)
+  if desk.line.id != wet.line_id { return }
+  desk.change_line(line => for at in wet.from..=wet.to { line.rhythm.apply(:brush(wet.beat), at) })
 }
 
 pub fn cell_id(line_id: Int, at: Int) -> HtmlName { "cell-{line_id}-{at}" }

@@ -42,6 +42,18 @@ test "a stroke stays in its line, and ends when it's let go anywhere" {
   expect pattern_in(tab, line(4)) == "SwSw|SwSw"
 }
 
+test "a stroke shows as it goes, and the line is refitted only when it's let go" {
+  tab = open_tab("/")
+  tab.click("Weak")
+  tab.hover(cell(3))
+  tab.pointer_down()
+  tab.hover(cell(5))
+  expect third_line(tab) == "Sww|wwwS"
+  expect tab.texts(css("{line(3)} .verdict")) == ["Perfect fit"]
+  tab.pointer_up()
+  expect tab.texts(css("{line(3)} .verdict")) == ["2 clashes"]
+}
+
 test "a finger paints with a tap, and not when it scrolls" {
   tab = open_blank_tab()
   tab.add_touch_screen()

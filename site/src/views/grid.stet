@@ -120,7 +120,7 @@ view PaintedCell(line: Line, number: Int, at: Size, fit: Fit?) {
     class.clash={tile?.has_clash() else false}
     class.gap={tile?.has_gap() else false}
     class.sounding={drum.is_sounding(drum_name(line), at)}
-    data-beat={cell.beat}
+    data-beat={painting.wet_paint(line.id, at) else cell.beat}
     tabindex={if at == 0 { 0 } else { -1 }}
     aria-label="Line {number}, cell {at + 1}"
     aria-description="{cell.beat.label}. {tile.map(describe) else ""}"
