@@ -19,9 +19,11 @@ const weak_prefixes = "be de re pre pro un dis mis ex em en con com for"
 // Endings that put the stress on the syllable just before them.
 const stress_before = "tion sion cian cious tious gious cial tial cient ic ics"
 
+const joining_marks = ascii_set("-.,:")
+
 // Expects a word in lower case, with plain apostrophes.
 pub fn guess(word: Str) -> Sounds {
-  found = word.split_text("-").filter(part => not part.is_empty()).flat_map(guess_part)
+  found = word.split_in(joining_marks).filter(part => not part.is_empty()).flat_map(guess_part)
   Sounds.of(found) else [Sound { text: word, stress: :either }]
 }
 

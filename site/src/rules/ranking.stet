@@ -4,7 +4,7 @@ import ./fit { Fit }
 import ./lexicon { Lexicon, Word }
 import ./rhythm { Rhythm }
 import ./scan { is_scan, scan }
-import ./search { best_fit }
+import ./search { best_fit, is_cheapest }
 
 pub data Candidate { wording: Wording, fit: Fit }
 
@@ -15,6 +15,18 @@ pub fn rank(wordings: [Wording], rhythm: Rhythm, lexicon: Lexicon) -> List<Candi
   claim every candidate in result {
     candidate.fit.cells == rhythm.cells
       and is_scan(candidate.fit.syllables, candidate.wording.words, lexicon)
+  }
+
+  // Each wording is shown at its best.
+  claim every candidate in result { is_cheapest(candidate.fit) }
+
+  // Whatever is said just before a pause is the end of a word.
+  claim every candidate in result {
+    fit = candidate.fit
+    every at, cell in fit.cells {
+      said = fit.cuts[at + 1]
+      not cell.has_pause or said == 0 or fit.syllables[said - 1].ends_word
+    }
   }
 
   // The wordings share most of their words, so each word is looked up once.

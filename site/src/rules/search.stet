@@ -3,14 +3,19 @@ import ./fit { Fit, cell_cost, cost_from, extra_cost, is_layout }
 import ./rhythm { Cell }
 import ./scan { Syllable }
 
+// No other layout costs less, so a wording that could fit perfectly is never shown with a flaw.
+pub spec fn is_cheapest(fit: Fit) -> Bool {
+  every cuts: List<Int> {
+    if is_layout(fit.cells, fit.syllables, cuts) {
+      fit.cost <= cost_from(fit.cells, fit.syllables, cuts, 0)
+    }
+  }
+}
+
 pub fn best_fit(cells: [Cell], take syllables: List<Syllable>) -> Fit {
   require cells.size >= 1
   claim result.cells == cells and result.syllables == syllables
-
-  // So a wording that could fit perfectly is never shown with a flaw.
-  claim every cuts: List<Int> {
-    if is_layout(cells, syllables, cuts) { result.cost <= cost_from(cells, syllables, cuts, 0) }
-  }
+  claim is_cheapest(result)
 
   moves = plan(cells, syllables)
   var cuts: List<Int> = [0]

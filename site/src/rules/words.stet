@@ -1,16 +1,35 @@
 // Finds the words in a piece of verse.
 import unicode
 
-// Each word is given in the form that it's looked up by, so "Moon," and "moon" are the same. A
-// hyphen or an apostrophe between letters is part of its word, and a pause can't fall there.
+// Each word is given in the form that it's looked up by, so "Moon," and "moon" are the same.
 pub fn words_in(text: Str) -> List<Text> {
-  unicode
-    .split_where(plain(text), letter => not is_letter(letter) and letter is not '\'' | '-')
-    .map(word => Text(unicode.trim_where(word, letter => not is_letter(letter))))
-    .filter(word => not word.is_empty())
+  letters = plain(text).char_list()
+  var words = List<Text>(), word = ""
+  for at, letter in letters {
+    if is_letter(letter) or is_joining_mark(letters, at) {
+      word.push_char(letter)
+    } else if not word.is_empty() {
+      words.push(replace(edit word, ""))
+    }
+  }
+
+  if not word.is_empty() { words.push(word) }
+  words
 }
 
-// Pasted text may have soft hyphens and curly apostrophes, and two hyphens are a typist's dash.
+// Some marks are part of a word, as in "o'er", "jade-green", "a.m." and "1,000". A pause can't
+// fall at one of those.
+fn is_joining_mark(letters: [Char], at: Size) -> Bool {
+  if at == 0 or at + 1 >= letters.size { return false }
+  (before, after) = (letters[at - 1], letters[at + 1])
+  match letters[at] {
+    '\'' | '-' | '.' => is_letter(before) and is_letter(after)
+    ',' | ':' => before.is_digit() and after.is_digit()
+    else => false
+  }
+}
+
+// Pasted text may have soft hyphens and curly apostrophes.
 fn plain(text: Str) -> Text {
   visible = unicode.split_where(text, unicode.is_default_ignorable).join("")
   unicode.lower(unicode.nfkc(visible))
@@ -18,7 +37,6 @@ fn plain(text: Str) -> Text {
     .replace("‘", "'")
     .replace("ʼ", "'")
     .replace("\u{2010}", "-")
-    .replace("--", " ")
     .replace("&", " and ")
 }
 
@@ -31,6 +49,10 @@ test "case and punctuation don't make a different word" {
 
 test "a hyphenated word is one word" {
   expect words_in("jade-green - sea & sky") == ["jade-green", "sea", "and", "sky"]
+}
+
+test "so is a number or an abbreviation, but an ellipsis parts two words" {
+  expect words_in("10,000 at 4:30 a.m.…so,then") == ["10,000", "at", "4:30", "a.m", "so", "then"]
 }
 
 test "nothing that would be said is dropped" {
