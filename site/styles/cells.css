@@ -44,7 +44,7 @@
 
 .complaint {
   margin-top: auto; border-radius: 0 0 5px 5px; background: var(--flaw); color: var(--sheet);
-  font: 600 .62rem/1.05rem var(--font-sans); letter-spacing: -.02em; white-space: nowrap;
+  font: 600 .62rem/1.05rem var(--font-sans); letter-spacing: -.02em; white-space: nowrap; pointer-events: none;
 }
 
 .play { color: var(--faint-ink) }

@@ -19,8 +19,8 @@ pub view Phrases(rhythm: Rhythm, cell: view(Size), ...div) {
   </div>
 }
 
-// What a wording puts in one cell.
-pub view Filling(tile: Tile) {
+// What a wording puts in one cell. `on.pick` is given the word of a syllable that's clicked.
+pub view Filling(tile: Tile, on.pick: Text) {
   for at, syllable in tile.syllables key at {
     <span
       class="syllable"
@@ -28,6 +28,7 @@ pub view Filling(tile: Tile) {
       class.guess={syllable.is_guess}
       class.long={syllable.text.char_count() > 6}
       data-stress={syllable.stress}
+      on.click={on.pick(syllable.word)}
     >
       {written(syllable)}
     </span>

@@ -112,6 +112,7 @@ view FittedCell(fit: Fit, at: Size, is_sounding: Bool) {
   if at >= fit.cells.size { return }
 
   tile = tile_at(fit, at)
+  seated = tile.syllables.get(tile.seated)
 
   <button
     class="plain cell"
@@ -122,9 +123,9 @@ view FittedCell(fit: Fit, at: Size, is_sounding: Bool) {
     tabindex="-1"
     aria-label="{tile.beat.label}: {describe(tile)}"
     on.click={
-      if tile.syllables.get(tile.seated) is some(syllable) { correcting.open(syllable.word) }
+      if event.target_is_self and seated is some(syllable) { correcting.open(syllable.word) }
     }
   >
-    <Filling tile={tile}/>
+    <Filling tile={tile} on.pick={correcting.open(value)}/>
   </button>
 }

@@ -78,3 +78,9 @@ test "a click on a cell in the ranking opens its word, whose syllables can be jo
   tab.click("Save")
   expect cells_in(tab, candidate(1)) == "[em-][erald][stream]|[deep][in][the][hills]"
 }
+
+test "a click on an extra syllable opens its own word" {
+  tab = open_with_draft("Cold white stream hidden in the hills")
+  tab.click(css("{candidate(1)} .extra"))
+  expect tab.is_visible("How is “the” said?")
+}
