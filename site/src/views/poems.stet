@@ -3,6 +3,7 @@ import icons { Icon }
 import widgets/dialog
 import widgets/menus { Menu, MenuItem, RadioItem }
 import ../desk
+import ../rules/rhythm { max_cells }
 import ./backup { BackupDialog }
 
 type Sheet = new_poem | backup
@@ -74,8 +75,8 @@ view NewPoemDialog(on.close) {
         <textarea class="source" lang="ko" value={edit @original}></textarea>
       </label>
       <p class="hint">
-        "Each row becomes a line, with a cell for each Korean syllable. Put a slash where a pause "
-        "belongs, or each space will get one."
+        "Each row becomes a line, with a cell for each Korean syllable if it has {max_cells} or fewer. "
+        "Put a slash where a pause belongs, or each space will get one."
       </p>
       <footer>
         <button type="button" on.click={on.close()}>"Cancel"</button>
