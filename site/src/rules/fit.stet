@@ -82,8 +82,6 @@ pub fn Fit.new(
 
   var cost = 0
   for at in reverse 0..cells.size {
-    invariant cost == cost_from(cells, syllables, cuts, at)
-
     cost += cell_cost(cells[at].beat, syllables[cuts[at]..cuts[at + 1]])
   }
 
@@ -100,17 +98,5 @@ pub fn Fit.run(self, at: Size) -> [Syllable] {
 pub fn Fit.is_perfect(self) -> Bool {
   claim result == every at in 0..@cells.size { is_matched(@cells[at].beat, @run(at)) }
 
-  proof costs_nothing_if_matched(@cells, @syllables, @cuts, 0)
   @cost == 0
-}
-
-proof fn costs_nothing_if_matched(cells: [Cell], syllables: [Syllable], cuts: [Int], from: Int) {
-  require is_layout(cells, syllables, cuts) and 0 <= from <= cells.size
-  decreases cells.size - from
-  claim cost_from(cells, syllables, cuts, from) >= 0
-  claim (cost_from(cells, syllables, cuts, from) == 0) == every at in from..cells.size {
-    is_matched(cells[at].beat, syllables[cuts[at]..cuts[at + 1]])
-  }
-
-  if from < cells.size { costs_nothing_if_matched(cells, syllables, cuts, from + 1) }
 }

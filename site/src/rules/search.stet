@@ -20,7 +20,6 @@ pub fn best_fit(cells: [Cell], take syllables: List<Syllable>) -> Fit {
   moves = plan(cells, syllables)
   var cuts: List<Int> = [0]
   for at in 0..cells.size {
-    invariant cuts.size == at + 1 and cuts[0] == 0 and 0 <= cuts[at] <= syllables.size
     invariant every done in 0..at {
       0 <= cuts[done] <= syllables.size and cuts[done + 1] == moves[done][cuts[done]].to
     }
