@@ -28,6 +28,7 @@ pub view Filling(tile: Tile, on.pick: Text) {
       class.guess={syllable.is_guess}
       class.long={syllable.text.char_count() > 6}
       data-stress={syllable.stress}
+      role="presentation"
       on.click={on.pick(syllable.word)}
     >
       {written(syllable)}
