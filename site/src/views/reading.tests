@@ -34,3 +34,13 @@ test "a click on a line goes back to work on it" {
   tab.click("turning homeward is never easy.")
   expect tab.is_visible("Line 4")
 }
+
+test "each line faces its own original, over its own rhythm" {
+  tab = open_tab("/")
+  tab.click("Translation")
+
+  // Which of these is shown depends on whether the machine has a Korean font.
+  expect tab.texts(css(".facing-original"))[2] is "일도 / 창해하면" | "il·do / chang·hae·ha·myeon"
+  expect tab.count(css(".beads [data-beat=optional]")) == 1
+  expect tab.count(css(".verses > li:nth-child(2) .beads [data-beat=strong]")) == 4
+}

@@ -84,3 +84,9 @@ test "a click on an extra syllable opens its own word" {
   tab.click(css("{candidate(1)} .extra"))
   expect tab.is_visible("How is “the” said?")
 }
+
+test "a line's words are listed as they were typed, with their stresses" {
+  tab = open_with_draft("[Away / Water] in the [water / sky]")
+  expect tab.texts(css(".word")) == ["a·way", "wa·ter", "in", "the", "sky"]
+  expect tab.texts(css(".word [data-stress=strong]")) == ["way", "wa", "sky"]
+}

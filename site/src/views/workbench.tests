@@ -1,5 +1,5 @@
 import test_tabs { css, open_tab }
-import ../pages { candidate, cells_in, line, open_with_draft, verdicts, wordings }
+import ../pages { candidate, cells_in, line, open_with_draft, pattern_in, verdicts, wordings }
 
 with test_tabs
 
@@ -91,4 +91,17 @@ test "what's held is let go when the draft changes" {
 
 test "an alternative that would leave the line empty can't be held" {
   expect open_with_draft("[stream / ]").is_disabled("Hold (nothing)")
+}
+
+test "the colors and the type agree with the words, in the ranking and in the poem" {
+  tab = open_with_draft("Cold white stream [high / the / ] in the hills")
+  expect tab.texts(css(".candidates .verdict.perfect")) == ["Perfect fit"]
+  expect tab.texts(css(".candidates .clash .syllable")) == ["the"]
+  expect tab.texts(css(".candidates .gap")) == ["missing"]
+  expect tab.texts(css("{candidate(1)} [data-stress=strong]")).join(" ")
+    == "cold white stream high hills"
+  expect tab.texts(css("{candidate(1)} [data-stress=either]")) == ["in"]
+  expect pattern_in(tab, candidate(3)) == "SeS|SwwS"
+  tab.click("Keep “Cold white stream in the hills”")
+  expect tab.texts(css(".line .gap")) == ["missing"]
 }
