@@ -5,7 +5,7 @@ import extra/undo
 import ./rules/example
 import ./rules/notebook { Line, Notebook, Place, Poem }
 import ./rules/rhythm { Rhythm }
-import ./rules/sifting { sift_line }
+import ./rules/sifting { Sifting, sift_line }
 import ./rules/sounds { Sounds }
 
 // Undo would erase another tab's work, so the history ends when that tab saves.
@@ -25,7 +25,10 @@ pub live notebook = @store.value
 pub live lexicon = @store.value.lexicon
 pub live poem = @store.value.poem_or_first(@place.poem)
 pub live line = @poem.line_or_first(@place.line)
-pub live sifting = sift_line(@line.draft, @line.kept, @line.rhythm, @lexicon)
+pub live sifting = sift(@line)
+
+// Every screen sifts a line through here, so none of them can leave her corrections out.
+pub fn sift(given: Line) -> Sifting { sift_line(given, @lexicon) }
 
 fn go_to(next: Place) {
   if next == @place { return }

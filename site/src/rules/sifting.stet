@@ -1,6 +1,7 @@
 // Everything that the page works out for one line.
 import ./draft { Draft, Problem, Slot, Wording, read_draft }
 import ./lexicon { Lexicon }
+import ./notebook { Line }
 import ./ranking { Candidate, rank }
 import ./rhythm { Rhythm }
 import ./words { words_in }
@@ -14,19 +15,19 @@ pub data Sifting {
   kept: Candidate?,
 }
 
-pub fn sift_line(text: Str, kept: Text?, rhythm: Rhythm, lexicon: Lexicon) -> Sifting {
+pub fn sift_line(line: Line, lexicon: Lexicon) -> Sifting {
   var problem: Problem? = none
-  draft = read_draft(text) catch found {
+  draft = read_draft(line.draft) catch found {
     problem = found
     Draft {}
   }
 
-  fitted = kept.map(wording => fit_alone(wording, rhythm, lexicon))
+  fitted = line.kept.map(wording => fit_alone(wording, line.rhythm, lexicon))
   Sifting {
     problem,
     choices: draft.choices,
-    words: words_of(text, draft.wordings, fitted?.wording.words else []),
-    ranked: rank(draft.wordings, rhythm, lexicon),
+    words: words_of(line.draft, draft.wordings, fitted?.wording.words else []),
+    ranked: rank(draft.wordings, line.rhythm, lexicon),
     kept: fitted,
   }
 }

@@ -8,7 +8,6 @@ import ../rules/fit { Fit }
 import ../rules/notebook { Line }
 import ../rules/rhythm { max_cells }
 import ../rules/score { rhythm_score }
-import ../rules/sifting { sift_line }
 import ../rules/tiles { Tile, tile_at }
 import ./buttons { IconButton, PlayButton }
 import ./cells { Filling, Phrases, VerdictBadge, describe }
@@ -54,12 +53,7 @@ view LineRow(line: Line, number: Int) {
   live is_selected = desk.line.id == line.id
 
   // The selected line has been sifted already, and that's the one that changes at each keystroke.
-  live sifting = if @is_selected {
-    desk.sifting
-  } else {
-    sift_line(line.draft, line.kept, line.rhythm, desk.lexicon)
-  }
-
+  live sifting = if @is_selected { desk.sifting } else { desk.sift(line) }
   live fit = @sifting.standing()?.fit
 
   <div class="line" class.selected={@is_selected} data-line={number}>

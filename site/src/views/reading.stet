@@ -6,18 +6,13 @@ import ../desk
 import ../rules/notebook { Line }
 import ../rules/ranking { Candidate }
 import ../rules/rhythm { Rhythm }
-import ../rules/sifting { sift_line }
 import ./cells { Phrases, VerdictBadge }
 import ./original { Original }
 
 data Verse { line: Line, standing: Candidate? }
 
 pub view Reading(on.revise) {
-  live verses = desk.poem.lines.map(line => Verse {
-    line,
-    standing: sift_line(line.draft, line.kept, line.rhythm, desk.lexicon).standing(),
-  })
-
+  live verses = desk.poem.lines.map(line => Verse { line, standing: desk.sift(line).standing() })
   live english = @verses.map(verse => verse.standing?.wording.text else "").join("\n")
 
   fn revise(line_id: Int) {

@@ -1,4 +1,5 @@
 import test_tabs { css, open_tab }
+import ../pages { open_with_draft }
 
 with test_tabs
 
@@ -26,6 +27,36 @@ test "the translation has each line's kept wording, or else its closest" {
   expect tab.copied() == english
   tab.click("Download")
   expect tab.downloads()[0].text() == "Green Stream, by Hwang Jini\n\n{english}\n"
+}
+
+test "a correction decides which wording is shown, copied and downloaded" {
+  tab = open_with_draft("Cold white stream, [the fog / fire] and smoke")
+  tab.click("Translation")
+  expect tab.texts(css(".english"))[0] == "Cold white stream, the fog and smoke"
+  expect tab.texts(css(".judgment"))[0] == "7 guesses 2 clashes"
+  tab.click("Grid")
+  tab.click("Correct “fire”")
+  tab.click("Cut syllable 1 after letter 2")
+  tab.click("Save")
+  tab.click("Translation")
+  expect tab.texts(css(".english"))[0] == "Cold white stream, fire and smoke"
+  expect tab.texts(css(".judgment"))[0] == "5 guesses Perfect fit"
+  tab.click("Copy the English")
+  expect tab.copied()?.lines()[0] == "Cold white stream, fire and smoke"
+  tab.click("Download")
+  expect tab.downloads()[0].text().lines()[2] == "Cold white stream, fire and smoke"
+}
+
+test "a kept wording is judged with a later correction, even once the draft has dropped it" {
+  tab = open_with_draft("Cold white stream, fire and smoke")
+  tab.click("Keep “Cold white stream, fire and smoke”")
+  tab.type("Your English", "Cold white stream high in the hills")
+  tab.click("Correct “fire”")
+  tab.click("Cut syllable 1 after letter 2")
+  tab.click("Save")
+  tab.click("Translation")
+  expect tab.texts(css(".english"))[0] == "Cold white stream, fire and smoke"
+  expect tab.texts(css(".judgment"))[0] == "5 guesses Perfect fit"
 }
 
 test "a click on a line goes back to work on it" {
