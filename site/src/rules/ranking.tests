@@ -52,3 +52,8 @@ test "a pause only ever has whole words before it" (rhythm: Rhythm, words: List<
     expect said == spellings.join("")
   }
 }
+
+test "a pause doesn't part a word at an apostrophe and a hyphen" {
+  expect listed(ranked("eeee", "will-o'-the-wisp")) == "will-o'-the-wisp 0"
+  expect listed(ranked("ee|ee", "will-o'-the-wisp")) == "will-o'-the-wisp 8"
+}

@@ -23,39 +23,30 @@ fn is_joining_mark(letters: [Char], at: Size) -> Bool {
   if at == 0 or at + 1 >= letters.size { return false }
   (before, after) = (letters[at - 1], letters[at + 1])
   match letters[at] {
-    '\'' | '-' | '.' => is_letter(before) and is_letter(after)
+    '\'' | '-' | '.' => (is_letter(before) and is_letter(after))
+      or is_joining_pair(letters, at - 1)
+      or is_joining_pair(letters, at)
     ',' | ':' => before.is_digit() and after.is_digit()
     else => false
   }
 }
 
-// Pasted text may have soft hyphens and curly apostrophes.
+// A hyphen can join a word that has been shortened, as in "will-o'-the-wisp" and "U.S.-born". The
+// first of the two marks is at `at`.
+fn is_joining_pair(letters: [Char], at: Size) -> Bool {
+  if at == 0 { return false }
+  [before, first, second, after, ..] = letters[at - 1..] else return false
+  (first, second) is ('\'' | '.', '-') | ('-', '\'') and is_letter(before) and is_letter(after)
+}
+
+// Pasted text may have soft hyphens, and keyboards differ in what they give for an apostrophe.
+// Those are settled first, since NFKC would turn an acute accent into a space and a mark.
 fn plain(text: Str) -> Text {
   visible = unicode.split_where(text, unicode.is_default_ignorable).join("")
-  unicode.lower(unicode.nfkc(visible))
-    .replace("’", "'")
-    .replace("‘", "'")
-    .replace("ʼ", "'")
-    .replace("\u{2010}", "-")
-    .replace("&", " and ")
+  straightened = unicode.split_where(visible, is_apostrophe).join("'")
+  unicode.lower(unicode.nfkc(straightened)).replace("\u{2010}", "-").replace("&", " and ")
 }
+
+fn is_apostrophe(mark: Char) -> Bool { mark is '’' | '‘' | '‛' | 'ʼ' | '´' | '`' | '′' }
 
 fn is_letter(letter: Char) -> Bool { letter != '_' and unicode.is_word_char(letter) }
-
-test "case and punctuation don't make a different word" {
-  expect words_in("“Moon, MOON—'moon'--moon…”") == ["moon", "moon", "moon", "moon"]
-  expect words_in("moon’s cafe\u{301} ri\u{ad}ver") == ["moon's", "café", "river"]
-}
-
-test "a hyphenated word is one word" {
-  expect words_in("jade-green - sea & sky") == ["jade-green", "sea", "and", "sky"]
-}
-
-test "so is a number or an abbreviation, but an ellipsis parts two words" {
-  expect words_in("10,000 at 4:30 a.m.…so,then") == ["10,000", "at", "4:30", "a.m", "so", "then"]
-}
-
-test "nothing that would be said is dropped" {
-  expect words_in("1984 달") == ["1984", "달"]
-  expect words_in(" ?! ").is_empty()
-}

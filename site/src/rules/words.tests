@@ -1,0 +1,63 @@
+test "case and punctuation don't make a different word" {
+  expect words_in("“Moon, MOON—'moon'--moon…”") == ["moon", "moon", "moon", "moon"]
+  expect words_in("moon’s cafe\u{301} ri\u{ad}ver") == ["moon's", "café", "river"]
+}
+
+test "a hyphenated word is one word" {
+  expect words_in("jade-green - sea & sky") == ["jade-green", "sea", "and", "sky"]
+}
+
+test "so is a number or an abbreviation, but an ellipsis parts two words" {
+  expect words_in("10,000 at 4:30 a.m.…so,then") == ["10,000", "at", "4:30", "a.m", "so", "then"]
+}
+
+test "nothing that would be said is dropped" {
+  expect words_in("1984 달") == ["1984", "달"]
+  expect words_in(" ?! ").is_empty()
+}
+
+test "a word can have an apostrophe or a stop beside its hyphen" {
+  word = each("will-o'-the-wisp", "rock-'n'-roll", "u.s.-born")
+  expect words_in("a {word}, a") == ["a", word, "a"]
+}
+
+test "a dash beside a quotation mark still parts two words" {
+  expect words_in(each("'go'--so", "go--'so'", "'go' - so", "go...-so", "'-go so-'"))
+    == ["go", "so"]
+}
+
+test "whatever is typed for an apostrophe, it's the same word" {
+  expect words_in("o{each("'", "’", "‘", "‛", "ʼ", "´", "`", "′", "＇")}er") == ["o'er"]
+}
+
+table Typed | text: Str           | word: Str {
+  shouted   | "MOON"              | "moon"
+  elided    | "O’er"              | "o'er"
+  joined    | "jade\u{2011}green" | "jade-green"
+  both      | "jack-o’-lantern"   | "jack-o'-lantern"
+  accented  | "Cafe\u{301}"       | "café"
+  soft      | "ri\u{ad}ver"       | "river"
+  number    | "10,000"            | "10,000"
+  korean    | "달빛"              | "달빛"
+}
+
+table Between | text: Str {
+  space       | " "
+  hard_space  | "\u{a0}"
+  comma       | ", "
+  dash        | "—"
+  hyphens     | "--"
+  ellipsis    | "…"
+  quotes      | "’ ‘"
+  bracket     | " ("
+  question    | "?"
+}
+
+// The pause rule goes by these words, so a word that's found as two could have a pause inside it.
+test "the words that are typed are found, whatever stands between them" (
+  start: Between?,
+  line: List<(Typed, Between)>,
+) {
+  text = line.map(((typed, between)) => "{typed.text}{between.text}").join("")
+  expect words_in("{start?.text else ""}{text}") == line.map(((typed, _)) => Text(typed.word))
+}
