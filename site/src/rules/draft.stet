@@ -23,7 +23,19 @@ pub data Alternative { key id: Int, text: Text }
 pub data Slot { alternatives: List<Alternative> }
 
 // `picks` has the ids of the alternatives that it's made from.
-pub data Wording { key text: Text, words: List<Text>, picks: List<Int> }
+pub type Wording {
+  pub readonly text: Text,
+  pub readonly words: List<Text>,
+  pub readonly picks: List<Int>,
+}
+  // The words that are fitted are those of the text that's shown.
+  claim @words == words_in(@text)
+
+pub fn Wording.new(take text: Text) -> Wording {
+  claim result.text == text
+
+  Wording { words: words_in(text), text, picks: [] }
+}
 
 pub fn Wording.has_all(self, picks: [Int]) -> Bool { picks.all(id => @picks.has(id)) }
 
@@ -112,7 +124,7 @@ fn combine(slots: [Slot]) -> List<Wording> {
     })
   }
 
-  starts.map(((text, picks)) => Wording { text: tidy(text), words: words_in(text), picks })
+  starts.map(((text, picks)) => Wording { ..Wording(tidy(text)), picks })
 }
 
 // Closes up the space that a left-out word leaves behind.

@@ -22,6 +22,11 @@ test "each row is another wording, and one that's repeated is listed once" {
 
 test "a wording with no words isn't one" { expect texts(each("", " \n ", "[ / ]", "…")).is_empty() }
 
+test "the words are those that are shown, even where a pasted mark turns into a space" {
+  wording = read_draft("moon\u{feff}light").wordings[0]
+  expect wording.text == "moon light" and wording.words == ["moon", "light"]
+}
+
 test "a bracket that's still being typed closes at the end of its row" {
   expect texts("the [moon / su\nnight").join("; ") == "the moon; the su; night"
 }

@@ -33,7 +33,7 @@ pub fn sift_line(line: Line, lexicon: Lexicon) -> Sifting {
 }
 
 fn fit_alone(text: Str, rhythm: Rhythm, lexicon: Lexicon) -> Candidate {
-  rank([Wording { text, words: words_in(text), picks: [] }], rhythm, lexicon)[0]
+  rank([Wording(text)], rhythm, lexicon)[0]
 }
 
 // The wording that stands in the poem.
