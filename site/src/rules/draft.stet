@@ -22,11 +22,11 @@ pub data Alternative { key id: Int, text: Text }
 // A pair of brackets. The text between two pairs is a slot too, with one alternative.
 pub data Slot { alternatives: List<Alternative> }
 
-// `picks` has the ids of the alternatives that it's made from.
+// Different picks can come to the same text, so `ways` has the ids of the alternatives for each.
 pub type Wording {
   pub readonly text: Text,
   pub readonly words: List<Text>,
-  pub readonly picks: List<Int>,
+  pub readonly ways: List<List<Int>>,
 }
   // The words that are fitted are those of the text that's shown.
   claim @words == words_in(@text)
@@ -34,10 +34,12 @@ pub type Wording {
 pub fn Wording.new(take text: Text) -> Wording {
   claim result.text == text
 
-  Wording { words: words_in(text), text, picks: [] }
+  Wording { words: words_in(text), text, ways: [] }
 }
 
-pub fn Wording.has_all(self, picks: [Int]) -> Bool { picks.all(id => @picks.has(id)) }
+pub fn Wording.has_all(self, picks: [Int]) -> Bool {
+  @ways.any(way => picks.all(id => way.has(id)))
+}
 
 // `choices` has the slots where there's something to choose.
 pub data Draft { choices: List<Slot> = [], wordings: List<Wording> = [] }
@@ -51,11 +53,10 @@ pub fn read_draft(text: Str) -> Draft fails Problem {
     if longest_wording(slots).char_count() > max_letters { fail Problem.too_long }
     choices.extend(slots.filter(slot => slot.alternatives.size > 1))
 
-    // Different picks can come to the same words, which are listed once.
     for wording in combine(slots) {
       if wording.words.is_empty() { continue }
-      wordings.get_or_insert(wording.text, Wording { ..wording, picks: [] }).picks
-        .extend(wording.picks)
+      wordings.get_or_insert(wording.text, Wording { ..wording, ways: [] }).ways
+        .extend(wording.ways)
     }
   }
 
@@ -124,7 +125,7 @@ fn combine(slots: [Slot]) -> List<Wording> {
     })
   }
 
-  starts.map(((text, picks)) => Wording { ..Wording(tidy(text)), picks })
+  starts.map(((text, picks)) => Wording { ..Wording(tidy(text)), ways: [picks] })
 }
 
 // Closes up the space that a left-out word leaves behind.

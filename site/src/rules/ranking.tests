@@ -57,3 +57,14 @@ test "a pause doesn't part a word at an apostrophe and a hyphen" {
   expect listed(ranked("eeee", "will-o'-the-wisp")) == "will-o'-the-wisp 0"
   expect listed(ranked("ee|ee", "will-o'-the-wisp")) == "will-o'-the-wisp 8"
 }
+
+test "a wording that can be picked in two ways isn't held by half of each" {
+  draft = read_draft("[so / ] [so / ] far")
+  candidates = rank(draft.wordings, Rhythm("wwS"), Lexicon())
+  ids = draft.choices.flat_map(slot => slot.alternatives).map(alternative => alternative.id)
+  [first, no_first, second, no_second] = ids else panic("there are four alternatives")
+  expect listed(sift(candidates, [first, second])) == "so so far 0"
+  expect listed(sift(candidates, [no_first, no_second])) == "far 4"
+  expect listed(sift(candidates, [no_first, second])) == "so far 2"
+  expect with_held(candidates, [first], no_first) == [no_first]
+}
