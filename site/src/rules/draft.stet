@@ -44,23 +44,75 @@ pub fn Wording.has_all(self, picks: [Int]) -> Bool {
 // `choices` has the slots where there's something to choose.
 pub data Draft { choices: List<Slot> = [], wordings: List<Wording> = [] }
 
-pub fn read_draft(text: Str) -> Draft fails Problem {
-  var choices = List<Slot>(), wordings = Map<Text, Wording>(), next_id = 0, count = 0
-  for row in text.lines().filter(row => not row.is_blank()) {
-    slots = read_slots(row, edit next_id)
-    count += count_combinations(slots)
-    if count > max_wordings { fail Problem.too_many }
-    if longest_wording(slots).char_count() > max_letters { fail Problem.too_long }
-    choices.extend(slots.filter(slot => slot.alternatives.size > 1))
+// One alternative from each slot.
+pub spec fn is_combination(picked: [Alternative], slots: [Slot]) -> Bool {
+  picked.size == slots.size and every at, slot in slots { slot.alternatives.has(picked[at]) }
+}
 
-    for wording in combine(slots) {
-      if wording.words.is_empty() { continue }
-      wordings.get_or_insert(wording.text, Wording { ..wording, ways: [] }).ways
-        .extend(wording.ways)
+pub spec fn is_offered(picked: [Alternative], rows: [List<Slot>]) -> Bool {
+  any row in rows { is_combination(picked, row) }
+}
+
+// Every combination that has a word is listed once, and nothing else is.
+pub spec fn is_spelled_out(rows: [List<Slot>], wordings: [Wording]) -> Bool {
+  every picked: List<Alternative> {
+    if is_offered(picked, rows) {
+      words_in(spell(picked)).is_empty()
+        or any wording in wordings { wording.text == spell(picked) }
     }
   }
+    and every wording in wordings {
+      not wording.words.is_empty() and any picked: List<Alternative> {
+        is_offered(picked, rows) and wording.text == spell(picked)
+      }
+    }
+    and every later, wording in wordings {
+      every earlier in 0..later { wordings[earlier].text != wording.text }
+    }
+}
 
-  Draft { choices, wordings: wordings.values() }
+spec fn combinations_of(slots: [Slot]) -> Int {
+  claim result >= 0
+
+  last = slots.last() else return 1
+  combinations_of(slots[..slots.size - 1]) * last.alternatives.size
+}
+
+pub fn read_draft(text: Str) -> Draft fails Problem {
+  claim if succeeds {
+    read_rows(text) returns rows and is_spelled_out(rows, result.wordings)
+  }
+
+  // A draft that can be read is refused just when it's over a limit.
+  claim if read_rows(text) returns rows {
+    fails
+      == (rows.sum(combinations_of) > 2000 or any picked: List<Alternative> {
+        is_offered(picked, rows) and spell(picked).char_count() > 160
+      })
+  }
+
+  rows = read_rows(text)
+  var count = 0
+  for at, row in rows {
+    invariant count == rows[..at].sum(combinations_of) and count <= max_wordings
+
+    count += count_combinations(row)
+    if count > max_wordings { fail Problem.too_many }
+  }
+
+  Draft {
+    choices: rows.flat_map(row => row.filter(slot => slot.alternatives.size > 1)),
+    wordings: spell_out(rows.flat_map(combine)),
+  }
+}
+
+fn read_rows(text: Str) -> List<List<Slot>> fails Problem {
+  var rows = List<List<Slot>>(), next_id = 0
+  for row in text.lines() {
+    if not row.is_blank() { rows.push(read_slots(row, edit next_id)) }
+  }
+
+  rows
 }
 
 // A bracket that's still open closes at the end of its row, so the ranking keeps up with typing.
@@ -103,29 +155,103 @@ fn take_id(edit next_id: Int) -> Int {
 
 // Stops counting just past the limit, so that a long row can't overflow.
 fn count_combinations(slots: [Slot]) -> Int {
+  claim result == min(combinations_of(slots), max_wordings + 1)
+
   var count = 1
-  for slot in slots {
+  for at, slot in slots {
+    invariant count == min(combinations_of(slots[..at]), max_wordings + 1)
+
     count = min(count * slot.alternatives.size, max_wordings + 1)
   }
 
   count
 }
 
-fn longest_wording(slots: [Slot]) -> Text {
-  longest = slots.filter_map(slot => slot.alternatives.max_by(it => it.text.char_count())?.text)
-  tidy(longest.join(""))
-}
+// The combinations come in the order that they were typed, with the last slot changing fastest.
+fn combine(slots: [Slot]) -> List<List<Alternative>> {
+  claim every picked: List<Alternative> { result.has(picked) == is_combination(picked, slots) }
 
-// The wordings come in the order that they were typed, with the last slot changing fastest.
-fn combine(slots: [Slot]) -> List<Wording> {
-  var starts: List<(Text, List<Int>)> = [("", [])]
-  for slot in slots {
-    starts = starts.flat_map(((text, picks)) => {
-      slot.alternatives.map(next => (text + next.text, picks + [next.id]))
-    })
+  var starts: List<List<Alternative>> = [[]]
+  for at, slot in slots {
+    invariant every picked: List<Alternative> {
+      starts.has(picked) == is_combination(picked, slots[..at])
+    }
+
+    starts = continued(starts, slot)
+    prove every picked: List<Alternative> {
+      is_combination(picked, slots[..at + 1])
+        == (picked.size == at + 1
+          and is_combination(picked[..at], slots[..at])
+          and slot.alternatives.has(picked[at]))
+    }
   }
 
-  starts.map(((text, picks)) => Wording { ..Wording(tidy(text)), ways: [picks] })
+  starts
+}
+
+fn continued(starts: [List<Alternative>], slot: Slot) -> List<List<Alternative>> {
+  claim every picked: List<Alternative> {
+    result.has(picked)
+      == (picked.size > 0
+        and starts.has(picked[..picked.size - 1])
+        and slot.alternatives.has(picked[picked.size - 1]))
+  }
+
+  prove every picked: List<Alternative> {
+    if picked.size > 0 {
+      picked == picked[..picked.size - 1] + [picked[picked.size - 1]]
+    }
+  }
+
+  starts.flat_map(start => slot.alternatives.map(next => start + [next]))
+}
+
+// Combinations that come to the same text are listed once, and one with no words isn't listed.
+fn spell_out(combinations: [List<Alternative>]) -> List<Wording> fails Problem {
+  claim fails == any picked in combinations { spell(picked).char_count() > max_letters }
+  claim if succeeds {
+    every picked in combinations {
+      words_in(spell(picked)).is_empty() or any wording in result { wording.text == spell(picked) }
+    }
+  }
+
+  claim if succeeds {
+    every wording in result {
+      not wording.words.is_empty() and any picked in combinations { wording.text == spell(picked) }
+    }
+  }
+
+  claim if succeeds {
+    every later, wording in result {
+      every earlier in 0..later { result[earlier].text != wording.text }
+    }
+  }
+
+  var wordings = Map<Text, Wording>()
+  for at, picked in combinations {
+    invariant every done in combinations[..at] {
+      spell(done).char_count() <= max_letters
+        and (words_in(spell(done)).is_empty() or wordings.has(spell(done)))
+    }
+
+    invariant every text, wording in wordings {
+      wording.text == text
+        and not wording.words.is_empty()
+        and any done in combinations { text == spell(done) }
+    }
+
+    wording = Wording(spell(picked))
+    if wording.text.char_count() > max_letters { fail Problem.too_long }
+    if wording.words.is_empty() { continue }
+    wordings.get_or_insert(wording.text, wording).ways
+      .push(picked.map(alternative => alternative.id))
+  }
+
+  wordings.values()
+}
+
+fn spell(picked: [Alternative]) -> Text {
+  tidy(picked.map(alternative => alternative.text).join(""))
 }
 
 // Closes up the space that a left-out word leaves behind.

@@ -45,6 +45,7 @@ test "a draft is taken up to its limits, and refused past them" {
   expect texts("é".repeat(160)).size == 1
   expect texts("é".repeat(161)) fails Problem.too_long
   expect texts("[a / bb]" + "c".repeat(159)) fails Problem.too_long
+  expect texts("[a{" ".repeat(200)}b / {"c".repeat(161)}]") fails Problem.too_long
 }
 
 type Key = open | close | slash | space | row | letter
@@ -55,5 +56,53 @@ test "any keystrokes give wordings or advice" (keys: List<Key>) {
   for wording in draft.wordings {
     expect wording.text.chars.all(letter => letter is 'a' | ' ')
     expect wording.words == words_in(wording.text)
+  }
+}
+
+// With so few texts, different picks often come to the same wording.
+table Part | text: Str {
+  nothing  | ""
+  so       | "so"
+  far      | "far"
+  so_far   | "so far"
+}
+
+type Rivals = List<Part> where 1 <= it.size <= 3
+type Row = List<Rivals> where 1 <= it.size <= 4
+type Rows = List<Row> where it.size <= 3
+
+fn typed_row(row: Row, divider: Str) -> Text {
+  slots = row.map(rivals => {
+    joined = rivals.map(part => part.text).join(divider)
+    if rivals.size == 1 { joined } else { "[{joined}]" }
+  })
+
+  slots.join(" ")
+}
+
+// Counts through a row's combinations as an odometer does.
+fn model_texts(row: Row) -> List<Text> {
+  var total = 1
+  for rivals in row { total *= rivals.size }
+  List.filled_by(total, number => {
+    var rest = number, parts = List<Str>()
+    for _, rivals in reverse row {
+      parts.insert(0, rivals[rest % rivals.size].text)
+      rest /= rivals.size
+    }
+
+    parts.filter(part => not part.is_empty()).join(" ")
+  })
+}
+
+// The claims start from what read_rows and spell return, and this covers those too.
+test "a draft's wordings are those of a plain model, in the same order" (rows: Rows) {
+  var expected = List<Text>()
+  for text in rows.flat_map(model_texts) {
+    if not text.is_empty() and not expected.has(text) { expected.push(text) }
+  }
+
+  for (divider, row_end) in [(" / ", "\n"), ("/", "\n\n"), ("|", "\r\n")] {
+    expect texts(rows.map(row => typed_row(row, divider)).join(row_end)) == expected
   }
 }
