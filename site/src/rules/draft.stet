@@ -106,7 +106,8 @@ pub fn read_draft(text: Str) -> Draft fails Problem {
   }
 }
 
-fn read_rows(text: Str) -> List<List<Slot>> fails Problem {
+// The slots of each row. The claims take its answer as given, so it's only tested.
+pub fn read_rows(text: Str) -> List<List<Slot>> fails Problem {
   var rows = List<List<Slot>>(), next_id = 0
   for row in text.lines() {
     if not row.is_blank() { rows.push(read_slots(row, edit next_id)) }

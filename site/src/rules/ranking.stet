@@ -8,26 +8,33 @@ import ./search { best_fit, is_cheapest }
 
 pub data Candidate { wording: Wording, fit: Fit }
 
+// The wording's own words are laid over this rhythm, as she has corrected them, and at their best.
+pub spec fn Candidate.is_fitted(self, rhythm: Rhythm, lexicon: Lexicon) -> Bool {
+  @fit.cells == rhythm.cells
+    and is_scan(@fit.syllables, @wording.words, lexicon)
+    and is_cheapest(@fit)
+    and pauses_between_words(@fit)
+}
+
+// Whatever is said just before a pause is the end of a word.
+spec fn pauses_between_words(fit: Fit) -> Bool {
+  every at, cell in fit.cells {
+    said = fit.cuts[at + 1]
+    not cell.has_pause or said == 0 or fit.syllables[said - 1].ends_word
+  }
+}
+
+pub spec fn is_closest_first(ranked: [Candidate]) -> Bool {
+  every later, candidate in ranked {
+    every earlier in 0..later { ranked[earlier].fit.cost <= candidate.fit.cost }
+  }
+}
+
 // Wordings that fit equally well stay in the order that they were typed.
 pub fn rank(wordings: [Wording], rhythm: Rhythm, lexicon: Lexicon) -> List<Candidate> {
   claim is_permutation(result.map(candidate => candidate.wording), wordings)
-  claim every at in 1..result.size { result[at - 1].fit.cost <= result[at].fit.cost }
-  claim every candidate in result {
-    candidate.fit.cells == rhythm.cells
-      and is_scan(candidate.fit.syllables, candidate.wording.words, lexicon)
-  }
-
-  // Each wording is shown at its best.
-  claim every candidate in result { is_cheapest(candidate.fit) }
-
-  // Whatever is said just before a pause is the end of a word.
-  claim every candidate in result {
-    fit = candidate.fit
-    every at, cell in fit.cells {
-      said = fit.cuts[at + 1]
-      not cell.has_pause or said == 0 or fit.syllables[said - 1].ends_word
-    }
-  }
+  claim is_closest_first(result)
+  claim every candidate in result { candidate.is_fitted(rhythm, lexicon) }
 
   // The wordings share most of their words, so each word is looked up once.
   var seen = Map<Text, Word>(), candidates = List<Candidate>()

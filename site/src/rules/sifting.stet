@@ -1,21 +1,49 @@
 // Everything that the page works out for one line.
-import ./draft { Draft, Problem, Slot, Wording, read_draft }
+import ./draft { Draft, Problem, Slot, Wording, is_spelled_out, read_draft, read_rows }
 import ./lexicon { Lexicon }
 import ./notebook { Line }
-import ./ranking { Candidate, rank }
+import ./ranking { Candidate, is_closest_first, rank }
 import ./rhythm { Rhythm }
 import ./words { words_in }
 
 // `kept` is fitted by itself, since it stays hers even after the draft no longer makes it.
-pub data Sifting {
-  problem: Problem?,
-  choices: List<Slot>,
-  words: List<Text>,
-  ranked: List<Candidate>,
-  kept: Candidate?,
+pub type Sifting {
+  pub readonly problem: Problem?,
+  pub readonly choices: List<Slot>,
+  pub readonly words: List<Text>,
+  pub readonly ranked: List<Candidate>,
+  pub readonly kept: Candidate?,
 }
+  claim is_closest_first(@ranked)
 
 pub fn sift_line(line: Line, lexicon: Lexicon) -> Sifting {
+  // Whatever can be shown is fitted to this line's rhythm, with her corrections.
+  claim every candidate in result.ranked { candidate.is_fitted(line.rhythm, lexicon) }
+  claim if result.kept is some(kept) { kept.is_fitted(line.rhythm, lexicon) }
+  claim if result.standing() is some(standing) { standing.is_fitted(line.rhythm, lexicon) }
+
+  // What she has kept is never swapped for another wording.
+  claim result.kept?.wording.text == line.kept
+  claim if line.kept is some(text) { result.standing()?.wording.text == text }
+
+  // Every combination is ranked, or else none is and she's told why.
+  claim if read_draft(line.draft) succeeds {
+    result.problem is none
+      and read_rows(line.draft) returns rows
+      and is_spelled_out(rows, result.ranked.map(candidate => candidate.wording))
+  }
+
+  claim if read_draft(line.draft) fails found {
+    result.problem == found and result.ranked.is_empty()
+  }
+
+  // She can correct any word that's fitted, and "confirm all" reaches no others.
+  claim every word: Text {
+    result.words.has(word)
+      == ((result.kept is some(kept) and kept.wording.words.has(word))
+        or any candidate in result.ranked { candidate.wording.words.has(word) })
+  }
+
   var problem: Problem? = none
   draft = read_draft(line.draft) catch found {
     problem = found
@@ -33,24 +61,47 @@ pub fn sift_line(line: Line, lexicon: Lexicon) -> Sifting {
 }
 
 fn fit_alone(text: Str, rhythm: Rhythm, lexicon: Lexicon) -> Candidate {
+  claim result.wording.text == text and result.is_fitted(rhythm, lexicon)
+
   rank([Wording(text)], rhythm, lexicon)[0]
 }
 
 // The wording that stands in the poem.
 pub fn Sifting.standing(self) -> Candidate? {
+  claim (result is none) == (@kept is none and @ranked.is_empty())
+  claim if @kept is not none { result == @kept }
+  claim if @kept is none and result is some(closest) {
+    @ranked.has(closest) and every other in @ranked { closest.fit.cost <= other.fit.cost }
+  }
+
   if @kept is some(kept) { kept } else { @ranked.first() }
 }
 
 // The kept wording, if it isn't in the ranking.
 pub fn Sifting.kept_apart(self) -> Candidate? {
+  claim result is none or result == @kept
+
+  // It's always shown once, so that she can let go of it.
+  claim if @kept is some(kept) {
+    (result is none) == any other in @ranked { other.wording.text == kept.wording.text }
+  }
+
   kept = try @kept
   if @ranked.any(other => other.wording.text == kept.wording.text) { none } else { kept }
 }
 
 // Each word of the line once, in the order that it was typed.
 fn words_of(text: Str, wordings: [Wording], kept: [Text]) -> List<Text> {
+  claim every word: Text {
+    result.has(word) == (kept.has(word) or any wording in wordings { wording.words.has(word) })
+  }
+
   var found = Set.of(kept)
-  for wording in wordings {
+  for at, wording in wordings {
+    invariant every word: Text {
+      found.has(word) == (kept.has(word) or any done in wordings[..at] { done.words.has(word) })
+    }
+
     for word in wording.words { found.add(word) }
   }
 
