@@ -11,12 +11,12 @@ pub fn Lexicon.new() -> Lexicon { Lexicon { corrections: Map() } }
 
 pub data Word { key spelling: Text, sounds: Sounds, is_guess: Bool }
 
-// The word is hers if she has corrected it, and is marked as a guess if she hasn't.
+// The word is hers if she has corrected it, and is the page's guess, marked as one, if she hasn't.
 pub spec fn Lexicon.agrees_with(self, spelling: Str, word: Word) -> Bool {
   if word.spelling != spelling { return false }
   match @corrections.get(spelling) {
     some(hers) => word.sounds == hers and not word.is_guess
-    none => word.is_guess
+    none => word.is_guess and word.sounds == guess(spelling)
   }
 }
 
@@ -47,6 +47,11 @@ pub fn Lexicon.confirm(edit self, spellings: [Text]) {
     (old @corrections).has(spelling) or spellings.has(spelling)
   }
 
+  // What she confirms is what she was shown.
+  claim every spelling, hers in @corrections {
+    (old @corrections).has(spelling) or hers == guess(spelling)
+  }
+
   for spelling in spellings {
     if not @corrections.has(spelling) { @corrections[spelling] = guess(spelling) }
   }
@@ -66,6 +71,10 @@ pub fn Lexicon.take_in(edit self, other: Lexicon) {
   claim every spelling, hers in old @corrections { @corrections.get(spelling) == hers }
   claim every spelling, theirs in other.corrections {
     (old @corrections).has(spelling) or @corrections.get(spelling) == theirs
+  }
+
+  claim every spelling, _ in @corrections {
+    (old @corrections).has(spelling) or other.corrections.has(spelling)
   }
 
   for spelling, theirs in other.corrections {

@@ -34,10 +34,14 @@ pub fn Poem.line_or_first(self, id: Int) -> Line {
 
 // Does nothing if the poem has gone.
 pub fn Notebook.change_poem(edit self, id: Int, make_change: fn(edit Poem)) {
+  claim identical(@lexicon, old @lexicon)
+
   if edit @poems.first_where(poem => poem.id == id) is some(poem) { make_change(edit poem) }
 }
 
 pub fn Notebook.change_line(edit self, poem_id: Int, line_id: Int, make_change: fn(edit Line)) {
+  claim identical(@lexicon, old @lexicon)
+
   @change_poem(poem_id, poem => {
     if edit poem.lines.first_where(line => line.id == line_id) is some(line) {
       make_change(edit line)
@@ -59,6 +63,8 @@ pub fn Poem.remove_line(edit self, id: Int) {
 
 // Each row of the original becomes a line, with its phrases traced where they can be.
 pub fn Notebook.add_poem(edit self, title: Str, original: Str) {
+  claim identical(@lexicon, old @lexicon)
+
   var rows = original.lines().map(unicode.trim).filter(row => not row.is_empty())
   if rows.is_empty() { rows.push("") }
   lines = List.filled_by(rows.size, at => Line {
@@ -74,6 +80,8 @@ fn Notebook.new_poem_id(self) -> Int { (@poems.map(poem => poem.id).max() else 0
 
 // A blank poem takes the place of the last one. The corrections stay, whatever poems go.
 pub fn Notebook.remove_poem(edit self, id: Int) {
+  claim identical(@lexicon, old @lexicon)
+
   at = @poems.find_where(poem => poem.id == id) else return
   if @poems.size == 1 { @add_poem("", "") }
   @poems.remove(at)
@@ -88,6 +96,13 @@ pub fn Notebook.take_in(edit self, backup: Notebook) {
   claim every spelling, hers in old @lexicon.corrections {
     @lexicon.corrections.get(spelling) == hers
   }
+
+  claim every spelling: Text {
+    (old @lexicon.corrections).has(spelling)
+      or @lexicon.corrections.get(spelling) == backup.lexicon.corrections.get(spelling)
+  }
+
+  claim (old @poems).is_prefix_of(@poems)
 
   for poem in backup.poems {
     // A file can be edited by hand, so its ids aren't trusted.

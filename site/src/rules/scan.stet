@@ -1,6 +1,7 @@
 // Turns a wording's words into the row of syllables that's fitted and drawn.
+import ./guess { guess }
 import ./lexicon { Lexicon, Word }
-import ./sounds { Stress }
+import ./sounds { Sound, Stress }
 
 // `position` counts from 0 within its word.
 pub data Syllable {
@@ -36,14 +37,20 @@ spec fn follows(earlier: Syllable, later: Syllable) -> Bool {
   later.word == earlier.word and later.position == earlier.position + 1 and later.position > 0
 }
 
-// A syllable is hers wherever she has corrected its word, and is marked as a guess everywhere else.
+// A syllable is hers wherever she has corrected its word. Everywhere else it's the page's guess,
+// and is marked as one.
 spec fn respects(syllable: Syllable, lexicon: Lexicon) -> Bool {
-  hers = lexicon.corrections.get(syllable.word) else return syllable.is_guess
-  sound = hers.get(syllable.position) else return false
-  not syllable.is_guess
-    and syllable.text == sound.text
+  match lexicon.corrections.get(syllable.word) {
+    some(hers) => not syllable.is_guess and is_taken_from(syllable, hers)
+    none => syllable.is_guess and is_taken_from(syllable, guess(syllable.word))
+  }
+}
+
+spec fn is_taken_from(syllable: Syllable, sounds: [Sound]) -> Bool {
+  sound = sounds.get(syllable.position) else return false
+  syllable.text == sound.text
     and syllable.stress == sound.stress
-    and syllable.ends_word == (syllable.position == hers.size - 1)
+    and syllable.ends_word == (syllable.position == sounds.size - 1)
 }
 
 // `seen` keeps the words that have been looked up, for the next wording.
