@@ -47,9 +47,27 @@ pub fn Rhythm.pattern(self) -> Text {
 // The cells from one pause to the next, which are those in `from..to`.
 pub data Phrase { key from: Size, to: Size }
 
+// Each begins where the last ended, and runs up to the next pause or the end of the line.
+spec fn are_phrases(phrases: [Phrase], cells: [Cell]) -> Bool {
+  every at, phrase in phrases {
+    phrase.from == (if at == 0 { 0 } else { phrases[at - 1].to })
+      and phrase.from < phrase.to <= cells.size
+      and (cells[phrase.to - 1].has_pause or phrase.to == cells.size)
+      and every within in phrase.from..phrase.to - 1 { not cells[within].has_pause }
+  }
+}
+
 pub fn Rhythm.phrases(self) -> List<Phrase> {
+  // Rows are drawn from these, so every cell has to be in one, and a pause only at the end of one.
+  claim result.size > 0 and result[result.size - 1].to == @cells.size
+  claim are_phrases(result, @cells)
+
   var phrases = List<Phrase>(), from: Size = 0
   for at, cell in @cells {
+    invariant are_phrases(phrases, @cells) and from == (phrases.last()?.to else 0) and from <= at
+    invariant every within in from..at { not @cells[within].has_pause }
+    invariant at < @cells.size or from == at
+
     if cell.has_pause or at == @cells.size - 1 {
       phrases.push(Phrase { from, to: at + 1 })
       from = at + 1

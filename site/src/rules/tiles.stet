@@ -1,5 +1,5 @@
 // What's drawn in each cell of a fit, and what's said of the fit as a whole.
-import ./fit { Fit, is_matched, suits }
+import ./fit { Fit, cell_cost, cost_from, is_matched, suits }
 import ./rhythm { Beat }
 import ./scan { Syllable }
 
@@ -13,6 +13,12 @@ pub fn tile_at(fit: Fit, at: Size) -> Tile {
   // A cell shows no flaw just when it's matched.
   claim is_matched(result.beat, result.syllables)
     == not (result.has_clash() or result.has_gap() or result.extras() > 0)
+
+  // Those flaws are what the cell costs in the ranking.
+  claim cell_cost(result.beat, result.syllables)
+    == (if result.has_clash() { 1 } else { 0 })
+      + 2 * result.extras()
+      + (if result.has_gap() { 2 } else { 0 })
 
   (beat, run) = (fit.cells[at].beat, fit.run(at))
   first_suited = run.find_where(syllable => suits(syllable.stress, beat))
@@ -31,6 +37,8 @@ pub fn Tile.extras(self) -> Int { max(0, @syllables.size - 1) }
 
 // Says what's wrong with the seated syllable, if anything is.
 pub fn Tile.complaint(self) -> Str? {
+  claim (result is not none) == (@has_gap() or @has_clash())
+
   if @has_gap() { return "missing" }
   if not @has_clash() { return none }
   if @beat == :strong { "too weak" } else { "too strong" }
@@ -42,8 +50,18 @@ pub fn verdict(fit: Fit) -> Verdict {
   claim (result is :perfect)
     == every at in 0..fit.cells.size { is_matched(fit.cells[at].beat, fit.run(at)) }
 
+  // A clash counts 1 in the ranking, and an extra or a missing syllable counts 2.
+  claim if result is :flawed(clashes, extras, gaps) { fit.cost == clashes + 2 * extras + 2 * gaps }
+
   if fit.is_perfect() { return :perfect }
   tiles = List.filled_by(fit.cells.size, at => tile_at(fit, at))
+  prove every at in 0..=tiles.size {
+    cost_from(fit.cells, fit.syllables, fit.cuts, at)
+      == tiles[at..].count(tile => tile.has_clash())
+        + 2 * tiles[at..].sum(tile => tile.extras())
+        + 2 * tiles[at..].count(tile => tile.has_gap())
+  }
+
   :flawed(
     tiles.count(tile => tile.has_clash()),
     tiles.sum(tile => tile.extras()),
@@ -52,6 +70,8 @@ pub fn verdict(fit: Fit) -> Verdict {
 }
 
 pub fn Verdict.label(self) -> Text {
+  claim (result == "Perfect fit") == (self is :perfect)
+
   :flawed(clashes, extras, gaps) = self else return "Perfect fit"
   var flaws = List<Text>()
   if clashes > 0 { flaws.push(clashes.with_noun("clash", "clashes")) }
@@ -62,5 +82,7 @@ pub fn Verdict.label(self) -> Text {
 
 // How many different words of a fit are only guessed.
 pub fn count_guesses(fit: Fit) -> Int {
+  claim (result > 0) == any syllable in fit.syllables { syllable.is_guess }
+
   Set.of(fit.syllables.filter(syllable => syllable.is_guess).map(syllable => syllable.word)).size
 }
