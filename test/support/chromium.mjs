@@ -1,0 +1,123 @@
+// Opens the built site in Chromium, for the checks that need its real styles and pixels.
+import { spawn } from "node:child_process"
+import { once } from "node:events"
+import { mkdtemp, readFile, rm } from "node:fs/promises"
+import { createServer } from "node:http"
+import { tmpdir } from "node:os"
+import { extname, join } from "node:path"
+
+const types = { ".html": "text/html", ".js": "text/javascript", ".css": "text/css" }
+const timeLimit = 120_000
+
+// Calls `use` with the page, and leaves nothing running afterward.
+export async function withPage(site, use) {
+  const server = await serve(site)
+  const profile = await mkdtemp(join(tmpdir(), "verse-"))
+  const browser = launch(profile)
+  const closed = once(browser, "close")
+  const send = connect(browser)
+  try {
+    const url = `http://127.0.0.1:${server.address().port}/`
+    const { targetId } = await send("Target.createTarget", { url: "about:blank" })
+    const { sessionId } = await send("Target.attachToTarget", { targetId, flatten: true })
+    const page = pageOf((method, params) => send(method, params, sessionId))
+    await page.open(url)
+    await use(page)
+  } finally {
+    browser.kill()
+    await closed
+    server.close()
+    await rm(profile, { recursive: true, force: true, maxRetries: 10 })
+  }
+}
+
+async function serve(site) {
+  const server = createServer(async (request, response) => {
+    const { pathname } = new URL(request.url, "http://127.0.0.1")
+    const file = join(site, pathname === "/" ? "index.html" : pathname)
+    const body = await readFile(file).catch(() => null)
+    response.writeHead(body ? 200 : 404, { "content-type": types[extname(file)] ?? "text/plain" })
+    response.end(body)
+  })
+
+  await once(server.listen(0, "127.0.0.1"), "listening")
+  return server
+}
+
+function launch(profile) {
+  const flags = ["--headless", "--remote-debugging-pipe", `--user-data-dir=${profile}`]
+
+  // Redrawing only part of a tile smooths its corners differently, and pictures are compared exactly.
+  flags.push("--disable-partial-raster")
+
+  // Chromium has no sandbox for root. It loads nothing here but this site.
+  if (process.getuid() === 0) flags.push("--no-sandbox")
+  return spawn(process.env.CHROME ?? process.env.CHROME_PATH ?? "chromium", flags, {
+    stdio: ["ignore", "ignore", "ignore", "pipe", "pipe"],
+    timeout: timeLimit,
+  })
+}
+
+// The DevTools protocol is JSON, with a zero byte after each message.
+function connect(browser) {
+  const waiting = new Map()
+  let lastId = 0
+  let unread = ""
+  browser.stdio[4].setEncoding("utf8").on("data", chunk => {
+    const messages = (unread + chunk).split("\0")
+    unread = messages.pop()
+    for (const reply of messages.map(text => JSON.parse(text))) waiting.get(reply.id)?.(reply)
+  })
+
+  browser.on("close", () => waiting.forEach(answer => answer({ error: { message: "closed" } })))
+  return async (method, params, sessionId) => {
+    const id = ++lastId
+    browser.stdio[3].write(`${JSON.stringify({ id, method, params, sessionId })}\0`)
+    const { result, error } = await new Promise(answer => waiting.set(id, answer))
+    if (error) throw new Error(`${method}: ${error.message}`)
+    return result
+  }
+}
+
+function pageOf(send) {
+  // Waits for an element, runs `action` on it inside the page, and returns once that's drawn.
+  async function on(selector, action, argument) {
+    const expression = `(${inPage})(${JSON.stringify(selector)}, ${action}, ${JSON.stringify(argument)})`
+    const reply = await send("Runtime.evaluate", { expression, awaitPromise: true, returnByValue: true })
+    if (reply.exceptionDetails) throw new Error(reply.exceptionDetails.exception.description)
+    return reply.result.value
+  }
+
+  return {
+    on,
+    async open(url) {
+      const window = { width: 1400, height: 1400, deviceScaleFactor: 1, mobile: false }
+      await send("Emulation.setDeviceMetricsOverride", window)
+      await send("Page.navigate", { url })
+    },
+    setScheme(value) {
+      return send("Emulation.setEmulatedMedia", { features: [{ name: "prefers-color-scheme", value }] })
+    },
+    boxOf(selector) {
+      return on(selector, element => element.getBoundingClientRect().toJSON())
+    },
+    async picture({ x, y, width, height }) {
+      const clip = { x: x - 3, y: y - 3, width: width + 6, height: height + 6, scale: 1 }
+      return (await send("Page.captureScreenshot", { clip })).data
+    },
+  }
+}
+
+async function inPage(selector, action, argument) {
+  const deadline = Date.now() + 20_000
+  while (!document.querySelector(selector)) {
+    if (Date.now() > deadline) throw new Error(`nothing matches ${selector}`)
+    await new Promise(requestAnimationFrame)
+  }
+
+  const result = action(document.querySelector(selector), argument)
+  await new Promise(requestAnimationFrame)
+  document.getAnimations().forEach(animation => animation.finish())
+  await new Promise(requestAnimationFrame)
+  return result
+}
