@@ -1,0 +1,157 @@
+// No claim says what a view draws, so this reads the screens back and compares them with the rules.
+import random
+import test_tabs { BrowserTab, css, open_tab }
+import ./pages { candidate, cells_in, line, pattern_in, verdicts, wordings }
+import ./rules/lexicon { Lexicon }
+import ./rules/notebook { Line }
+import ./rules/ranking { Candidate }
+import ./rules/rhythm { Beat, Rhythm }
+import ./rules/sifting { Sifting, sift_line }
+import ./rules/sounds { from_notation }
+import ./rules/tiles { tile_at, verdict }
+
+with test_tabs
+
+// They share their words, so that a correction in one line bears on the others.
+const drafts: List<Text> = [
+  "Cold white stream, [the fog / fire] and smoke",
+  "[Fire / Water] [flowers / falls] [away / ]",
+  "water and [fire / flowers]\ncold cold smoke away",
+]
+
+// What the page should be holding, kept by hand. The rules are proved, so they may say what to
+// show.
+data Model { lines: List<Line>, selected: Int = 0, lexicon: Lexicon = Lexicon() }
+
+fn Model.sifted(self, at: Int) -> Sifting { sift_line(@lines[at], @lexicon) }
+
+type Step = select | retype | paint | pause | keep | correct | confirm | forget | reload
+
+fn take_step(tab: BrowserTab, edit model: Model, step: Step, pick: Int) {
+  at = model.selected
+  sifting = model.sifted(at)
+  word = model.lexicon.look_up(sifting.words[pick % sifting.words.size])
+  cell = pick % model.lines[at].rhythm.cells.size
+  match step {
+    :select => {
+      model.selected = 1 - at
+      tab.click("Work on line {model.selected + 1}")
+    }
+    :retype => {
+      model.lines[at].draft = drafts[pick % drafts.size]
+      tab.type("Your English", "")
+      tab.paste("Your English", model.lines[at].draft)
+    }
+    :paint => {
+      beat = Beat.all[pick / 100 % Beat.all.size]
+      model.lines[at].rhythm.apply(:brush(beat), cell)
+      tab.click(beat.label)
+      tab.click("Line {at + 1}, cell {cell + 1}")
+    }
+    :pause => {
+      model.lines[at].rhythm.apply(:pause, cell)
+      tab.click("Pause")
+      tab.click("Line {at + 1}, cell {cell + 1}")
+    }
+    :keep => {
+      text = sifting.ranked[pick % min(sifting.ranked.size, 8)].wording.text
+      model.lines[at].kept = if model.lines[at].kept == text { none } else { text }
+      tab.click("Keep “{text}”")
+    }
+    :correct => {
+      typed = "{word.spelling[..1]}-{word.spelling[1..]}"
+      model.lexicon.correct(word.spelling, from_notation(typed[..2] + typed[2..].upper_ascii()))
+      tab.click("Correct “{word.spelling}”")
+      tab.type("Or type its syllables, with hyphens", typed)
+      tab.click("Syllable 1: Unstressed")
+      tab.click("Syllable 2: Stressed")
+      tab.click(css(".word-editor .primary"))
+    }
+    :confirm => if sifting.words.any(other => not model.lexicon.corrections.has(other)) {
+      model.lexicon.confirm(sifting.words)
+      tab.click(css(".aside .link"))
+    }
+    :forget => if not word.is_guess {
+      model.lexicon.forget(word.spelling)
+      tab.click("Correct “{word.spelling}”")
+      tab.click("Go back to the guess")
+    }
+    :reload => tab.reload()
+  }
+}
+
+fn judgment(shown: Candidate, lexicon: Lexicon) -> Text {
+  guesses = Set.of(shown.wording.words.filter(word => not lexicon.corrections.has(word))).size
+  label = verdict(shown.fit).label()
+  if guesses == 0 { label } else { "{guesses.with_noun("guess", "guesses")} {label}" }
+}
+
+fn expect_row(tab: BrowserTab, row: Str, shown: Candidate, given: Line, lexicon: Lexicon) {
+  var cells = List<Text>(), dotted = List<Text>()
+  for at in 0..shown.fit.cells.size {
+    tile = tile_at(shown.fit, at)
+    var parts = List<Text>()
+    for syllable in tile.syllables {
+      parts.push(if syllable.ends_word { syllable.text } else { "{syllable.text}-" })
+      if not lexicon.corrections.has(syllable.word) { dotted.push(parts[parts.size - 1]) }
+    }
+
+    if tile.complaint() is some(complaint) { parts.push(complaint) }
+    cells.push(parts.join(" "))
+  }
+
+  expect pattern_in(tab, row) == given.rhythm.pattern()
+  expect tab.texts(css("{row} .cell")) == cells
+  expect tab.texts(css("{row} .guess")) == dotted
+  expect tab.texts(css("{row} .judgment")) == [judgment(shown, lexicon)]
+}
+
+fn expect_screens(tab: BrowserTab, model: Model) {
+  (lines, lexicon) = (model.lines, model.lexicon)
+  standing = List.filled_by(lines.size, at => model.sifted(at).standing() else panic("no wording"))
+  for at, given in lines { expect_row(tab, line(at + 1), standing[at], given, lexicon) }
+
+  sifting = model.sifted(model.selected)
+  ranked = sifting.ranked
+  expect wordings(tab) == ranked.map(shown => shown.wording.text)
+  expect tab.texts(css(".candidates .judgment")) == ranked.map(shown => judgment(shown, lexicon))
+  expect_row(tab, candidate(ranked.size), ranked[ranked.size - 1], lines[model.selected], lexicon)
+  if sifting.kept_apart() is some(kept) {
+    expect_row(tab, ".kept-apart", kept, lines[model.selected], lexicon)
+  }
+
+  tab.click("Translation")
+  expect tab.texts(css(".english")) == standing.map(shown => shown.wording.text)
+  expect tab.texts(css(".judgment")) == standing.map(shown => judgment(shown, lexicon))
+  tab.click("Copy the English")
+  expect tab.copied() == standing.map(shown => shown.wording.text).join("\n")
+  tab.click("Grid")
+}
+
+// Each round takes every kind of step once, in an order of its own.
+test "every screen shows what the rules make of her work, whatever she has done" {
+  set_time_limit(3m)
+  tab = open_tab("/")
+  tab.click("Poems")
+  tab.click("New poem…")
+  tab.type("The original, if you have it", "청산리 / 벽계수야\n일도 / 창해")
+  tab.click("Begin")
+  var model = Model {
+    lines: [Line { id: 1, rhythm: Rhythm("eee|eeee") }, Line { id: 2, rhythm: Rhythm("ee|ee") }],
+  }
+
+  for at in [1, 0] {
+    model.lines[at].draft = drafts[at]
+    tab.click("Work on line {at + 1}")
+    tab.paste("Your English", drafts[at])
+  }
+
+  var rng = random.new(5), steps = Step.all.map(step => step)
+  for _ in 0..5 {
+    rng.shuffle(edit steps)
+    for step in steps {
+      take_step(tab, edit model, step, rng.below(10_000))
+      expect_screens(tab, model)
+    }
+  }
+}
