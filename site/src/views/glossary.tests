@@ -15,6 +15,7 @@ test "her words are listed beside the page's guesses, and can be forgotten" {
   tab.click("Your words")
   expect tab.texts(css("tbody tr > :not(:last-child)")).join(", ")
     == "emerald, em·erald, em·er·ald, 2, water, wa·ter, The same, 2"
+  expect tab.texts(css("tbody .guess")) == ["em·er·ald"]
   tab.click("Forget “emerald”")
   tab.click("Grid")
   expect tab.texts(css(".word .guess"))[0] == "em·er·ald"

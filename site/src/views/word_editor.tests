@@ -1,4 +1,4 @@
-import test_tabs { BrowserTab, css }
+import test_tabs { BrowserTab, css, open_tab }
 import ../pages { candidate, cells_in, line, open_with_draft, verdicts }
 
 with test_tabs
@@ -89,4 +89,60 @@ test "a line's words are listed as they were typed, with their stresses" {
   tab = open_with_draft("[Away / Water] in the [water / sky]")
   expect tab.texts(css(".word")) == ["a·way", "wa·ter", "in", "the", "sky"]
   expect tab.texts(css(".word [data-stress=strong]")) == ["way", "wa", "sky"]
+}
+
+test "a guess is marked in words too, and no longer once it's confirmed" {
+  tab = open_fire()
+  expect tab.has_text(css(".word-editor"), "This is the page's guess.")
+  expect tab.attribute("Line 1, cell 4", "aria-description") == "Strong. fire (a guess)"
+  tab.click("Confirm")
+  expect tab.attribute("Line 1, cell 4", "aria-description") == "Strong. fire"
+  expect tab.name_of(css("{candidate(1)} .cell", text: "fire")) == "Strong: fire"
+  expect tab.name_of(css("{candidate(1)} .cell", text: "smoke")).ends_with(": smoke (a guess)")
+  expect tab.attribute("Correct “fire”", "aria-description") == "Confirmed"
+  expect tab.attribute("Correct “smoke”", "aria-description") == "A guess"
+  expect tab.texts(css(".word.confirmed")) == ["fire"] and tab.count(css(".word svg")) == 1
+  tab.click("Correct “fire”")
+  expect tab.has_text(css(".word-editor"), "This is how you've set it.")
+}
+
+test "Undo takes back a correction in its turn, and not with a later change" {
+  tab = open_fire()
+  tab.type(field, "fi-re")
+  tab.click("Save")
+  tab.click("Add a cell to line 2")
+  tab.click("confirm all 10")
+  for _ in 0..2 { tab.click("Undo") }
+  expect cells_in(tab, line(1)) == "[cold][white][stream]|[fi-][re][and][smoke]"
+  expect tab.texts(css("{line(2)} .guesses")) == ["5 guesses"]
+  tab.click("Undo")
+  expect guessed(tab) == "cold white stream fire and smoke"
+  tab.click("Redo")
+  tab.click("Work on line 1")
+  expect guessed(tab) == "cold white stream and smoke" and verdicts(tab) == ["Perfect fit"]
+}
+
+test "two tabs that correct words at once lose neither's" {
+  first = open_fire()
+  second = open_tab("/")
+  first.type(field, "fi-re")
+  second.click("Correct “smoke”")
+  second.type(field, "smo-ke")
+  second.click("Save")
+  first.click("Save")
+  second.click("confirm all 4")
+  first.reload()
+  for tab in [first, second] {
+    expect tab.texts(css(".word.confirmed")).join(" ") == "cold white stream fi·re and smo·ke"
+  }
+}
+
+test "a word that JavaScript's objects all have is guessed and corrected like any other" {
+  tab = open_with_draft("constructor")
+  expect tab.count(css(".word .guess")) == 1
+  tab.click("Correct “constructor”")
+  tab.type(field, "construc-tor")
+  tab.click("Save")
+  tab.reload()
+  expect tab.texts(css(".word.confirmed")) == ["construc·tor"]
 }

@@ -105,3 +105,19 @@ test "the colors and the type agree with the words, in the ranking and in the po
   tab.click("Keep “Cold white stream in the hills”")
   expect tab.texts(css(".line .gap")) == ["missing"]
 }
+
+test "only a perfect fit gets a tick, and only its alternatives are said to lead to one" {
+  tab = open_with_draft("Cold white stream [high / the] in the hills")
+  expect tab.count(css("{candidate(1)} .verdict svg")) == 1
+  expect tab.count(css("{candidate(2)} .verdict svg")) == 0
+  expect tab.attribute("Hold high", "data-tip") == "This can be part of a perfect fit"
+  expect tab.attribute("Hold the", "data-tip") == "At best, 1 counts against a wording with this"
+}
+
+test "a screen reader is told each flaw in its cell" {
+  tab = open_with_draft("Cold white stream [the / hidden / ] in the hills")
+  tab.click("confirm all 7")
+  expect tab.name_of(css(".candidates .clash")) == "Strong: the, too weak"
+  expect tab.name_of(css(".candidates .cell:has(.extra)")) == "Strong: extra the, hills"
+  expect tab.name_of(css(".candidates .gap")) == "Weak: missing"
+}
