@@ -10,6 +10,16 @@ test "an empty alternative leaves its words out, and leaves no stray space" {
     == "so very far away, then; so very far, then; so far away, then; so far, then"
 }
 
+test "no space is left before any closing mark" {
+  mark = each(",", ".", ";", ":", "!", "?", "?!")
+  expect texts("far [away / ]{mark}") == ["far away{mark}", "far{mark}"]
+}
+
+test "an alternative that's repeated is offered once" {
+  slots = read_draft("[cold / cold / still] [water / water]").choices
+  expect slots.map(slot => slot.alternatives.map(it => it.text).join(" ")) == ["cold still"]
+}
+
 test "brackets can be part of a word" {
   expect read_draft("moon[light / beam]").wordings.map(wording => wording.words[0]).join(" ")
     == "moonlight moonbeam"
