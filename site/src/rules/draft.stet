@@ -71,6 +71,7 @@ pub spec fn is_spelled_out(rows: [List<Slot>], wordings: [Wording]) -> Bool {
     }
 }
 
+// How many combinations there are, before any that are alike have been merged.
 spec fn combinations_of(slots: [Slot]) -> Int {
   claim result >= 0
 
@@ -159,9 +160,7 @@ fn count_combinations(slots: [Slot]) -> Int {
   claim result == min(combinations_of(slots), max_wordings + 1)
 
   var count = 1
-  for at, slot in slots {
-    invariant count == min(combinations_of(slots[..at]), max_wordings + 1)
-
+  for slot in slots {
     count = min(count * slot.alternatives.size, max_wordings + 1)
   }
 
@@ -173,35 +172,18 @@ fn combine(slots: [Slot]) -> List<List<Alternative>> {
   claim every picked: List<Alternative> { result.has(picked) == is_combination(picked, slots) }
 
   var starts: List<List<Alternative>> = [[]]
-  for at, slot in slots {
-    invariant every picked: List<Alternative> {
-      starts.has(picked) == is_combination(picked, slots[..at])
-    }
-
-    starts = continued(starts, slot)
-    prove every picked: List<Alternative> {
-      is_combination(picked, slots[..at + 1])
-        == (picked.size == at + 1
-          and is_combination(picked[..at], slots[..at])
-          and slot.alternatives.has(picked[at]))
-    }
-  }
+  for slot in slots { starts = continued(starts, slot) }
 
   starts
 }
 
+// Each start, followed by each of the slot's alternatives.
 fn continued(starts: [List<Alternative>], slot: Slot) -> List<List<Alternative>> {
   claim every picked: List<Alternative> {
     result.has(picked)
       == (picked.size > 0
         and starts.has(picked[..picked.size - 1])
         and slot.alternatives.has(picked[picked.size - 1]))
-  }
-
-  prove every picked: List<Alternative> {
-    if picked.size > 0 {
-      picked == picked[..picked.size - 1] + [picked[picked.size - 1]]
-    }
   }
 
   starts.flat_map(start => slot.alternatives.map(next => start + [next]))

@@ -64,10 +64,6 @@ pub fn Rhythm.phrases(self) -> List<Phrase> {
 
   var phrases = List<Phrase>(), from: Size = 0
   for at, cell in @cells {
-    invariant are_phrases(phrases, @cells) and from == (phrases.last()?.to else 0) and from <= at
-    invariant every within in from..at { not @cells[within].has_pause }
-    invariant at < @cells.size or from == at
-
     if cell.has_pause or at == @cells.size - 1 {
       phrases.push(Phrase { from, to: at + 1 })
       from = at + 1

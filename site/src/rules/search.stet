@@ -20,6 +20,7 @@ pub fn best_fit(cells: [Cell], take syllables: List<Syllable>) -> Fit {
   moves = plan(cells, syllables)
   var cuts: List<Int> = [0]
   for at in 0..cells.size {
+    // The cuts follow the plan, which is what plan_is_least asks of them.
     invariant every done in 0..at {
       0 <= cuts[done] <= syllables.size and cuts[done + 1] == moves[done][cuts[done]].to
     }
