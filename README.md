@@ -7,7 +7,7 @@ with no server, and saves your work there.
 It's written in Stet, whose pages are experimental. It has been tried only in Chromium.
 
     stet run --watch    # serves it at http://127.0.0.1:8080, and needs Node 22.15 or later
-    stet test           # the page tests need Chromium
+    stet test --scripts # the page tests and test/marks.mjs need Chromium
     stet prove
     stet release        # writes the site to site/dist
 
@@ -26,22 +26,37 @@ corrections, and the **Poems** menu makes a backup. The first visit opens a sijo
 
 ## The rules it keeps
 
-These are proved for every rhythm, list of words and set of corrections, whenever the code returns.
+These are proved for every draft, rhythm and set of corrections, whenever the code returns. They
+hold of all that `sift_line` gives the page: each ranked wording, the kept one, and the one that
+stands in the poem.
 
 | Rule | What's proved | Where, in site/src/rules |
 |-|-|-|
-| A pause never falls inside a word. | In every ranked fit, each syllable is in just one cell, in order, and what's said before a pause ends a word. | fit, scan, ranking |
-| Your corrections override the guess. | A corrected word is fitted with just your syllables and stresses. Correcting or forgetting one word leaves the others alone, and confirming guesses or restoring a backup never replaces a correction. | lexicon, scan, notebook |
-| Unconfirmed guesses stay marked. | A fitted syllable is flagged as a guess exactly when you haven't corrected or confirmed its word. Confirming some words takes the flag off no others. | lexicon, scan |
-| A perfect fit matches everything. | The verdict is "perfect" exactly when each required cell holds one syllable that suits it, and each optional cell one or none. A cell is given a flaw exactly when it isn't matched. | fit, tiles |
-| The ranking is fair. | Each wording that it's given is listed once, in a layout that no other beats, and the cheapest come first. | search, ranking |
+| A pause never falls inside a word. | Each syllable is in just one cell of this line's rhythm, in order, and what's said before a pause ends a word. The phrases that a row is drawn from hold every cell, and break just at the pauses. | fit, scan, ranking, sifting, rhythm |
+| Your corrections override the guess. | A corrected word is fitted with just your syllables and stresses. Correcting or forgetting one word leaves the others alone. Confirming guesses, restoring a backup, and adding, changing or deleting a poem never replace a correction. | lexicon, scan, sifting, notebook |
+| Unconfirmed guesses stay marked. | A fitted syllable is flagged as a guess exactly when you haven't corrected or confirmed its word, and a fit counts some guesses exactly when it has such a syllable. Confirming saves the guess as it was, and takes the flag off no other words. A line lists just the words that are fitted in it. | lexicon, scan, tiles, sifting |
+| A perfect fit matches everything. | What's fitted is every syllable of every word that's found in the wording's text. The verdict reads "Perfect fit" exactly when each required cell holds one syllable that suits it, and each optional cell one or none. A cell is given a flaw exactly when it isn't matched. | draft, scan, fit, tiles |
+| Every combination is ranked. | Once the brackets have been read, each way to pick from them that has a word is listed, with no text twice and nothing else. A draft that can be read is refused only if it's over a limit, and then none of it is ranked. | draft, sifting |
+| The ranking is fair. | Each wording has a layout that no other beats, and the cheapest come first. Its cost is 1 for each clash that its verdict reports, and 2 for each extra or missing syllable. | search, ranking, tiles |
+| What you keep stands. | The wording in the poem is the kept one, or if there's none, one that no other beats. Restoring a backup leaves your poems as they were. | sifting, notebook |
 
-These are only tested:
+The proofs stop at both ends, and what lies beyond is only tested.
 
-- finding the words in what you type, and spelling out the combinations;
-- what each flaw costs, how many of each a verdict reports, and how ties are settled;
-- holding alternatives, painting, tracing, undo, saving, and the poems in a backup;
-- all that's drawn, including the dotted line that marks a guess and the words "Perfect fit".
+- **Before them** come reading the brackets (`read_rows`), joining the picks into a text (`spell`),
+  and finding its words (`words_in`). The claims take those answers as given, so a word that was
+  found as two could still have a pause inside it. All three are tested on generated lines.
+- **After them** comes the page. The compiler lets only desk.stet call `sift_line`, and no view call
+  the fitting code behind it (package.stet). That each screen asks for the right line and draws the answer
+  is tested: site/src/screens.tests reads back the grid, the ranking and the translation after each
+  of 45 mixed steps.
+- **The marks,** such as the dotted line under a guess, are tested by test/marks.mjs. It compares
+  the built page's pixels with and without each one, in light and dark. It can't tell whether a
+  mark is easy to see.
+- **Also only tested** are how ties are settled, the exact counts of guesses and of each kind of flaw, holding
+  alternatives, the word editor, painting, tracing, undo, saving, and which poems a backup adds.
+
+Two rules are checked at run time, whenever a value is made or loaded: a rhythm has 1 to 32 cells,
+and a correction has at least one syllable.
 
 The guesses come from spelling rules and a short word list. They're tested on common words, and are
 often wrong on others, such as "asunder". The drum's timing is tested, but nobody has listened to it.
@@ -58,7 +73,7 @@ often wrong on others, such as "asunder". The drum's timing is tested, but nobod
 - "Jade-green", "o'er", "will-o'-the-wisp" and "10,000" are each one word, so no pause can part them.
 - A kept wording stays in the poem, and goes on being refitted, even if the draft no longer makes it.
 - A line has up to 32 cells, and a draft up to 2,000 wordings of 160 letters. A larger draft is
-  refused with a reason, and never ranked in part.
+  refused with a reason, and never ranked in part. Combinations that read alike each count.
 - A device with no Korean font is shown the original in Latin letters.
 
 ## The code
