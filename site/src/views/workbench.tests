@@ -121,3 +121,11 @@ test "a screen reader is told each flaw in its cell" {
   expect tab.name_of(css(".candidates .cell:has(.extra)")) == "Strong: extra the, hills"
   expect tab.name_of(css(".candidates .gap")) == "Weak: missing"
 }
+
+test "a word with brackets or a stop inside it isn't parted by a pause, and gains no syllable" {
+  tab = open_with_draft("Cold white {each("stream(s)", "Jr.'s")} in the hills")
+  expect verdicts(tab) == ["1 missing"]
+  tab.type("Your English", "Cold white (un)seen in the hills")
+  expect verdicts(tab) == ["1 extra, 1 missing"]
+  expect tab.texts(css(".word")) == ["cold", "white", "un·seen", "in", "the", "hills"]
+}
