@@ -61,3 +61,40 @@ test "the words that are typed are found, whatever stands between them" (
   text = line.map(((typed, between)) => "{typed.text}{between.text}").join("")
   expect words_in("{start?.text else ""}{text}") == line.map(((typed, _)) => Text(typed.word))
 }
+
+// None of these ends a word by itself. It takes a space, a dash or an ellipsis to do that.
+table Inner   | text: Str {
+  apostrophe  | "’"
+  hyphen      | "-"
+  stop        | "."
+  open        | "("
+  close       | ")"
+  star        | "*"
+  underscore  | "_"
+  quote       | "\""
+  open_quote  | "“"
+  close_quote | "”"
+  raised_dot  | "·"
+}
+
+// Two hyphens in a row would be a dash, and two stops an ellipsis, so those are typed once.
+fn with_marks(runs: [List<Inner>]) -> Text {
+  var word = "a"
+  for marks in runs {
+    for mark in marks {
+      if not (mark is :hyphen | :stop and word.ends_with(mark.text)) { word.add(mark.text) }
+    }
+
+    word.add("b")
+  }
+
+  word
+}
+
+test "a word is found whole, whatever marks are inside it" (
+  line: List<(List<List<Inner>>, Between)>,
+) {
+  found = words_in(line.map(((runs, between)) => with_marks(runs) + between.text).join(""))
+  expect found.map(word => unicode.split_where(word, mark => mark is not 'a' | 'b').join(""))
+    == line.map(((runs, _)) => "a{"b".repeat(runs.size)}")
+}
