@@ -71,6 +71,7 @@ often wrong on others, such as "asunder". The drum's timing is tested, but nobod
   pronunciation at a time.
 - A perfect fit can rest on guesses, and then says how many.
 - "Jade-green", "o'er", "will-o'-the-wisp" and "10,000" are each one word, so no pause can part them.
+  So is "(un)seen", which is said as "unseen". A round bracket alone never parts two words.
 - A kept wording stays in the poem, and goes on being refitted, even if the draft no longer makes it.
 - A line has up to 32 cells, and a draft up to 2,000 wordings of 160 letters. A larger draft is
   refused with a reason, and never ranked in part. Combinations that read alike each count.

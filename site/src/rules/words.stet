@@ -3,41 +3,40 @@ import unicode
 
 // Each word is given in the form that it's looked up by, so "Moon," and "moon" are the same.
 pub fn words_in(text: Str) -> List<Text> {
-  letters = plain(text).char_list()
-  var words = List<Text>(), word = ""
-  for at, letter in letters {
-    if is_letter(letter) or is_joining_mark(letters, at) {
-      word.push_char(letter)
-    } else if not word.is_empty() {
-      words.push(replace(edit word, ""))
+  // `marks` has whatever has come since the last letter.
+  var words = List<Text>(), marks = "", last_letter: Char? = none
+  for letter in plain(text).chars {
+    if not is_letter(letter) {
+      marks.push_char(letter)
+      continue
     }
+
+    if last_letter is some(before) and is_inside_word(before, marks, letter) {
+      if not marks.is_empty() { words[words.size - 1].add(spelled(marks)) }
+    } else {
+      words.push("")
+    }
+
+    words[words.size - 1].push_char(letter)
+    marks.clear()
+    last_letter = letter
   }
 
-  if not word.is_empty() { words.push(word) }
   words
 }
 
-// Some marks are part of a word, as in "o'er", "jade-green", "a.m." and "1,000". A pause can't
-// fall at one of those.
-fn is_joining_mark(letters: [Char], at: Size) -> Bool {
-  if at == 0 or at + 1 >= letters.size { return false }
-  (before, after) = (letters[at - 1], letters[at + 1])
-  match letters[at] {
-    '\'' | '-' | '.' => (is_letter(before) and is_letter(after))
-      or is_joining_pair(letters, at - 1)
-      or is_joining_pair(letters, at)
-    ',' | ':' => before.is_digit() and after.is_digit()
-    else => false
-  }
+// Marks can be part of a word, as in "o'er", "U.S.-born", "(un)seen" and "1,000". A pause can't
+// fall at those.
+fn is_inside_word(before: Char, marks: Str, after: Char) -> Bool {
+  if marks is "," | ":" { return before.is_digit() and after.is_digit() }
+  is_dash_or_ellipsis = marks.contains("--") or marks.contains("..")
+  not is_dash_or_ellipsis and marks.chars.all(mark => mark is '\'' | '-' | '.' or is_silent(mark))
 }
 
-// A hyphen can join a word that has been shortened, as in "will-o'-the-wisp" and "U.S.-born". The
-// first of the two marks is at `at`.
-fn is_joining_pair(letters: [Char], at: Size) -> Bool {
-  if at == 0 { return false }
-  [before, first, second, after, ..] = letters[at - 1..] else return false
-  (first, second) is ('\'' | '.', '-') | ('-', '\'') and is_letter(before) and is_letter(after)
-}
+// These leave a word as it was, so "stream(s)" is looked up as "streams".
+fn is_silent(mark: Char) -> Bool { mark is '(' | ')' | '*' | '_' | '"' | '“' | '”' | '·' }
+
+fn spelled(marks: Str) -> Text { unicode.split_where(marks, is_silent).join("") }
 
 // Pasted text may have soft hyphens, and keyboards differ in what they give for an apostrophe.
 // Those are settled first, since NFKC would turn an acute accent into a space and a mark.

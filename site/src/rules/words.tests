@@ -21,6 +21,11 @@ test "a word can have an apostrophe or a stop beside its hyphen" {
   expect words_in("a {word}, a") == ["a", word, "a"]
 }
 
+test "brackets and emphasis inside a word don't make it another word" {
+  expect words_in("(un)seen *un*seen un·seen stream(s)")
+    == ["unseen", "unseen", "unseen", "streams"]
+}
+
 test "a dash beside a quotation mark still parts two words" {
   expect words_in(each("'go'--so", "go--'so'", "'go' - so", "go...-so", "'-go so-'"))
     == ["go", "so"]
