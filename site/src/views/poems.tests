@@ -94,3 +94,32 @@ test "a backup adds what another browser lacks, once, and leaves its corrections
   expect titles(away) == ["Green Stream, by Hwang Jini", "Azaleas"]
   expect away.texts(css(".word"))[0] == "em·erald"
 }
+
+test "an original that's saved after another tab has deleted its poem goes into no other poem" {
+  first = open_tab("/")
+  begin_azaleas(first)
+  second = open_tab("/")
+  first.click("Edit the original")
+  first.type("This line in Korean", "고친 줄")
+  choose(second, "Delete this poem")
+  second.click("Delete")
+  first.click("Save and trace")
+  expect pattern_in(second, line(1)) == "SeS|SwwS"
+  expect first.value("This line in Korean") == "고친 줄"
+  expect first.has_text(css("dialog .problem"), "Another tab has changed this line")
+}
+
+test "a question about one poem never deletes another" {
+  first = open_tab("/")
+  begin_azaleas(first)
+  second = open_tab("/")
+  choose(first, "Delete this poem")
+  choose(second, "Delete this poem")
+  second.click("Delete")
+  choose(second, "New poem…")
+  second.type("Its title", "Snow")
+  second.click("Begin")
+  first.click("Delete")
+  expect titles(second) == ["Green Stream, by Hwang Jini", "Snow"]
+  expect first.is_visible("Another tab has changed “Azaleas”, so nothing was deleted.")
+}
