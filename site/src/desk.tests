@@ -1,0 +1,80 @@
+import json
+import test_tabs { BrowserTab, css, open_tab }
+
+with test_tabs
+
+fn saved(tab: BrowserTab) -> Notebook {
+  json.decode<Notebook>(tab.stored(:unsent, "notebook") else panic("nothing is saved"))
+}
+
+// Opens the page at the second line of the second poem.
+fn open_two_poems() -> BrowserTab {
+  var poems = example.first_notebook()
+  poems.add_poem("Azaleas", "나 보기가\n가실 때에는")
+  tab = open_tab("/")
+  tab.store(:unsent, "notebook", json.encode(poems))
+  tab.store(:local, "place", json.encode(Place { poem: 2, line: 2 }))
+  tab.reload()
+  tab
+}
+
+// What another tab may do while a dialog is open in this one.
+type Meanwhile =
+  | other_poem_changed
+  | line_changed
+  | lines_swapped
+  | line_deleted
+  | line_replaced
+  | poem_deleted
+  | poem_replaced
+
+fn Meanwhile.apply(self, edit theirs: Notebook) {
+  match self {
+    :other_poem_changed => theirs.change_line(1, 2, it => it.draft = "snow")
+    :line_changed => theirs.change_line(2, 2, it => it.rhythm = Rhythm("SwS"))
+    :lines_swapped => theirs.change_poem(2, it => it.lines.reverse())
+    :line_deleted | :line_replaced => theirs.change_poem(2, it => it.remove_line(2))
+    :poem_deleted | :poem_replaced => theirs.remove_poem(2)
+  }
+
+  if self is :line_replaced { theirs.change_poem(2, it => it.add_line()) }
+  if self is :poem_replaced { theirs.add_poem("Snow", "눈\n눈이 온다") }
+}
+
+fn change_elsewhere(tab: BrowserTab, meanwhile: Meanwhile) -> Notebook {
+  var theirs = saved(tab)
+  meanwhile.apply(edit theirs)
+  tab.store(:unsent, "notebook", json.encode(theirs))
+  theirs
+}
+
+test "an original replaces only the line that she saw, and is otherwise left in its field" {
+  tab = open_two_poems()
+  seen = saved(tab).poems[1].lines[1]
+  tab.click("Edit the original")
+  tab.type("This line in Korean", "고친 줄")
+  var expected = change_elsewhere(tab, each(Meanwhile.all))
+  expect tab.value("This line in Korean") == "고친 줄"
+  tab.click("Save and trace")
+  is_there = expected.poems.any(other => other.lines.has(seen))
+  if is_there {
+    expected.change_line(2, 2, it => it = Line {
+      ..seen,
+      original: "고친 줄",
+      rhythm: Rhythm("ee|e"),
+    })
+  }
+
+  expect saved(tab) == expected
+  expect tab.is_visible("This line in Korean") == not is_there
+}
+
+test "a poem is deleted only as it was when she was asked" {
+  tab = open_two_poems()
+  seen = saved(tab).poems[1]
+  tab.click("Poems")
+  tab.click("Delete this poem")
+  theirs = change_elsewhere(tab, each(Meanwhile.all))
+  tab.click("Delete")
+  expect saved(tab).poems == theirs.poems.filter(other => other != seen)
+}
