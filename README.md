@@ -75,6 +75,8 @@ often wrong on others, such as "asunder". The drum's timing is tested, but nobod
 - A kept wording stays in the poem, and goes on being refitted, even if the draft no longer makes it.
 - A line has up to 32 cells, and a draft up to 2,000 wordings of 160 letters. A larger draft is
   refused with a reason, and never ranked in part. Combinations that read alike each count.
+- If another tab changes a poem while you're asked whether to delete it, or a line while you edit its
+  original, your answer is refused, and the page says so.
 - A device with no Korean font is shown the original in Latin letters.
 
 ## The code

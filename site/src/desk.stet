@@ -3,7 +3,7 @@ import storage
 import extra/sortable
 import extra/undo
 import ./rules/example
-import ./rules/notebook { Line, Notebook, Place, Poem }
+import ./rules/notebook { Line, Notebook, Place, Poem, SeenLine }
 import ./rules/rhythm { Rhythm }
 import ./rules/sifting { Sifting, sift_line }
 import ./rules/sounds { Sounds }
@@ -62,12 +62,13 @@ fn snapshot() -> Snapshot {
   Snapshot { notebook: @store.value, place: Place { poem: @poem.id, line: @line.id } }
 }
 
-fn change(make_change: pure fn(edit Notebook), step: Text? = none) {
+fn change<R: Owned>(make_change: pure fn(edit Notebook) -> R, step: Text? = none) -> R {
   before = snapshot()
-  @store.change(it => make_change(edit it))
-  if @store.value == before.notebook { return }
+  outcome = @store.change(it => make_change(edit it))
+  if @store.value == before.notebook { return outcome }
   if step is none or step != @open_step { @history.record(before) }
   @open_step = step
+  outcome
 }
 
 pub fn end_step() { @open_step = none }
@@ -89,9 +90,11 @@ pub fn add_poem(title: Str, original: Str) {
   open_poem(@notebook.poems[@notebook.poems.size - 1].id)
 }
 
-pub fn remove_poem(id: Int) {
-  change(it => it.remove_poem(id))
+// Returns false, and does nothing, if another tab has changed the poem since she saw it.
+pub fn remove_poem(seen: Poem) -> Bool {
+  if not change(it => it.remove_poem(seen)) { return false }
   open_poem(@poem.id)
+  true
 }
 
 pub fn take_in(backup: Notebook) { change(it => it.take_in(backup)) }
@@ -123,10 +126,13 @@ pub fn share_rhythm() {
   change_poem(it => for edit other in it.lines { other.rhythm = rhythm })
 }
 
-pub fn set_original(original: Str, traced: Rhythm?) {
-  change_line(it => {
-    it.original = original
-    if traced is some(rhythm) { it.rhythm = rhythm }
+// Returns false, and does nothing, if another tab has changed the line since she saw it.
+pub fn set_original(seen: SeenLine, original: Str, traced: Rhythm?) -> Bool {
+  changed = Line { ..seen.line, original, rhythm: traced else seen.line.rhythm }
+  change(it => {
+    if not it.still_has(seen) { return false }
+    it.change_line(seen.poem_id, seen.line.id, there => there = changed)
+    true
   })
 }
 

@@ -34,7 +34,7 @@ fn Meanwhile.apply(self, edit theirs: Notebook) {
     :line_changed => theirs.change_line(2, 2, it => it.rhythm = Rhythm("SwS"))
     :lines_swapped => theirs.change_poem(2, it => it.lines.reverse())
     :line_deleted | :line_replaced => theirs.change_poem(2, it => it.remove_line(2))
-    :poem_deleted | :poem_replaced => theirs.remove_poem(2)
+    :poem_deleted | :poem_replaced => _ = theirs.remove_poem(copy theirs.poems[1])
   }
 
   if self is :line_replaced { theirs.change_poem(2, it => it.add_line()) }

@@ -49,6 +49,13 @@ pub fn Notebook.change_line(edit self, poem_id: Int, line_id: Int, make_change: 
   })
 }
 
+// A line as she saw it. Its ids alone won't do, since another tab may delete it and use them again.
+pub data SeenLine { poem_id: Int, line: Line }
+
+pub fn Notebook.still_has(self, seen: SeenLine) -> Bool {
+  @poems.any(poem => poem.id == seen.poem_id and poem.lines.has(seen.line))
+}
+
 // The new line has the last one's rhythm, which is the likeliest to be wanted.
 pub fn Poem.add_line(edit self) {
   id = (@lines.map(line => line.id).max() else 0) + 1
@@ -64,6 +71,7 @@ pub fn Poem.remove_line(edit self, id: Int) {
 // Each row of the original becomes a line, with its phrases traced where they can be.
 pub fn Notebook.add_poem(edit self, title: Str, original: Str) {
   claim identical(@lexicon, old @lexicon)
+  claim (old @poems).is_prefix_of(@poems) and @poems.size == old @poems.size + 1
 
   var rows = original.lines().map(unicode.trim).filter(row => not row.is_empty())
   if rows.is_empty() { rows.push("") }
@@ -78,13 +86,17 @@ pub fn Notebook.add_poem(edit self, title: Str, original: Str) {
 
 fn Notebook.new_poem_id(self) -> Int { (@poems.map(poem => poem.id).max() else 0) + 1 }
 
-// A blank poem takes the place of the last one. The corrections stay, whatever poems go.
-pub fn Notebook.remove_poem(edit self, id: Int) {
+// Returns false if the poem is no longer as she saw it. A blank poem takes the place of the last
+// one, and the corrections stay, whatever poems go.
+pub fn Notebook.remove_poem(edit self, seen: Poem) -> Bool {
   claim identical(@lexicon, old @lexicon)
+  claim result == (old @poems).has(seen)
+  claim every poem in old @poems { poem == seen or @poems.has(poem) }
 
-  at = @poems.find_where(poem => poem.id == id) else return
+  at = @poems.find(seen) else return false
   if @poems.size == 1 { @add_poem("", "") }
   @poems.remove(at)
+  true
 }
 
 pub fn Poem.name(self) -> Str {

@@ -3,7 +3,7 @@ import icons { Icon }
 import widgets/dialog
 import widgets/menus { Menu, MenuItem, Submenu }
 import ../desk
-import ../rules/notebook { Line }
+import ../rules/notebook { Line, SeenLine }
 import ../rules/rhythm { Rhythm, max_cells }
 import ../rules/tracing { Preset, trace_rhythm }
 
@@ -35,13 +35,13 @@ pub view LineMenu(line: Line, on.edit_original) {
   </Menu>
 }
 
-pub view OriginalEditor(line: Line, on.close) {
-  var text = line.original
+pub view OriginalEditor(seen: SeenLine, on.close) {
+  var text = seen.line.original
+  var is_refused = false
   live traced = trace_rhythm(@text)
 
   fn save(rhythm: Rhythm?) {
-    desk.set_original(@text.trim(), rhythm)
-    on.close()
+    if desk.set_original(seen, @text.trim(), rhythm) { on.close() } else { @is_refused = true }
   }
 
   <dialog.Dialog aria-label="The original" on.close={on.close()}>
@@ -58,6 +58,11 @@ pub view OriginalEditor(line: Line, on.close) {
           "A line of up to {max_cells} Korean syllables can be traced into cells and pauses."
         }
       </p>
+      if @is_refused {
+        <p class="problem" role="alert">
+          "Another tab has changed this line, so nothing was saved. Copy your text before you cancel."
+        </p>
+      }
       <footer>
         <button type="button" on.click={on.close()}>"Cancel"</button>
         <button type="button" disabled={@traced is none} on.click={save(@traced)}>

@@ -2,6 +2,7 @@
 import icons { Icon }
 import widgets/dialog
 import widgets/menus { Menu, MenuItem, RadioItem }
+import widgets/toasts
 import ../desk
 import ../rules/rhythm { max_cells }
 import ./backup { BackupDialog }
@@ -45,15 +46,16 @@ pub view PoemPicker() {
 action delete_poem() {
   skip if running
 
-  (id, name) = (desk.poem.id, Text(desk.poem.name()))
-  detail = "Its rhythms and wordings go with it. Your corrections to words stay."
-  if await dialog.confirm(
-    "Delete “{name}”?",
-    detail: detail,
+  seen = desk.poem
+  is_accepted = await dialog.confirm(
+    "Delete “{seen.name()}”?",
+    detail: "Its rhythms and wordings go with it. Your corrections to words stay.",
     accept: "Delete",
     is_destructive: true,
-  ) {
-    desk.remove_poem(id)
+  )
+
+  if is_accepted and not desk.remove_poem(seen) {
+    toasts.show("Another tab has changed “{seen.name()}”, so nothing was deleted.", kind: :warning)
   }
 }
 

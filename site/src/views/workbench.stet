@@ -2,7 +2,7 @@
 import icons
 import ../desk
 import ../rules/draft { Problem }
-import ../rules/notebook { Line }
+import ../rules/notebook { Line, SeenLine }
 import ./buttons { IconButton }
 import ./line_menu { LineMenu, OriginalEditor }
 import ./line_words { LineWords }
@@ -21,14 +21,16 @@ pub view Workbench(line: Line) {
 }
 
 view Heading(line: Line) {
-  var is_editing = false
+  var editing: SeenLine? = none
+
+  fn edit_original() { @editing = SeenLine { poem_id: desk.poem.id, line } }
 
   lines = desk.poem.lines
   at = lines.find_where(other => other.id == line.id) else return
 
   <header class="workbench-head">
     <h2>"Line {at + 1}"</h2>
-    <button class="plain original" aria-label="Edit the original" on.click={@is_editing = true}>
+    <button class="plain original" aria-label="Edit the original" on.click={edit_original()}>
       if line.original.is_empty() {
         "Add the original"
       } else {
@@ -48,11 +50,11 @@ view Heading(line: Line) {
         disabled={at == lines.size - 1}
         on.click={desk.step_line(1)}
       />
-      <LineMenu line={line} on.edit_original={@is_editing = true}/>
+      <LineMenu line={line} on.edit_original={edit_original()}/>
     </div>
   </header>
-  if @is_editing {
-    <OriginalEditor key={line.id} line={line} on.close={@is_editing = false}/>
+  if @editing is some(seen) {
+    <OriginalEditor seen={seen} on.close={@editing = none}/>
   }
 }
 
