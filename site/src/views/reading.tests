@@ -75,3 +75,11 @@ test "each line faces its own original, over its own rhythm" {
   expect tab.count(css(".beads [data-beat=optional]")) == 1
   expect tab.count(css(".verses > li:nth-child(2) .beads [data-beat=strong]")) == 4
 }
+
+test "a line with a stray bracket isn't passed off as untranslated" {
+  tab = open_with_draft("Cold white stream [high / deep]] in the hills")
+  tab.click("Translation")
+  expect tab.texts(css(".english"))[0] == "Check the English"
+  expect tab.texts(css(".reading footer .problem"))
+    == ["A copy or a download will leave line 1 blank."]
+}
