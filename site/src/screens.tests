@@ -2,6 +2,7 @@
 import random
 import test_tabs { BrowserTab, css, open_tab }
 import ./pages { candidate, cells_in, line, pattern_in, verdicts, wordings }
+import ./rules/draft { Problem }
 import ./rules/lexicon { Lexicon }
 import ./rules/notebook { Line }
 import ./rules/ranking { Candidate }
@@ -154,4 +155,40 @@ test "every screen shows what the rules make of her work, whatever she has done"
       expect_screens(tab, model)
     }
   }
+}
+
+fn draft_with(problem: Problem) -> Text {
+  match problem {
+    :nested => "[cold / [white / clear]] stream"
+    :unopened => "cold] stream"
+    :loose_slash => "cold / white stream"
+    :too_many => "[a/b/c/d/e/f/g] ".repeat(4)
+    :too_long => "stream ".repeat(24)
+  }
+}
+
+test "every screen says why a line has no wording, whatever is wrong with its draft" {
+  problem = each(Problem.all)
+  tab = open_tab("/")
+  tab.click("Keep “Emerald stream among the hills,”")
+
+  // The first line still has its kept wording, and the third is really untranslated.
+  for at, typed in [draft_with(problem), draft_with(problem), "", draft_with(problem)] {
+    tab.click("Work on line {at + 1}")
+    tab.type("Your English", "")
+    if typed.is_empty() { continue }
+    tab.paste("Your English", typed)
+    expect tab.texts(css(".workbench .problem")) == [problem.advice]
+  }
+
+  expect tab.texts(css(".line:has(.warning) .line-number")) == ["2", "4"]
+  tab.click("Translation")
+  expect tab.texts(css(".english"))[..4] == [
+    "Emerald stream among the hills,",
+    "Check the English",
+    "Not translated yet",
+    "Check the English",
+  ]
+  expect tab.texts(css(".verse .problem")) == [problem.advice, problem.advice]
+  expect tab.is_visible("A copy or a download will leave lines 2, 4 blank.")
 }
