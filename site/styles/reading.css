@@ -19,6 +19,8 @@
 .beads .pause { width: 4px; height: .55rem; margin-inline: 4px 7px; border-inline-width: 1px }
 
 .reading footer { display: flex; flex-wrap: wrap; align-items: center; gap: .5rem; padding-top: 1rem; border-top: 1px solid var(--rule) }
+.reading footer .problem { flex-basis: 100% }
+.verse .problem { margin: 0 0 .35rem }
 .reading footer .hint { flex: 1 1 16rem; margin: 0 }
 
 @media (min-width: 44rem) {

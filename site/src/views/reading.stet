@@ -3,16 +3,24 @@ import browser
 import icons { Icon }
 import widgets/toasts
 import ../desk
+import ../rules/draft { Problem }
 import ../rules/notebook { Line }
 import ../rules/ranking { Candidate }
 import ../rules/rhythm { Rhythm }
 import ./cells { Phrases, VerdictBadge }
 import ./original { Original }
 
-data Verse { line: Line, standing: Candidate? }
+// `problem` is what's wrong with the draft, if that leaves the line with no wording.
+data Verse { line: Line, standing: Candidate?, problem: Problem? }
+
+fn verse_of(line: Line) -> Verse {
+  sifting = desk.sift(line)
+  standing = sifting.standing()
+  Verse { line, standing, problem: if standing is none { sifting.problem } else { none } }
+}
 
 pub view Reading(on.revise) {
-  live verses = desk.poem.lines.map(line => Verse { line, standing: desk.sift(line).standing() })
+  live verses = desk.poem.lines.map(line => verse_of(line))
   live english = @verses.map(verse => verse.standing?.wording.text else "").join("\n")
 
   fn revise(line_id: Int) {
@@ -28,6 +36,7 @@ pub view Reading(on.revise) {
       }
     </ol>
     <footer>
+      if warning(@verses) is some(text) { <p class="problem">{text}</p> }
       <p class="hint">{progress(@verses)}</p>
       <button disabled={@english.is_blank()} on.click={copy_text(@english)}>
         <Icon name={icons.copy_icon}/>"Copy the English"
@@ -48,8 +57,13 @@ view VerseRow(verse: Verse, on.revise) {
         class.unsettled={verse.line.kept is none}
         on.click={on.revise()}
       >
-        {verse.standing?.wording.text else "Not translated yet"}
+        if verse.problem is none {
+          {verse.standing?.wording.text else "Not translated yet"}
+        } else {
+          "Check the English"
+        }
       </button>
+      if verse.problem is some(found) { <p class="problem">{found.advice}</p> }
       <div class="verse-notes">
         <Beads rhythm={verse.line.rhythm}/>
         if verse.standing is some(candidate) { <VerdictBadge fit={candidate.fit}/> }
@@ -70,6 +84,17 @@ fn progress(verses: [Verse]) -> Text {
   kept = verses.count(verse => verse.line.kept is not none)
   if kept == verses.size { return "You've kept a wording for every line." }
   "You've kept {kept} of {verses.size.with_noun("line", "lines")}. The gray ones show their closest wording."
+}
+
+fn warning(verses: [Verse]) -> Text? {
+  var numbers = List<Text>()
+  for at, verse in verses {
+    if verse.problem is not none { numbers.push("{at + 1}") }
+  }
+
+  if numbers.is_empty() { return none }
+  noun = if numbers.size == 1 { "line" } else { "lines" }
+  "A copy or a download will leave {noun} {numbers.join(", ")} blank."
 }
 
 action copy_text(text: Text) {
