@@ -109,3 +109,12 @@ test "another tab's work shows here, and can't be undone from here" {
   second.click(cell(4))
   expect third_line(first) == "SSS|SSwS" and first.is_disabled("Undo")
 }
+
+test "Redo shows the line that it changes" {
+  tab = open_tab("/")
+  tab.click(cell(2))
+  tab.click("Work on line 6")
+  tab.click("Undo")
+  tab.click("Redo")
+  expect tab.is_visible("Line 3") and third_line(tab) == "SSS|wSwS"
+}
