@@ -78,3 +78,59 @@ test "a poem is deleted only as it was when she was asked" {
   tab.click("Delete")
   expect saved(tab).poems == theirs.poems.filter(other => other != seen)
 }
+
+type Edit = paint | retype | keep | correct | add_line | delete_line | add_poem | delete_poem
+
+fn make_edit(tab: BrowserTab, kind: Edit) {
+  buttons: List<Text> = match kind {
+    :paint => ["Line 2, cell 2"]
+    :retype => return tab.paste("Your English", " so")
+    :keep => ["Keep “why so proudly rush away?”"]
+    :correct => ["Correct “why”", "Confirm"]
+    :add_line => ["Add a line"]
+    :delete_line => ["More for this line", "Delete this line"]
+    :add_poem => ["Poems", "New poem…", "Begin"]
+    :delete_poem => ["Poems", "Delete this poem", "Delete"]
+  }
+
+  for button in buttons { tab.click(button) }
+}
+
+// The poem and the line that are shown, with all that's saved.
+fn scene(tab: BrowserTab) -> (Text, List<Text>, Notebook) {
+  (tab.value("Title"), tab.texts(css(".workbench h2")), saved(tab))
+}
+
+fn open_first_line(tab: BrowserTab, title: Str) {
+  tab.click("Poems")
+  tab.click(title)
+}
+
+test "Undo and Redo bring back what she saw before and after a change, wherever she has gone" {
+  set_time_limit(3m)
+  tab = open_two_poems()
+  open_first_line(tab, "Green Stream, by Hwang Jini")
+  tab.click("Work on line 2")
+  before_first = scene(tab)
+  make_edit(tab, each(Edit.all))
+  after_first = scene(tab)
+  open_first_line(tab, "Azaleas")
+  tab.click("Work on line 2")
+  before_second = scene(tab)
+  tab.click("Line 2, cell 1")
+  after_second = scene(tab)
+
+  for (button, expected) in [
+    ("Undo", before_second),
+    ("Undo", before_first),
+    ("Redo", after_first),
+    ("Undo", before_first),
+    ("Redo", after_first),
+    ("Redo", after_second),
+    ("Undo", before_second),
+  ] {
+    open_first_line(tab, "Azaleas")
+    tab.click(button)
+    expect scene(tab) == expected
+  }
+}
