@@ -47,10 +47,13 @@ pub fn step_line(steps: Int) {
   select_line(@poem.lines[(at + steps).clamp(0, @poem.lines.size - 1)].id)
 }
 
-// Undo goes back to the place where a change was made, so that it can be seen.
-data Snapshot { notebook: Notebook, place: Place }
+// Undo and Redo go to where a change was made, so that it can be seen. `arrival` is where she was
+// just after the change that led to this notebook, and `departure` just before the next one.
+data Snapshot { notebook: Notebook, arrival: Place, departure: Place }
 
 var history = undo.History<Snapshot>.new(max_steps: 200)
+var arrival = Place {}
+var departure = Place {}
 
 // Changes that have the same name, such as the keystrokes in one field, are undone together.
 var open_step: Text? = none
@@ -59,16 +62,25 @@ pub live can_undo = @history.can_undo()
 pub live can_redo = @history.can_redo()
 
 fn snapshot() -> Snapshot {
-  Snapshot { notebook: @store.value, place: Place { poem: @poem.id, line: @line.id } }
+  Snapshot { notebook: @store.value, arrival: @arrival, departure: @departure }
 }
 
+fn here() -> Place { Place { poem: @poem.id, line: @line.id } }
+
 fn change<R: Owned>(make_change: pure fn(edit Notebook) -> R, step: Text? = none) -> R {
-  before = snapshot()
+  before = Snapshot { ..snapshot(), departure: here() }
   outcome = @store.change(it => make_change(edit it))
   if @store.value == before.notebook { return outcome }
   if step is none or step != @open_step { @history.record(before) }
   @open_step = step
+  @arrival = here()
   outcome
+}
+
+// Goes to where the last change can be seen.
+fn arrive_at(next: Place) {
+  go_to(next)
+  @arrival = next
 }
 
 pub fn end_step() { @open_step = none }
@@ -87,13 +99,13 @@ pub fn change_line(make_change: pure fn(edit Line), step: Text? = none) {
 
 pub fn add_poem(title: Str, original: Str) {
   change(it => it.add_poem(title, original))
-  open_poem(@notebook.poems[@notebook.poems.size - 1].id)
+  arrive_at(Place { poem: @notebook.poems[@notebook.poems.size - 1].id })
 }
 
 // Returns false, and does nothing, if another tab has changed the poem since she saw it.
 pub fn remove_poem(seen: Poem) -> Bool {
   if not change(it => it.remove_poem(seen)) { return false }
-  open_poem(@poem.id)
+  arrive_at(Place { poem: @poem.id })
   true
 }
 
@@ -103,7 +115,7 @@ pub fn type_title(title: Str) { change_poem(step: "title", it => it.title = titl
 
 pub fn add_line() {
   change_poem(it => it.add_line())
-  select_line(@poem.lines[@poem.lines.size - 1].id)
+  arrive_at(Place { poem: @poem.id, line: @poem.lines[@poem.lines.size - 1].id })
 }
 
 // The selection goes to the line that takes its place, or else to the last.
@@ -111,7 +123,7 @@ pub fn remove_line() {
   id = @line.id
   at = @poem.lines.find_where(other => other.id == id) else return
   change_poem(it => it.remove_line(id))
-  select_line(@poem.lines[min(at, @poem.lines.size - 1)].id)
+  arrive_at(Place { poem: @poem.id, line: @poem.lines[min(at, @poem.lines.size - 1)].id })
 }
 
 pub fn move_line(move: sortable.Move<Int>) {
@@ -150,17 +162,19 @@ pub fn forget(spelling: Str) { change(it => it.lexicon.forget(spelling)) }
 
 pub fn go_back() {
   var now = snapshot()
-  if @history.undo(edit now) { restore(now) }
+  if @history.undo(edit now) { restore(now, now.departure) }
 }
 
 pub fn go_forward() {
   var now = snapshot()
-  if @history.redo(edit now) { restore(now) }
+  if @history.redo(edit now) { restore(now, now.arrival) }
 }
 
-fn restore(snapshot: Snapshot) {
+fn restore(snapshot: Snapshot, shown: Place) {
   @store.set(snapshot.notebook)
-  go_to(snapshot.place)
+  @arrival = snapshot.arrival
+  @departure = snapshot.departure
+  go_to(shown)
   end_step()
 }
 
