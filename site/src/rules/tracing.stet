@@ -45,3 +45,11 @@ test "there's nothing to trace in English, or in a line that's too long" {
 test "every preset is a rhythm" {
   for preset in Preset.all { expect Rhythm(preset.pattern).pattern() == preset.pattern }
 }
+
+test "the example's first line is traced as it's printed in a schoolbook" {
+  expect trace_rhythm("청산리(靑山裏) 벽계수(碧溪水)야")?.balance() == "3 + 4"
+}
+
+test "a block in the old spelling is a cell too" {
+  expect trace_rhythm("말\u{1109}\u{119e}\u{11b7} \u{1112}\u{119e}노라")?.balance() == "2 + 3"
+}
