@@ -77,6 +77,8 @@ often wrong on others, such as "asunder". The drum's timing is tested, but nobod
   refused with a reason, and never ranked in part. Combinations that read alike each count.
 - If another tab changes a poem while you're asked whether to delete it, or a line while you edit its
   original, your answer is refused, and the page says so.
+- Tracing gives a cell to each block of Hangul and each Chinese character, apart from a gloss such as
+  the one in "청산(靑山)". Digits and Latin letters get none.
 - A device with no Korean font is shown the original in Latin letters.
 
 ## The code

@@ -5,11 +5,11 @@ import ./rhythm { Cell, Rhythm }
 // Slashes mark the phrases, or spaces do if there are none. Korean has no stress to copy, so every
 // cell takes either. Returns none if there's no Korean, or more than a line can hold.
 pub fn trace_rhythm(original: Str) -> Rhythm? {
-  text = unicode.nfc(original)
+  text = without_glosses(unicode.nfc(original))
   phrases = if text.has('/') { text.split_text("/") } else { unicode.words(text) }
   var cells = List<Cell>()
   for phrase in phrases {
-    syllables = phrase.char_list().count(is_syllable)
+    syllables = unicode.graphemes(phrase).list().count(block => writing_of(block) is not none)
     if syllables == 0 { continue }
     if not cells.is_empty() { cells[cells.size - 1].has_pause = true }
     cells.grow_by(syllables, Cell { beat: :either })
@@ -19,7 +19,39 @@ pub fn trace_rhythm(original: Str) -> Rhythm? {
 }
 
 // An older poem may be written partly in Chinese characters, which are a syllable each too.
-fn is_syllable(letter: Char) -> Bool { letter is '가'..='힣' or unicode.script(letter) == :han }
+type Writing = hangul | chinese
+
+// Returns none if the block isn't a syllable. One in the old spelling has no character of its own,
+// and is known by its vowel.
+fn writing_of(block: Str) -> Writing? {
+  if block.chars.any(
+    letter => letter is '가'..='힣' | '\u{1161}'..='\u{11a7}' | '\u{d7b0}'..='\u{d7c6}'
+  ) {
+    return :hangul
+  }
+
+  if block.chars.any(letter => unicode.script(letter) == :han) { :chinese } else { none }
+}
+
+// Brackets that touch a word and repeat it in the other writing aren't said, as in "청산(靑山)".
+fn without_glosses(text: Str) -> Text {
+  blocks = unicode.graphemes(text).list()
+  var said = "", at = 0
+  while at < blocks.size {
+    said.add(blocks[at])
+    at += 1 + gloss_size(blocks[at..])
+  }
+
+  said
+}
+
+// How many blocks there are in the gloss that follows the first block, or 0 if none does.
+fn gloss_size(blocks: [Str]) -> Size {
+  [last, "(" | "[" | "（", first, ..] = blocks else return 0
+  (outside, inside) = (writing_of(last), writing_of(first))
+  if outside is none or inside is none or outside == inside { return 0 }
+  blocks.find_where(block => block is ")" | "]" | "）") else 0
+}
 
 // Rhythms to start from.
 pub table Preset | label: Str               | pattern: Str {
