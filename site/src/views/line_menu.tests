@@ -66,3 +66,19 @@ test "a preset goes in one line, and can then be given to them all" {
   choose(tab, "Give every line this rhythm")
   expect pattern_in(tab, line(6)) == "wSwS|wSwSwSo"
 }
+
+test "a click outside a dialog doesn't throw away what's typed in it" {
+  (buttons, field) = each(
+    ("Edit the original", "This line in Korean"),
+    ("Correct “stream”", "Or type its syllables, with hyphens"),
+    ("Poems > New poem…", "The original, if you have it"),
+  )
+
+  tab = open_tab("/")
+  for button in buttons.split_text(" > ") { tab.click(button) }
+  tab.type(field, "새-줄")
+  tab.point_at(css("dialog"), -20.0, -20.0)
+  tab.pointer_down()
+  tab.pointer_up()
+  expect tab.is_visible(field) and tab.value(field) == "새-줄"
+}
