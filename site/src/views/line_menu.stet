@@ -44,7 +44,7 @@ pub view OriginalEditor(seen: SeenLine, on.close) {
     if desk.set_original(seen, @text.trim(), rhythm) { on.close() } else { @is_refused = true }
   }
 
-  <dialog.Dialog aria-label="The original" on.close={on.close()}>
+  <dialog.AlertDialog aria-label="The original" on.close={on.close()}>
     <form on.submit={save(none)}>
       <h2>"The original"</h2>
       <label>
@@ -71,5 +71,5 @@ pub view OriginalEditor(seen: SeenLine, on.close) {
         <button class="primary">"Save"</button>
       </footer>
     </form>
-  </dialog.Dialog>
+  </dialog.AlertDialog>
 }

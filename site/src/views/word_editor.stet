@@ -40,7 +40,7 @@ pub view WordEditor(word: Word) {
     correcting.close()
   }
 
-  <dialog.Dialog class="word-editor" aria-label="Correct a word" on.close={correcting.close()}>
+  <dialog.AlertDialog class="word-editor" aria-label="Correct a word" on.close={correcting.close()}>
     <form on.submit={save()}>
       <h2>"How is “{word.spelling}” said?"</h2>
       <p class="hint">
@@ -89,7 +89,7 @@ pub view WordEditor(word: Word) {
         </button>
       </footer>
     </form>
-  </dialog.Dialog>
+  </dialog.AlertDialog>
 }
 
 view SoundCard(sound: Sound, number: Int, on.split: Size, on.stress: Stress) {
