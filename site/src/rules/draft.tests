@@ -15,6 +15,10 @@ test "no space is left before any closing mark" {
   expect texts("far [away / ]{mark}") == ["far away{mark}", "far{mark}"]
 }
 
+test "a word that's left out beside a quotation mark leaves no stray space" {
+  expect texts("“[O / ] moon, so far [away / ].”")[3] == "“moon, so far.”"
+}
+
 test "an alternative that's repeated is offered once" {
   slots = read_draft("[cold / cold / still] [water / water]").choices
   expect slots.map(slot => slot.alternatives.map(it => it.text).join(" ")) == ["cold still"]
