@@ -120,3 +120,39 @@ test "a draft's wordings are those of a plain model, in the same order" (rows: R
     expect texts(rows.map(row => typed_row(row, divider)).join(row_end)) == expected
   }
 }
+
+// How a clause is set off from those around it.
+table Setting | opening: Str | closing: Str {
+  bare        | ""           | " "
+  comma       | ""           | ", "
+  curly       | "“"          | ".” "
+  straight    | "\""         | "\" "
+  single      | "‘"          | "’ "
+  bracketed   | "("          | ") "
+  trailing    | "…"          | "… "
+  dashed      | ""           | "—"
+  spaced_dash | ""           | " — "
+}
+
+type Few = Int where 0 <= it <= 2
+data Clause { setting: Setting, optional_before: Few, optional_after: Few }
+type Clauses = List<Clause> where 1 <= it.size <= 2
+
+test "leaving words out gives just what she'd have typed without them" (clauses: Clauses) {
+  var typed = "", without = ""
+  for clause in clauses {
+    (opening, closing) = (clause.setting.opening, clause.setting.closing)
+    (before, after) =
+      ("[so / ] ".repeat(clause.optional_before), " [on / ]".repeat(clause.optional_after))
+    typed.add("{opening}{before}far{after}{closing}")
+    without.add("{opening}far{closing}")
+  }
+
+  expect texts(typed).last() == without.trim()
+}
+
+test "leaving out part of a word never joins the rest to its neighbor" {
+  expect texts("a [jade / ]-[green / blue] sea")[2] == "a -green sea"
+  expect texts("an [un / ]seen moon[light / ] rose")[3] == "an seen moon rose"
+  expect texts("“moon”[s / ] rise")[1] == "“moon” rise"
+}
