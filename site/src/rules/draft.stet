@@ -234,10 +234,38 @@ fn spell_out(combinations: [List<Alternative>]) -> List<Wording> fails Problem {
 }
 
 fn spell(picked: [Alternative]) -> Text {
-  tidy(picked.map(alternative => alternative.text).join(""))
+  // `since_gap` has what has come since the last words that were left out.
+  var text = "", since_gap = ""
+  for alternative in picked {
+    since_gap.add(alternative.text)
+    if alternative.text.is_empty() { text = close_gap(text, replace(edit since_gap, "")) }
+  }
+
+  tidy(close_gap(text, since_gap))
 }
 
-// Closes up the space that a left-out word leaves behind.
+// Marks that touched a left-out word go to the next one, as in "“[O / ] moon" and "far [off / ]”".
+fn close_gap(before: Str, after: Str) -> Text {
+  (start, opening) = unicode.split_suffix_where(before, is_mark)
+  (closing, end) = unicode.split_prefix_where(after, is_mark)
+  if opening.is_empty() and are_loose(closing, end.chars.first()) {
+    unicode.split_suffix_where(before, letter => letter.is_space()).0 + after
+  } else if closing.is_empty() and are_loose(opening, start.chars.last()) {
+    before + unicode.split_prefix_where(after, letter => letter.is_space()).1
+  } else {
+    before + after
+  }
+}
+
+// Marks belong to a word that's just `beyond` them, unless there's a dash among them.
+fn are_loose(marks: Str, beyond: Char?) -> Bool {
+  is_by_word = beyond is some(letter) and not letter.is_space()
+  not marks.is_empty() and (not is_by_word or ["—", "–", "--"].any(dash => marks.contains(dash)))
+}
+
+fn is_mark(letter: Char) -> Bool { unicode.is_punctuation_or_symbol(letter) }
+
+// Leaves one space between words, and none before a closing mark.
 fn tidy(text: Str) -> Text {
   var tidied = ""
   for word in unicode.words(text) {
