@@ -146,3 +146,11 @@ test "a word that JavaScript's objects all have is guessed and corrected like an
   tab.reload()
   expect tab.texts(css(".word.confirmed")) == ["construc·tor"]
 }
+
+test "“I'll” is shown with the syllables that she gave it" {
+  tab = open_with_draft("I'll go")
+  tab.click("Correct “i'll”")
+  tab.type(field, "i-ill")
+  tab.click("Save")
+  expect tab.texts(css("{candidate(1)} .syllable")) == ["I-", "ill", "go"]
+}
