@@ -39,11 +39,10 @@ pub view Filling(tile: Tile, on.pick: Text) {
 
 // Words are looked up in lower case, which suits all of them but "I".
 fn written(syllable: Syllable) -> Text {
-  if syllable.word == "i" or syllable.word.starts_with("i'") {
-    return syllable.text.replace_first("i", "I")
-  }
-
-  if syllable.ends_word { syllable.text } else { "{syllable.text}-" }
+  text = if syllable.ends_word { syllable.text } else { "{syllable.text}-" }
+  begins_with_i =
+    syllable.position == 0 and (syllable.word == "i" or syllable.word.starts_with("i'"))
+  if begins_with_i and text.strip_prefix("i") is some(rest) { "I{rest}" } else { text }
 }
 
 // Says in words what a cell shows, for a screen reader.
