@@ -1,3 +1,5 @@
+import ./words { words_in }
+
 fn expect_guesses(notations: Str) {
   for expected in notations.words() {
     word = expected.replace("-", "").replace("~", "").lower_ascii()
@@ -7,6 +9,10 @@ fn expect_guesses(notations: Str) {
 
 test "small words are weak or bend, and other single syllables are strong" {
   expect_guesses("the of ~you ~in MOON STREAM SING RED BRING ~this")
+}
+
+test "“'Tis” bends to the line, as the word list says" {
+  expect sounds.notation(guess(words_in("'Tis")[0])) == "~tis"
 }
 
 test "an ending is a syllable only where it's heard" {
