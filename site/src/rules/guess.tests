@@ -47,6 +47,10 @@ test "every entry of the word list is guessed as it's written" {
   for word, notation in known_words { expect sounds.notation(guess(word)) == notation }
 }
 
+test "every entry of the word list is spelled as it will be looked up" {
+  for word, _ in known_words { expect words_in(word) == [word] }
+}
+
 type Piece = a | be | i | y | e | l | t | s | es | ed | ing | ly | light | tion | des
 
 test "a guess spells its word, however the endings pile up" (pieces: List<Piece>) {
