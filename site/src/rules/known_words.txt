@@ -11,7 +11,7 @@ a an the and or but nor of to as at for than its if
 ~this ~that ~these ~those ~who ~whom ~whose ~which ~what ~when ~where ~why ~how ~while ~though ~so
 ~yet ~not ~no ~all ~some ~each ~there ~here ~then ~now ~once ~too ~just ~such ~more ~o ~oh ~let
 ~i'm ~i'll ~i've ~i'd ~you're ~you'll ~you've ~we're ~we'll ~we've ~they're ~they'll ~they've
-~don't ~won't ~can't ~o'er ~'tis IS-n't WAS-n't DOES-n't DID-n't HAS-n't HAVE-n't COULD-n't
+~don't ~won't ~can't ~o'er ~tis IS-n't WAS-n't DOES-n't DID-n't HAS-n't HAVE-n't COULD-n't
 WOULD-n't SHOULD-n't ~in-~to ~on-~to ~can-~not u-PON un-TIL un-LESS with-IN with-OUT through-OUT
 to-WARD al-THOUGH my-SELF your-SELF him-SELF her-SELF it-SELF our-SELVES them-SELVES
 
