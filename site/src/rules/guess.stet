@@ -24,8 +24,9 @@ const joining_marks = ascii_set("-.,:")
 // Expects a word in lower case, with plain apostrophes.
 pub fn guess(word: Str) -> Sounds {
   // The ending of "Jr.'s" belongs to the part before its stop.
-  parts = word.replace(".'", "'")
-  found = parts.split_in(joining_marks).filter(part => not part.is_empty()).flat_map(guess_part)
+  closed_up = word.replace(".'", "'")
+  parts = closed_up.split_in(joining_marks).filter(part => not part.is_empty())
+  found = parts.flat_map(guess_part)
   Sounds.of(found) else [Sound { text: word, stress: :either }]
 }
 

@@ -21,16 +21,15 @@ pub fn trace_rhythm(original: Str) -> Rhythm? {
 // An older poem may be written partly in Chinese characters, which are a syllable each too.
 type Writing = hangul | chinese
 
-// Returns none if the block isn't a syllable. One in the old spelling has no character of its own,
-// and is known by its vowel.
+// Returns none if the block isn't a syllable.
 fn writing_of(block: Str) -> Writing? {
-  if block.chars.any(
-    letter => letter is '가'..='힣' | '\u{1161}'..='\u{11a7}' | '\u{d7b0}'..='\u{d7c6}'
-  ) {
-    return :hangul
-  }
-
+  if block.chars.any(has_korean_vowel) { return :hangul }
   if block.chars.any(letter => unicode.script(letter) == :han) { :chinese } else { none }
+}
+
+// A block in the old spelling has no character of its own, so its vowel is a separate letter.
+fn has_korean_vowel(letter: Char) -> Bool {
+  letter is '가'..='힣' | '\u{1161}'..='\u{11a7}' | '\u{d7b0}'..='\u{d7c6}'
 }
 
 // Brackets that touch a word and repeat it in the other writing aren't said, as in "청산(靑山)".
