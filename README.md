@@ -11,6 +11,23 @@ It's written in Stet, whose pages are experimental. It has been tried only in Ch
     stet prove
     stet release        # writes the site to site/dist
 
+## Questions for the owner
+
+The brief doesn't settle these. Each can give a wrong answer or lose work, and no claim forbids it.
+
+1. **Should a word have more than one pronunciation?** A correction belongs to a spelling, in all your
+   poems. So one "record" in "I record a record" is always wrong, and a correction for one poem can
+   change which wording stands in another's unkept lines. It could be set for one line instead.
+2. **Should a correction to "fire" reach "fires" and "fire-lit"?** They stay guesses, and are marked so.
+3. **Should a restored backup say where it disagrees?** If you've confirmed a guess here, your
+   correction to that word in the backup is left out, and the page says only what it added.
+4. **Should symbols count as syllables?** Only "&" is said. The "%" of "9%" isn't, so such a line can
+   be called a perfect fit. For now, spell it out. The page could flag such symbols.
+5. **Should the spaces that you type be kept exactly?** ". . ." becomes "...", a wide gap becomes one
+   space, and spaces just inside square brackets are dropped, so "the[ full / ] moon" gives "thefull".
+6. **Should unreadable saved work be offered as a file?** The page warns and opens the example. After
+   the next change the warning goes, and the old text is kept only where a programmer can find it.
+
 ## Using it
 
 1. **Paint** each line's cells as strong, weak, either or optional, and mark its pauses. If you
@@ -38,13 +55,14 @@ stands in the poem.
 | A perfect fit matches everything. | What's fitted is every syllable of every word that's found in the wording's text. The verdict reads "Perfect fit" exactly when each required cell holds one syllable that suits it, and each optional cell one or none. A cell is given a flaw exactly when it isn't matched. | draft, scan, fit, tiles |
 | Every combination is ranked. | Once the brackets have been read, each way to pick from them that has a word is listed, with no text twice and nothing else. A draft that can be read is refused only if it's over a limit, and then none of it is ranked. | draft, sifting |
 | The ranking is fair. | Each wording has a layout that no other beats, and the cheapest come first. Its cost is 1 for each clash that its verdict reports, and 2 for each extra or missing syllable. | search, ranking, tiles |
-| What you keep stands. | The wording in the poem is the kept one, or if there's none, one that no other beats. Restoring a backup leaves your poems as they were. | sifting, notebook |
+| What you keep stands. | The wording in the poem is the kept one, or if there's none, one that no other beats. Restoring a backup or adding a poem leaves your poems as they were, and deleting a poem removes no other. | sifting, notebook |
 
 The proofs stop at both ends, and what lies beyond is only tested.
 
 - **Before them** come reading the brackets (`read_rows`), joining the picks into a text (`spell`),
   and finding its words (`words_in`). The claims take those answers as given, so a word that was
-  found as two could still have a pause inside it. All three are tested on generated lines.
+  found as two could still have a pause inside it, and one that was missed wouldn't spoil a perfect
+  fit. All three are tested on generated lines.
 - **After them** comes the page. The compiler lets only desk.stet call `sift_line`, and no view call
   the fitting code behind it (package.stet). That each screen asks for the right line and draws the answer
   is tested: site/src/screens.tests reads back the grid, the ranking and the translation after each
@@ -53,7 +71,7 @@ The proofs stop at both ends, and what lies beyond is only tested.
   the built page's pixels with and without each one, in light and dark. It can't tell whether a
   mark is easy to see.
 - **Also only tested** are how ties are settled, the exact counts of guesses and of each kind of flaw, holding
-  alternatives, the word editor, painting, tracing, undo, saving, and which poems a backup adds.
+  alternatives, the word editor, painting, tracing, undo, saving, working in two tabs, and which poems a backup adds.
 
 Two rules are checked at run time, whenever a value is made or loaded: a rhythm has 1 to 32 cells,
 and a correction has at least one syllable.
@@ -67,14 +85,14 @@ often wrong on others, such as "asunder". The drum's timing is tested, but nobod
   order that they were typed.
 - A syllable can be set to go either way, and then suits any cell. Many small words, such as "you"
   and "in", are guessed to.
-- A correction belongs to a spelling, in any case and in all your poems. So "record" has one
-  pronunciation at a time.
+- A correction holds for its word in capitals or small letters, and in all your poems.
 - A perfect fit can rest on guesses, and then says how many.
 - "Jade-green", "o'er", "will-o'-the-wisp" and "10,000" are each one word, so no pause can part them.
   So is "(un)seen", which is said as "unseen". A round bracket alone never parts two words.
 - A kept wording stays in the poem, and goes on being refitted, even if the draft no longer makes it.
 - A line has up to 32 cells, and a draft up to 2,000 wordings of 160 letters. A larger draft is
-  refused with a reason, and never ranked in part. Combinations that read alike each count.
+  refused with a reason, and never ranked in part. Combinations that read alike each count, and so
+  do spaces and punctuation. Its line is blank in a copy or a download, unless you've kept a wording.
 - If another tab changes a poem while you're asked whether to delete it, or a line while you edit its
   original, your answer is refused, and the page says so.
 - Tracing gives a cell to each block of Hangul and each Chinese character, apart from a gloss such as
