@@ -91,8 +91,9 @@ often wrong on others, such as "asunder". The drum's timing is tested, but nobod
   So is "(un)seen", which is said as "unseen". A round bracket alone never parts two words.
 - A kept wording stays in the poem, and goes on being refitted, even if the draft no longer makes it.
 - A line has up to 32 cells, and a draft up to 2,000 wordings of 160 letters. A larger draft is
-  refused with a reason, and never ranked in part. Combinations that read alike each count, and so
-  do spaces and punctuation. Its line is blank in a copy or a download, unless you've kept a wording.
+  refused with a reason, and never ranked in part. Combinations that read alike each count, and
+  spaces and punctuation count as letters.
+- A line whose draft is refused is blank in a copy or a download, unless you've kept a wording for it.
 - If another tab changes a poem while you're asked whether to delete it, or a line while you edit its
   original, your answer is refused, and the page says so.
 - Tracing gives a cell to each block of Hangul and each Chinese character, apart from a gloss such as
