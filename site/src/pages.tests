@@ -38,5 +38,13 @@ pub fn open_with_draft(draft: Str) -> BrowserTab {
   tab
 }
 
+// Begins a poem with no original, whose line has 3 + 4 either cells.
+pub fn open_new_poem(draft: Str) -> BrowserTab {
+  tab = open_tab("/")
+  for button in ["Poems", "New poem…", "Begin"] { tab.click(button) }
+  tab.type("Your English", draft)
+  tab
+}
+
 pub fn wordings(tab: BrowserTab) -> List<Text> { tab.texts(css(".candidates .wording")) }
 pub fn verdicts(tab: BrowserTab) -> List<Text> { tab.texts(css(".candidates .verdict")) }

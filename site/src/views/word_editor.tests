@@ -1,5 +1,5 @@
 import test_tabs { BrowserTab, css, open_tab }
-import ../pages { candidate, cells_in, line, open_with_draft, verdicts }
+import ../pages { candidate, cells_in, line, open_new_poem, open_with_draft, verdicts }
 
 with test_tabs
 
@@ -153,4 +153,19 @@ test "“I'll” is shown with the syllables that she gave it" {
   tab.type(field, "i-ill")
   tab.click("Save")
   expect tab.texts(css("{candidate(1)} .syllable")) == ["I-", "ill", "go"]
+}
+
+test "a word with a symbol is corrected whole, and apart from the word without it" {
+  tab = open_new_poem("$5 for a cold drink")
+  tab.click("Correct “$5”")
+  tab.type(field, "five-dol-lars")
+  tab.click("Save")
+  expect verdicts(tab) == ["Perfect fit"]
+  expect cells_in(tab, candidate(1)) == "[five-][dol-][lars]|[for][a][cold][drink]"
+  expect guessed(tab) == "for a cold drink"
+  tab.type("Your English", "5")
+  expect guessed(tab) == "5"
+  tab.click("confirm it")
+  tab.type("Your English", "5 5%")
+  expect guessed(tab) == "5- per- cent"
 }

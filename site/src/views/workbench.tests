@@ -1,5 +1,7 @@
 import test_tabs { css, open_tab }
-import ../pages { candidate, cells_in, line, open_with_draft, pattern_in, verdicts, wordings }
+import ../pages {
+  candidate, cells_in, line, open_new_poem, open_with_draft, pattern_in, verdicts, wordings,
+}
 
 with test_tabs
 
@@ -128,4 +130,28 @@ test "a word with brackets or a stop inside it isn't parted by a pause, and gain
   tab.type("Your English", "Cold white (un)seen in the hills")
   expect verdicts(tab) == ["1 extra, 1 missing"]
   expect tab.texts(css(".word")) == ["cold", "white", "un·seen", "in", "the", "hills"]
+}
+
+test "“9%” has three syllables, which are marked as guesses" {
+  tab = open_new_poem("Cold green stream, 9% of the moon")
+  expect verdicts(tab) == ["2 extra"]
+  tab.type("Your English", "Cold green stream, 9% moon")
+  expect verdicts(tab) == ["Perfect fit"]
+  expect tab.texts(css("{candidate(1)} .syllable.guess")).join(" ")
+    == "cold green stream 9- per- cent moon"
+}
+
+test "a pause doesn't part a symbol from its word" {
+  tab = open_new_poem("We lost 9% of it")
+  expect verdicts(tab) == ["1 extra, 1 missing"]
+  expect tab.texts(css("{candidate(1)} .phrase:nth-child(2) .syllable")).join(" ")
+    == "9- per- cent of it"
+}
+
+test "a symbol that stands alone is a guessed word, unless it's a silent one" {
+  tab = open_new_poem("Cold green stream, moon + in the hills")
+  expect verdicts(tab) == ["1 extra"]
+  expect tab.texts(css(".word .guess")).join(" ") == "cold green stream moon + in the hills"
+  tab.type("Your English", "Cold green stream, moon * in the hills")
+  expect verdicts(tab) == ["Perfect fit"]
 }
