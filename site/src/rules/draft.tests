@@ -156,3 +156,9 @@ test "leaving out part of a word never joins the rest to its neighbor" {
   expect texts("an [un / ]seen moon[light / ] rose")[3] == "an seen moon rose"
   expect texts("“moon”[s / ] rise")[1] == "“moon” rise"
 }
+
+test "leaving a word out never hands its said symbol to a neighbor" {
+  symbol = each("%", "％", "°", "+", "=", "@", "#", "$", "₩", "₨")
+  expect texts("up [9 / ]{symbol} today")[1] == "up {symbol} today"
+  expect texts("up {symbol}[9 / ] today")[1] == "up {symbol} today"
+}
