@@ -21,11 +21,9 @@ The brief doesn't settle these. Each can give a wrong answer or lose work, and n
 2. **Should a correction to "fire" reach "fires" and "fire-lit"?** They stay guesses, and are marked so.
 3. **Should a restored backup say where it disagrees?** If you've confirmed a guess here, your
    correction to that word in the backup is left out, and the page says only what it added.
-4. **Should symbols count as syllables?** Only "&" is said. The "%" of "9%" isn't, so such a line can
-   be called a perfect fit. For now, spell it out. The page could flag such symbols.
-5. **Should the spaces that you type be kept exactly?** ". . ." becomes "...", a wide gap becomes one
+4. **Should the spaces that you type be kept exactly?** ". . ." becomes "...", a wide gap becomes one
    space, and spaces just inside square brackets are dropped, so "the[ full / ] moon" gives "thefull".
-6. **Should unreadable saved work be offered as a file?** The page warns and opens the example. After
+5. **Should unreadable saved work be offered as a file?** The page warns and opens the example. After
    the next change the warning goes, and the old text is kept only where a programmer can find it.
 
 ## Using it
@@ -89,6 +87,10 @@ often wrong on others, such as "asunder". The drum's timing is tested, but nobod
 - A perfect fit can rest on guesses, and then says how many.
 - "Jade-green", "o'er", "will-o'-the-wisp" and "10,000" are each one word, so no pause can part them.
   So is "(un)seen", which is said as "unseen". A round bracket alone never parts two words.
+- The symbols % ° + = @ # and the currency signs are said, "&" is the word "and", and other symbols
+  are silent. A said symbol belongs to the word that it touches, so "9%" and "$5" are each one word,
+  and a correction to "9" doesn't reach "9%". Alone, it's a word of its own. "%" is guessed as
+  "per-cent" and each of the others as one syllable, which you can correct like any guess.
 - A kept wording stays in the poem, and goes on being refitted, even if the draft no longer makes it.
 - A line has up to 32 cells, and a draft up to 2,000 wordings of 160 letters. A larger draft is
   refused with a reason, and never ranked in part. Combinations that read alike each count, and

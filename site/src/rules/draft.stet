@@ -1,7 +1,7 @@
 // Reads what's typed for a line, such as "the [bright / full] moon", and spells out its wordings.
 // Each row of the text is another way to write the whole line.
 import unicode
-import ./words { words_in }
+import ./words { has_said_symbol, words_in }
 
 // Every wording is fitted again at each keystroke. A draft that's over these limits is refused
 // whole, since a ranking of only some of its wordings could miss the best.
@@ -263,7 +263,9 @@ fn are_loose(marks: Str, beyond: Char?) -> Bool {
   not marks.is_empty() and (not is_by_word or ["—", "–", "--"].any(dash => marks.contains(dash)))
 }
 
-fn is_mark(letter: Char) -> Bool { unicode.is_punctuation_or_symbol(letter) }
+fn is_mark(letter: Char) -> Bool {
+  unicode.is_punctuation_or_symbol(letter) and not has_said_symbol("{letter}")
+}
 
 // Leaves one space between words, and none before a closing mark.
 fn tidy(text: Str) -> Text {

@@ -1,6 +1,7 @@
 // The page's guess at how a word is said, from a short list of words and from English spelling.
 import ./sounds { Sound, Sounds, Stress }
 import ./syllables
+import ./words { is_said_symbol }
 
 const known_words_file: Str = embed "known_words.txt"
 const known_words = read_known_words(known_words_file)
@@ -25,9 +26,17 @@ const joining_marks = ascii_set("-.,:")
 pub fn guess(word: Str) -> Sounds {
   // The ending of "Jr.'s" belongs to the part before its stop.
   closed_up = word.replace(".'", "'")
-  parts = closed_up.split_in(joining_marks).filter(part => not part.is_empty())
+  marked = set_off_symbols(closed_up)
+  parts = marked.split_in(joining_marks).filter(part => not part.is_empty())
   found = parts.flat_map(guess_part)
   Sounds.of(found) else [Sound { text: word, stress: :either }]
+}
+
+// Makes each said symbol a part of its own, which gives it a syllable.
+fn set_off_symbols(word: Str) -> Text {
+  word.char_list()
+    .map(letter => if is_said_symbol(letter) { "-{letter}-" } else { "{letter}" })
+    .join("")
 }
 
 fn read_known_words(file: Str) -> Map<Text, Text> {
@@ -43,9 +52,10 @@ fn read_known_words(file: Str) -> Map<Text, Text> {
 
 fn guess_part(word: Str) -> List<Sound> {
   if known_words.get(word) is some(notation) { return sounds.from_notation(notation) }
+  if word == "%" { return sounds.from_notation("per-CENT") }
 
-  // Nothing can be told of a number or another script, except that Hangul has a block to a
-  // syllable.
+  // Nothing can be told of a number, a symbol or another script, except that Hangul has a block to
+  // a syllable.
   if not syllables.has_vowel(word) and not word.chars.all(letter => letter is 'a'..='z' | '\'') {
     return word.char_list().map(letter => Sound { text: "{letter}", stress: :either })
   }

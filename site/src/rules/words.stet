@@ -43,9 +43,26 @@ fn spelled(marks: Str) -> Text { unicode.split_where(marks, is_silent).join("") 
 fn plain(text: Str) -> Text {
   visible = unicode.split_where(text, unicode.is_default_ignorable).join("")
   straightened = unicode.split_where(visible, is_apostrophe).join("'")
-  unicode.lower(unicode.nfkc(straightened)).replace("\u{2010}", "-").replace("&", " and ")
+  unicode.lower(normalized(straightened)).replace("\u{2010}", "-").replace("&", " and ")
+}
+
+// NFKC would turn the signs for the rupee and the rial into letters, and lose their syllables.
+fn normalized(text: Str) -> Text {
+  (rupee, rial) = ("\u{20a8}", "\u{fdfc}")
+  text.split_text(rupee).map(part => part.split_text(rial).map(unicode.nfkc).join(rial)).join(rupee)
 }
 
 fn is_apostrophe(mark: Char) -> Bool { mark is '’' | '‘' | '‛' | 'ʼ' | '´' | '`' | '′' }
 
-fn is_letter(letter: Char) -> Bool { letter != '_' and unicode.is_word_char(letter) }
+// A said symbol counts as a letter, so it's part of whatever word it touches.
+fn is_letter(letter: Char) -> Bool {
+  (letter != '_' and unicode.is_word_char(letter)) or is_said_symbol(letter)
+}
+
+// Expects a letter of a word as it's looked up.
+pub fn is_said_symbol(letter: Char) -> Bool {
+  letter is '%' | '°' | '+' | '=' | '@' | '#' or unicode.category(letter) == :currency_symbol
+}
+
+// This takes text as it's typed, where "％" and "℃" have one too.
+pub fn has_said_symbol(text: Str) -> Bool { plain(text).chars.any(is_said_symbol) }
