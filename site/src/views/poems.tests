@@ -123,3 +123,53 @@ test "a question about one poem never deletes another" {
   expect titles(second) == ["Green Stream, by Hwang Jini", "Snow"]
   expect first.is_visible("Another tab has changed “Azaleas”, so nothing was deleted.")
 }
+
+fn listed(tab: BrowserTab) -> List<Text> { tab.texts(css(".differences tbody td:first-child")) }
+
+// She has confirmed the first line's words in both places, and corrected two of them at home.
+fn restore_on_laptop() -> (BrowserTab, List<u8>) {
+  home = open_tab("/")
+  for button in ["confirm all 12", "Correct “emerald”", "Join er and ald", "Save"] {
+    home.click(button)
+  }
+
+  for button in ["Correct “deep”", "Syllable 1: Unstressed", "Save"] { home.click(button) }
+  choose(home, "Back up or restore…")
+  home.click("Download a backup")
+  backup = home.downloads()[0].body
+
+  laptop = open_tab("/", browser: "laptop")
+  laptop.click("confirm all 12")
+  choose(laptop, "Back up or restore…")
+  restore(laptop, backup)
+  (laptop, backup)
+}
+
+test "a restore lists the words that differ, and one click takes the backup's reading until Undo" {
+  (tab, _) = restore_on_laptop()
+  expect listed(tab) == ["deep", "emerald"]
+  expect tab.texts(css(".differences .sounded-out")) == ["deep", "deep", "em·er·ald", "em·erald"]
+  expect tab.texts(css(".differences .stresses"))
+    == ["stressed", "unstressed", "stressed, unstressed, either way", "stressed, either way"]
+  expect tab.texts(css(".word"))[0] == "em·er·ald" and tab.is_visible("Added 0 poems and 0 words.")
+  tab.click("Take the backup's “emerald”")
+  expect tab.texts(css(".differences tbody button")) == ["Take the backup's", "Taken"]
+  tab.click("Close")
+  expect tab.texts(css(".word [data-stress=strong]")).has("deep")
+  tab.type("Your English", "Emerald")
+  expect tab.texts(css("{line(1)} .syllable")) == ["em-", "erald"]
+  for _ in 0..2 { tab.click("Undo") }
+  expect tab.texts(css(".word"))[0] == "em·er·ald"
+}
+
+test "a reading that has been taken isn't listed by the next restore" {
+  (tab, backup) = restore_on_laptop()
+  tab.click("Take the backup's “emerald”")
+  tab.click("Close")
+  choose(tab, "Back up or restore…")
+  expect listed(tab).is_empty()
+  restore(tab, backup)
+  expect listed(tab) == ["deep"]
+  restore(tab, backup[..100])
+  expect listed(tab).is_empty()
+}
