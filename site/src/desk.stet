@@ -109,7 +109,7 @@ pub fn remove_poem(seen: Poem) -> Bool {
   true
 }
 
-pub fn take_in(backup: Notebook) { change(it => it.take_in(backup)) }
+pub fn take_in(backup: Notebook) { _ = change(it => it.take_in(backup)) }
 
 pub fn type_title(title: Str) { change_poem(step: "title", it => it.title = title) }
 

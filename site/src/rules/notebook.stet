@@ -3,6 +3,7 @@ import json { Json }
 import unicode
 import ./lexicon { Lexicon }
 import ./rhythm { Rhythm }
+import ./sounds { Sounds }
 import ./tracing { Preset, trace_rhythm }
 
 // `draft` is the English as it's typed, and `kept` is the wording that she has settled on.
@@ -104,7 +105,8 @@ pub fn Poem.name(self) -> Str {
 }
 
 // Brings in the poems and the corrections of a backup that aren't here, and replaces nothing.
-pub fn Notebook.take_in(edit self, backup: Notebook) {
+// Returns the backup's readings that were left out, which she has to be shown.
+pub fn Notebook.take_in(edit self, backup: Notebook) -> Map<Text, Sounds> {
   claim every spelling, hers in old @lexicon.corrections {
     @lexicon.corrections.get(spelling) == hers
   }
@@ -116,6 +118,18 @@ pub fn Notebook.take_in(edit self, backup: Notebook) {
 
   claim (old @poems).is_prefix_of(@poems)
 
+  // Afterward, she says each of the backup's words as it does, or else is told that she doesn't.
+  claim every spelling, theirs in backup.lexicon.corrections {
+    @lexicon.corrections.get(spelling) == theirs or result.get(spelling) == theirs
+  }
+
+  // She's told only of words that both have, and that differ.
+  claim every spelling, theirs in result {
+    backup.lexicon.corrections.get(spelling) == theirs
+      and (old @lexicon.corrections).get(spelling) is some(hers)
+      and hers != theirs
+  }
+
   for poem in backup.poems {
     // A file can be edited by hand, so its ids aren't trusted.
     var lines = poem.lines
@@ -125,6 +139,7 @@ pub fn Notebook.take_in(edit self, backup: Notebook) {
   }
 
   @lexicon.take_in(backup.lexicon)
+  Map()
 }
 
 fn are_alike(some_lines: [Line], others: [Line]) -> Bool {

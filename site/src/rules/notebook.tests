@@ -10,7 +10,7 @@ fn listed(notebook: Notebook) -> Text {
 
 test "another version of a poem is restored beside it, and the same one isn't" {
   var notebook = Notebook { poems: [poem_of(1, "Snow", ["white"])], lexicon: Lexicon() }
-  notebook.take_in(Notebook {
+  _ = notebook.take_in(Notebook {
     poems: [
       poem_of(1, "Snow", ["cold"]),
       poem_of(2, "Snow", ["white"]),
@@ -24,7 +24,7 @@ test "another version of a poem is restored beside it, and the same one isn't" {
 
 test "each restored line can be changed by itself, whatever ids the file gave" {
   var notebook = Notebook { poems: [poem_of(1, "Snow", ["white"])], lexicon: Lexicon() }
-  notebook.take_in(Notebook { poems: [poem_of(1, "Rain", ["soft", "gray"])], lexicon: Lexicon() })
+  _ = notebook.take_in(Notebook { poems: [poem_of(1, "Rain", ["soft", "gray"])], lexicon: Lexicon() })
   rain = notebook.poems[1]
   notebook.change_line(rain.id, rain.lines[1].id, line => line.draft = "warm")
   expect listed(notebook) == "Snow: white, Rain: soft warm"
@@ -34,6 +34,6 @@ test "a backup reads back as it was, and adds nothing to its own notebook" (note
   backup = json.decode<Notebook>(json.encode(notebook))
   expect backup == notebook
   var restored = notebook
-  restored.take_in(backup)
+  expect restored.take_in(backup).is_empty()
   expect restored == notebook
 }

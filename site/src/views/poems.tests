@@ -1,5 +1,9 @@
+import json
 import test_tabs { BrowserTab, css, open_tab }
 import ../pages { line, pattern_in }
+import ../rules/example
+import ../rules/notebook { Notebook }
+import ../rules/sounds { from_notation }
 
 with test_tabs
 
@@ -172,4 +176,39 @@ test "a reading that has been taken isn't listed by the next restore" {
   expect listed(tab) == ["deep"]
   restore(tab, backup[..100])
   expect listed(tab).is_empty()
+}
+
+// Two readings can differ in their stress, in their number of syllables, or just in where they're
+// cut.
+const readings: List<Text?> = [none, "RI-ver", "ri-VER", "RI-~ver", "RIV-er", "RIVER"]
+
+fn saying(words: [(Text, Text?)]) -> Notebook {
+  var notebook = example.first_notebook()
+  for (word, reading) in words {
+    if reading is some(notation) { notebook.lexicon.correct(word, from_notation(notation)) }
+  }
+
+  notebook
+}
+
+// There's a word for each pair of readings, the one here and the one in the backup.
+test "a restore lists just the words that differ, and changes just those that she takes" {
+  pairs = readings.flat_map(here => readings.map(there => (here, there)))
+  words = List.filled_by(pairs.size, at => ("word{at.zero_pad(2)}", pairs[at].0, pairs[at].1))
+  differing = words
+    .filter(((_, here, there)) => here is not none and there is not none and here != there)
+    .map(((word, _, _)) => word)
+  tab = open_tab("/")
+  tab.store(:unsent, "notebook", json.encode(saying(words.map(((word, here, _)) => (word, here)))))
+  choose(tab, "Back up or restore…")
+  restore(tab, json.encode(saying(words.map(((word, _, there)) => (word, there)))))
+  expect differing.size == 20 and listed(tab) == differing
+
+  taken = differing[..each(0, 7)]
+  for word in taken { tab.double_click("Take the backup's “{word}”") }
+  tab.click("Close")
+  expect json.decode<Notebook>(tab.stored(:unsent, "notebook") else "")
+    == saying(words.map(((word, here, there)) => {
+      (word, if here is none or taken.has(word) { there } else { here })
+    }))
 }
