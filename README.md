@@ -19,11 +19,9 @@ The brief doesn't settle these. Each can give a wrong answer or lose work, and n
    poems. So one "record" in "I record a record" is always wrong, and a correction for one poem can
    change which wording stands in another's unkept lines. It could be set for one line instead.
 2. **Should a correction to "fire" reach "fires" and "fire-lit"?** They stay guesses, and are marked so.
-3. **Should a restored backup say where it disagrees?** If you've confirmed a guess here, your
-   correction to that word in the backup is left out, and the page says only what it added.
-4. **Should the spaces that you type be kept exactly?** ". . ." becomes "...", a wide gap becomes one
+3. **Should the spaces that you type be kept exactly?** ". . ." becomes "...", a wide gap becomes one
    space, and spaces just inside square brackets are dropped, so "the[ full / ] moon" gives "thefull".
-5. **Should unreadable saved work be offered as a file?** The page warns and opens the example. After
+4. **Should unreadable saved work be offered as a file?** The page warns and opens the example. After
    the next change the warning goes, and the old text is kept only where a programmer can find it.
 
 ## Using it
@@ -50,6 +48,7 @@ stands in the poem.
 | A pause never falls inside a word. | Each syllable is in just one cell of this line's rhythm, in order, and what's said before a pause ends a word. The phrases that a row is drawn from hold every cell, and break just at the pauses. | fit, scan, ranking, sifting, rhythm |
 | Your corrections override the guess. | A corrected word is fitted with just your syllables and stresses. Correcting or forgetting one word leaves the others alone. Confirming guesses, restoring a backup, and adding, changing or deleting a poem never replace a correction. | lexicon, scan, sifting, notebook |
 | Unconfirmed guesses stay marked. | A fitted syllable is flagged as a guess exactly when you haven't corrected or confirmed its word, and a fit counts some guesses exactly when it has such a syllable. Confirming saves the guess as it was, and takes the flag off no other words. A line lists just the words that are fitted in it. | lexicon, scan, tiles, sifting |
+| A restore leaves out no correction in silence. | Each word of a backup ends up as the backup has it, or else is reported with the backup's reading. Only words that both have, with different syllables or stress, are reported. Drawing that list and taking a reading from it are only tested. | notebook |
 | A perfect fit matches everything. | What's fitted is every syllable of every word that's found in the wording's text. The verdict reads "Perfect fit" exactly when each required cell holds one syllable that suits it, and each optional cell one or none. A cell is given a flaw exactly when it isn't matched. | draft, scan, fit, tiles |
 | Every combination is ranked. | Once the brackets have been read, each way to pick from them that has a word is listed, with no text twice and nothing else. A draft that can be read is refused only if it's over a limit, and then none of it is ranked. | draft, sifting |
 | The ranking is fair. | Each wording has a layout that no other beats, and the cheapest come first. Its cost is 1 for each clash that its verdict reports, and 2 for each extra or missing syllable. | search, ranking, tiles |
@@ -84,6 +83,9 @@ often wrong on others, such as "asunder". The drum's timing is tested, but nobod
 - A syllable can be set to go either way, and then suits any cell. Many small words, such as "you"
   and "in", are guessed to.
 - A correction holds for its word in capitals or small letters, and in all your poems.
+- A restore replaces nothing by itself. It lists each word that you and the backup say differently, with
+  both readings, and one click takes the backup's. Closing the list leaves the rest as they are, and
+  Undo then takes back each click in turn.
 - A perfect fit can rest on guesses, and then says how many.
 - "Jade-green", "o'er", "will-o'-the-wisp" and "10,000" are each one word, so no pause can part them.
   So is "(un)seen", which is said as "unseen". A round bracket alone never parts two words.

@@ -109,7 +109,8 @@ pub fn remove_poem(seen: Poem) -> Bool {
   true
 }
 
-pub fn take_in(backup: Notebook) { _ = change(it => it.take_in(backup)) }
+// Returns the backup's readings that were left out, since hers differ.
+pub fn take_in(backup: Notebook) -> Map<Text, Sounds> { change(it => it.take_in(backup)) }
 
 pub fn type_title(title: Str) { change_poem(step: "title", it => it.title = title) }
 

@@ -13,6 +13,11 @@ dialog { background: var(--sheet) }
 dialog h2 { font-family: var(--font-verse); overflow-wrap: anywhere }
 dialog .hint { margin: -.5rem 0 0; font-size: .87rem }
 
+.backup:has(.differences) { width: 46rem }
+.differences { --row-background: var(--sheet); display: grid; grid-template-columns: minmax(0, 1fr); gap: .5rem }
+.differences td { white-space: normal; overflow-wrap: anywhere }
+.stresses { display: block; color: var(--faint-ink) }
+
 .word-editor { width: 38rem }
 .forget { margin-inline-end: auto }
 

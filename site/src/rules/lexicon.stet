@@ -66,8 +66,9 @@ pub fn Lexicon.forget(edit self, spelling: Str) {
   @corrections.swap_remove(spelling)
 }
 
-// Where both have a word, the correction that's already here stays.
-pub fn Lexicon.take_in(edit self, other: Lexicon) {
+// Where both have a word, the correction that's already here stays. Returns the other's readings
+// that differ from those.
+pub fn Lexicon.take_in(edit self, other: Lexicon) -> Map<Text, Sounds> {
   claim every spelling, hers in old @corrections { @corrections.get(spelling) == hers }
   claim every spelling, theirs in other.corrections {
     (old @corrections).has(spelling) or @corrections.get(spelling) == theirs
@@ -77,7 +78,19 @@ pub fn Lexicon.take_in(edit self, other: Lexicon) {
     (old @corrections).has(spelling) or other.corrections.has(spelling)
   }
 
-  for spelling, theirs in other.corrections {
-    if not @corrections.has(spelling) { @corrections[spelling] = theirs }
+  claim every spelling, theirs in other.corrections {
+    result.has(spelling) == (@corrections.get(spelling) != theirs)
   }
+
+  claim every spelling, theirs in result { other.corrections.get(spelling) == theirs }
+
+  var left_out = Map<Text, Sounds>()
+  for spelling, theirs in other.corrections {
+    match @corrections.get(spelling) {
+      some(hers) => if hers != theirs { left_out[spelling] = theirs }
+      none => @corrections[spelling] = theirs
+    }
+  }
+
+  left_out
 }

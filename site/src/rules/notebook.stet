@@ -139,7 +139,6 @@ pub fn Notebook.take_in(edit self, backup: Notebook) -> Map<Text, Sounds> {
   }
 
   @lexicon.take_in(backup.lexicon)
-  Map()
 }
 
 fn are_alike(some_lines: [Line], others: [Line]) -> Bool {

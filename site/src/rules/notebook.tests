@@ -24,7 +24,11 @@ test "another version of a poem is restored beside it, and the same one isn't" {
 
 test "each restored line can be changed by itself, whatever ids the file gave" {
   var notebook = Notebook { poems: [poem_of(1, "Snow", ["white"])], lexicon: Lexicon() }
-  _ = notebook.take_in(Notebook { poems: [poem_of(1, "Rain", ["soft", "gray"])], lexicon: Lexicon() })
+  _ = notebook.take_in(Notebook {
+    poems: [poem_of(1, "Rain", ["soft", "gray"])],
+    lexicon: Lexicon(),
+  })
+
   rain = notebook.poems[1]
   notebook.change_line(rain.id, rain.lines[1].id, line => line.draft = "warm")
   expect listed(notebook) == "Snow: white, Rain: soft warm"

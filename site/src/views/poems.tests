@@ -160,9 +160,8 @@ test "a restore lists the words that differ, and one click takes the backup's re
   expect tab.texts(css(".differences tbody button")) == ["Take the backup's", "Taken"]
   tab.click("Close")
   expect tab.texts(css(".word [data-stress=strong]")).has("deep")
-  tab.type("Your English", "Emerald")
-  expect tab.texts(css("{line(1)} .syllable")) == ["em-", "erald"]
-  for _ in 0..2 { tab.click("Undo") }
+  expect tab.texts(css("{line(1)} .syllable"))[..3] == ["em-", "erald", "stream"]
+  tab.click("Undo")
   expect tab.texts(css(".word"))[0] == "em·er·ald"
 }
 
@@ -176,6 +175,18 @@ test "a reading that has been taken isn't listed by the next restore" {
   expect listed(tab) == ["deep"]
   restore(tab, backup[..100])
   expect listed(tab).is_empty()
+}
+
+test "the list shows her reading as it is now, if another tab changes it" {
+  (tab, _) = restore_on_laptop()
+  other = open_tab("/", browser: "laptop")
+  for button in ["Correct “deep”", "Syllable 1: Either way", "Save"] { other.click(button) }
+  for button in ["Correct “emerald”", "Go back to the guess"] { other.click(button) }
+  expect tab.texts(css(".differences .stresses"))[..2] == ["either way", "unstressed"]
+  expect tab.texts(css(".differences .guess")) == ["em·er·ald"]
+  tab.click("Take the backup's “emerald”")
+  expect other.texts(css(".word.confirmed"))[0] == "em·erald"
+  expect other.texts(css(".word [data-stress=either]")).has("deep")
 }
 
 // Two readings can differ in their stress, in their number of syllables, or just in where they're
