@@ -29,6 +29,17 @@ test "brackets can be part of a word" {
     == "moonlight moonbeam"
 }
 
+test "a space just inside a bracket parts the words, whichever alternative is picked" {
+  expect texts("the moon[ is / ] rising") == ["the moon is rising", "the moon rising"]
+  expect texts(each("the[ full / pale] moon", "the [full / pale ]moon"))
+    == ["the full moon", "the pale moon"]
+}
+
+test "a space beside a slash counts for nothing, even if it's beside a bracket too" {
+  expect texts("[un / ]seen") == ["unseen", "seen"]
+  expect texts("moon[ / light] falls") == ["moon falls", "moonlight falls"]
+}
+
 test "each row is another wording, and one that's repeated is listed once" {
   expect texts("[cold / cold / still] water\n\nstill water\nice").join("; ")
     == "cold water; still water; ice"
