@@ -173,3 +173,51 @@ test "leaving a word out never hands its said symbol to a neighbor" {
   expect texts("up [9 / ]{symbol} today")[1] == "up {symbol} today"
   expect texts("up {symbol}[9 / ] today")[1] == "up {symbol} today"
 }
+
+table Spacing | text: Str {
+  tight       | ""
+  space       | " "
+  wide        | " \t "
+  hard        | "\u{a0}"
+}
+
+// A pair of brackets, with what's typed just inside them, beside each slash and after them.
+data Pair {
+  rivals: Rivals,
+  opening: Spacing,
+  by_slash: Spacing,
+  closing: Spacing,
+  after: Spacing,
+  then: Part,
+}
+
+type Pairs = List<Pair> where 1 <= it.size <= 3
+
+fn Pair.typed(self) -> Text {
+  inside = @rivals.map(part => part.text).join("{@by_slash.text}/{@by_slash.text}")
+  "[{@opening.text}{inside}{@closing.text}]{@after.text}{@then.text}"
+}
+
+// A space counts if it has a bracket on one side of it and text on the other.
+fn Pair.model(self, picked: Part) -> Text {
+  before = if @opening != :tight and @rivals[0] != :nothing { " " } else { "" }
+  is_spaced = @closing != :tight and @rivals[@rivals.size - 1] != :nothing
+  "{before}{picked.text}{if is_spaced or @after != :tight { " " } else { "" }}{@then.text}"
+}
+
+test "words are parted just where a space was typed, unless it's beside a slash" (pairs: Pairs) {
+  var lines: List<Text> = ["moon"]
+  for pair in pairs {
+    lines = lines.flat_map(start => pair.rivals.map(picked => start + pair.model(picked)))
+  }
+
+  expected = Set.of(lines.map(line => line.words().list().join(" "))).keys()
+  expect texts("moon" + pairs.map(pair => pair.typed()).join("")) == expected
+}
+
+test "a space is the same inside a bracket as outside it, whatever marks are there" {
+  (setting, next) = (each(Setting.all), each("", "far", "[so / ]"))
+  (start, end) = ("far{setting.closing}{setting.opening}", "{next}{setting.closing}")
+  expect texts("{start}[ so / ]{end}") == texts("{start} [so / ]{end}")
+  expect texts("{start}[ / so ]{end}") == texts("{start}[ / so] {end}")
+}
