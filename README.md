@@ -19,8 +19,7 @@ The brief doesn't settle these. Each can give a wrong answer or lose work, and n
    poems. So one "record" in "I record a record" is always wrong, and a correction for one poem can
    change which wording stands in another's unkept lines. It could be set for one line instead.
 2. **Should a correction to "fire" reach "fires" and "fire-lit"?** They stay guesses, and are marked so.
-3. **Should the spaces that you type be kept exactly?** ". . ." becomes "...", a wide gap becomes one
-   space, and spaces just inside square brackets are dropped, so "the[ full / ] moon" gives "thefull".
+3. **Should the spaces that you type be kept exactly?** ". . ." becomes "...", and a wide gap one space.
 4. **Should unreadable saved work be offered as a file?** The page warns and opens the example. After
    the next change the warning goes, and the old text is kept only where a programmer can find it.
 
@@ -93,6 +92,9 @@ often wrong on others, such as "asunder". The drum's timing is tested, but nobod
   are silent. A said symbol belongs to the word that it touches, so "9%" and "$5" are each one word,
   and a correction to "9" doesn't reach "9%". Alone, it's a word of its own. "%" is guessed as
   "per-cent" and each of the others as one syllable, which you can correct like any guess.
+- A space between a square bracket and the text inside it counts as if it were typed just outside that
+  bracket, for every alternative, so `the moon[ is / ] rising` gives "the moon is rising". A space beside
+  a slash, or in brackets that hold nothing else, counts for nothing, so `[un / ]seen` builds one word.
 - A kept wording stays in the poem, and goes on being refitted, even if the draft no longer makes it.
 - A line has up to 32 cells, and a draft up to 2,000 wordings of 160 letters. A larger draft is
   refused with a reason, and never ranked in part. Combinations that read alike each count, and

@@ -122,12 +122,16 @@ fn read_slots(row: Str, edit next_id: Int) -> List<Slot> {
   var slots = List<Slot>()
   pieces = row.split_text("[")
   for at, piece in pieces {
-    var plain = piece
+    var plain = Text(piece)
     if at > 0 {
       (inside, rest) = piece.cut(']')
       if rest is none and at < pieces.size - 1 { fail Problem.nested }
-      slots.push(slot_of(inside.split_in(dividers), edit next_id))
-      plain = rest else ""
+      texts = inside.split_in(dividers)
+
+      // A space between a bracket and its text moves to the plain text outside that bracket.
+      slots[slots.size - 1].alternatives[0].text += margins(texts[0]).0
+      slots.push(slot_of(texts, edit next_id))
+      plain = margins(texts[texts.size - 1]).1 + (rest else "")
     }
 
     if plain.has(']') { fail Problem.unopened }
@@ -139,6 +143,14 @@ fn read_slots(row: Str, edit next_id: Int) -> List<Slot> {
 }
 
 const dividers = ascii_set("/|")
+
+// The spaces before and after an alternative's text. One that has no text has none.
+fn margins(text: Str) -> (Str, Str) {
+  trimmed = unicode.trim(text)
+  if trimmed.is_empty() { return ("", "") }
+  (before, after) = text.cut_text(trimmed)
+  (before, after else panic("a text holds what's trimmed from it"))
+}
 
 fn slot_of(texts: [Str], edit next_id: Int) -> Slot {
   var alternatives = List<Alternative>()
