@@ -20,8 +20,6 @@ The brief doesn't settle these. Each can give a wrong answer or lose work, and n
    change which wording stands in another's unkept lines. It could be set for one line instead.
 2. **Should a correction to "fire" reach "fires" and "fire-lit"?** They stay guesses, and are marked so.
 3. **Should the spaces that you type be kept exactly?** ". . ." becomes "...", and a wide gap one space.
-4. **Should unreadable saved work be offered as a file?** The page warns and opens the example. After
-   the next change the warning goes, and the old text is kept only where a programmer can find it.
 
 ## Using it
 
@@ -67,7 +65,7 @@ The proofs stop at both ends, and what lies beyond is only tested.
   the built page's pixels with and without each one, in light and dark. It can't tell whether a
   mark is easy to see.
 - **Also only tested** are how ties are settled, the exact counts of guesses and of each kind of flaw, holding
-  alternatives, the word editor, painting, tracing, undo, saving, working in two tabs, and which poems a backup adds.
+  alternatives, the word editor, painting, tracing, undo, saving, keeping unreadable work, working in two tabs, and which poems a backup adds.
 
 Two rules are checked at run time, whenever a value is made or loaded: a rhythm has 1 to 32 cells,
 and a correction has at least one syllable.
@@ -102,6 +100,9 @@ often wrong on others, such as "asunder". The drum's timing is tested, but nobod
 - A line whose draft is refused is blank in a copy or a download, unless you've kept a wording for it.
 - If another tab changes a poem while you're asked whether to delete it, or a line while you edit its
   original, your answer is refused, and the page says so.
+- If saved work can't be read, the page opens the example, warns you, and offers the text as a file,
+  exactly as it was saved. The warning stays through changes and reloads, and each such text has its
+  own. Dismissing it deletes that text, and Undo doesn't bring it back.
 - Tracing gives a cell to each block of Hangul and each Chinese character, apart from a gloss such as
   the one in "청산(靑山)". Digits and Latin letters get none.
 - A device with no Korean font is shown the original in Latin letters.

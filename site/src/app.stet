@@ -12,6 +12,7 @@ import ./views/grid { Grid }
 import ./views/help { Welcome }
 import ./views/masthead { Masthead, Screen }
 import ./views/reading { Reading }
+import ./views/unreadable { UnreadableWork }
 import ./views/word_editor { WordEditor }
 import ./views/workbench { Workbench }
 
@@ -22,12 +23,7 @@ view Page() {
   <div class="app" on.keydown={if @listener.press(event, commands) is some(order) { obey(order) }}>
     <Masthead screen={edit @screen}/>
     <main>
-      if desk.is_unreadable {
-        <p class="alert danger" role="alert">
-          "What was saved in this browser couldn't be read, so this is the example again. If you have a "
-          "backup, restore it from the Poems menu."
-        </p>
-      }
+      <UnreadableWork/>
       <tabs.Panel id="screens">
         match @screen {
           :grid => <div class="desk"><Welcome/><Grid/><Workbench line={desk.line}/></div>

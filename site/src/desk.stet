@@ -20,7 +20,6 @@ live store = storage.slot(
 live last_place = storage.slot("place", Place {}, shows_notice: false)
 var place = @last_place.value
 
-pub live is_unreadable = @store.is_unreadable
 pub live notebook = @store.value
 pub live lexicon = @store.value.lexicon
 pub live poem = @store.value.poem_or_first(@place.poem)
@@ -70,6 +69,7 @@ fn here() -> Place { Place { poem: @poem.id, line: @line.id } }
 fn change<R: Owned>(make_change: pure fn(edit Notebook) -> R, step: Text? = none) -> R {
   before = Snapshot { ..snapshot(), departure: here() }
   outcome = @store.change(it => make_change(edit it))
+  @unreadable = find_unreadable()
   if @store.value == before.notebook { return outcome }
   if step is none or step != @open_step { @history.record(before) }
   @open_step = step
@@ -173,6 +173,7 @@ pub fn go_forward() {
 
 fn restore(snapshot: Snapshot, shown: Place) {
   @store.set(snapshot.notebook)
+  @unreadable = find_unreadable()
   @arrival = snapshot.arrival
   @departure = snapshot.departure
   go_to(shown)
@@ -182,4 +183,36 @@ fn restore(snapshot: Snapshot, shown: Place) {
 fn forget_history() {
   @history.clear()
   end_step()
+}
+
+// The saved texts that can't be read. It's renewed after each save, which may come upon another.
+pub var unreadable = find_unreadable()
+live other_tabs = storage.watch("notebook", on.outside_change: hear_other_tab())
+
+fn hear_other_tab() {
+  @store.read_again()
+  @unreadable = find_unreadable()
+}
+
+fn find_unreadable() -> List<Text> {
+  Set.of(unreadable_keys().filter_map(key => Storage.get(:unsent, key))).keys()
+}
+
+// Before the slot saves over such a text, it copies it to "notebook.unread", or if that's taken to
+// "notebook.unread.2" and so on.
+fn unreadable_keys() -> List<Text> {
+  Storage.keys(:unsent)
+    .filter(key => key.starts_with("notebook.unread") or (key == "notebook" and @store.is_unreadable))
+}
+
+// Deletes just the text that she saw. If it held the notebook's place, what's on the page takes that.
+pub fn dismiss_unreadable(seen: Str) {
+  shown = @store.value
+  for key in unreadable_keys() {
+    if Storage.get(:unsent, key) != seen { continue }
+    _ = Storage.set(:unsent, key, none)
+    if key == "notebook" { @store.set(shown) }
+  }
+
+  @unreadable = find_unreadable()
 }

@@ -11,6 +11,9 @@ html, body { background: var(--paper); color: var(--ink) }
 .logo i:nth-child(2) { height: 11px; background: #8fb5a2 }
 .logo i:nth-child(3) { height: 16px; margin-left: 4px; background: #d9b24f }
 
+.unreadable { display: flex; flex-wrap: wrap; align-items: center; gap: .5rem 1rem; margin-bottom: .5rem }
+.unreadable p { flex: 1 1 24rem; margin: 0 }
+
 .desk { display: grid; grid-template-columns: repeat(2, minmax(0, 1fr)); align-items: start; gap: .4rem 1.5rem }
 
 @media (max-width: 64rem) {

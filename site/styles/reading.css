@@ -30,7 +30,7 @@
 }
 
 @media print {
-  .masthead, .reading footer, .tools, .add-cell, .add-line { display: none }
+  .masthead, .unreadable, .reading footer, .tools, .add-cell, .add-line { display: none }
   .reading { border: 0; box-shadow: none }
   .cell, .swatch { print-color-adjust: exact }
 }
