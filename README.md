@@ -11,16 +11,6 @@ It's written in Stet, whose pages are experimental. It has been tried only in Ch
     stet prove
     stet release        # writes the site to site/dist
 
-## Questions for the owner
-
-The brief doesn't settle these. Each can give a wrong answer or lose work, and no claim forbids it.
-
-1. **Should a word have more than one pronunciation?** A correction belongs to a spelling, in all your
-   poems. So one "record" in "I record a record" is always wrong, and a correction for one poem can
-   change which wording stands in another's unkept lines. It could be set for one line instead.
-2. **Should a correction to "fire" reach "fires" and "fire-lit"?** They stay guesses, and are marked so.
-3. **Should the spaces that you type be kept exactly?** ". . ." becomes "...", and a wide gap one space.
-
 ## Using it
 
 1. **Paint** each line's cells as strong, weak, either or optional, and mark its pauses. If you
@@ -56,7 +46,8 @@ The proofs stop at both ends, and what lies beyond is only tested.
 - **Before them** come reading the brackets (`read_rows`), joining the picks into a text (`spell`),
   and finding its words (`words_in`). The claims take those answers as given, so a word that was
   found as two could still have a pause inside it, and one that was missed wouldn't spoil a perfect
-  fit. All three are tested on generated lines.
+  fit. All three are tested on generated lines. So it's tested, and not proved, that each said symbol
+  is found with its word and is guessed to have a syllable.
 - **After them** comes the page. The compiler lets only desk.stet call `sift_line`, and no view call
   the fitting code behind it (package.stet). That each screen asks for the right line and draws the answer
   is tested: site/src/screens.tests reads back the grid, the ranking and the translation after each
@@ -73,13 +64,14 @@ and a correction has at least one syllable.
 The guesses come from spelling rules and a short word list. They're tested on common words, and are
 often wrong on others, such as "asunder". The drum's timing is tested, but nobody has listened to it.
 
-## What the brief left open
+## Rules that the brief left open
 
 - A clash counts 1 against a wording, and an extra or a missing syllable counts 2. Ties stay in the
   order that they were typed.
 - A syllable can be set to go either way, and then suits any cell. Many small words, such as "you"
   and "in", are guessed to.
-- A correction holds for its word in capitals or small letters, and in all your poems.
+- A spelling has one pronunciation, in capitals or small letters, and in all your poems.
+- A correction to "fire" doesn't reach "fires" or "fire-lit". They stay marked as guesses.
 - A restore replaces nothing by itself. It lists each word that you and the backup say differently, with
   both readings, and one click takes the backup's. Closing the list leaves the rest as they are, and
   Undo then takes back each click in turn.
@@ -93,6 +85,7 @@ often wrong on others, such as "asunder". The drum's timing is tested, but nobod
 - A space between a square bracket and the text inside it counts as if it were typed just outside that
   bracket, for every alternative, so `the moon[ is / ] rising` gives "the moon is rising". A space beside
   a slash, or in brackets that hold nothing else, counts for nothing, so `[un / ]seen` builds one word.
+- In a wording, ". . ." becomes "...", and a wide gap one space.
 - A kept wording stays in the poem, and goes on being refitted, even if the draft no longer makes it.
 - A line has up to 32 cells, and a draft up to 2,000 wordings of 160 letters. A larger draft is
   refused with a reason, and never ranked in part. Combinations that read alike each count, and

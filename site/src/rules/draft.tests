@@ -15,6 +15,10 @@ test "no space is left before any closing mark" {
   expect texts("far [away / ]{mark}") == ["far away{mark}", "far{mark}"]
 }
 
+test "a spaced ellipsis is closed up, and a wide gap becomes one space" {
+  expect texts("far . . . so    far") == ["far... so far"]
+}
+
 test "a word that's left out beside a quotation mark leaves no stray space" {
   expect texts("“[O / ] moon, so far [away / ].”")[3] == "“moon, so far.”"
 }

@@ -26,3 +26,10 @@ test "a saved correction with no syllables isn't loaded" {
     is not none
   expect json.try_decode<Lexicon>(`{"corrections":{"a":[]}}`) is none
 }
+
+test "a correction doesn't reach the words that are built on its word" {
+  var lexicon = Lexicon()
+  lexicon.correct("fire", sounds.from_notation("FI-re"))
+  expect said(lexicon, "fires") == ("FIRES", true)
+  expect said(lexicon, "fire-lit") == ("FIRE-LIT", true)
+}
