@@ -46,8 +46,8 @@ The proofs stop at both ends, and what lies beyond is only tested.
 - **Before them** come reading the brackets (`read_rows`), joining the picks into a text (`spell`),
   and finding its words (`words_in`). The claims take those answers as given, so a word that was
   found as two could still have a pause inside it, and one that was missed wouldn't spoil a perfect
-  fit. All three are tested on generated lines. So it's tested, and not proved, that each said symbol
-  is found with its word and is guessed to have a syllable.
+  fit. All three are tested on generated lines. That each said symbol is found with its word, and is
+  guessed to have a syllable, is only tested too.
 - **After them** comes the page. The compiler lets only desk.stet call `sift_line`, and no view call
   the fitting code behind it (package.stet). That each screen asks for the right line and draws the answer
   is tested: site/src/screens.tests reads back the grid, the ranking and the translation after each
@@ -56,7 +56,8 @@ The proofs stop at both ends, and what lies beyond is only tested.
   the built page's pixels with and without each one, in light and dark. It can't tell whether a
   mark is easy to see.
 - **Also only tested** are how ties are settled, the exact counts of guesses and of each kind of flaw, holding
-  alternatives, the word editor, painting, tracing, undo, saving, keeping unreadable work, working in two tabs, and which poems a backup adds.
+  alternatives, the word editor, painting, tracing, undo, saving, keeping unreadable work, working in
+  two tabs, and which poems a backup adds.
 
 Two rules are checked at run time, whenever a value is made or loaded: a rhythm has 1 to 32 cells,
 and a correction has at least one syllable.
@@ -102,8 +103,8 @@ often wrong on others, such as "asunder". The drum's timing is tested, but nobod
 
 ## The code
 
-site/src/rules has the rules, with no vars or views. desk.stet has the saved state and undo,
-painting.stet the pointer and the keys, and site/src/views draws the page.
+site/src/rules has the rules, with no vars or views. desk.stet has the saved state, undo and any
+unreadable work, painting.stet the pointer and the keys, and site/src/views draws the page.
 
 It uses Stet's look, dialogs, menus, tabs, toasts, tooltips, shortcuts, icons, uploads, undo, sortable
 and data table. Three parts that might have fitted were left. The ranking isn't an extra/data_table,

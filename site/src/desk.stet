@@ -201,11 +201,13 @@ fn find_unreadable() -> List<Text> {
 // Before the slot saves over such a text, it copies it to "notebook.unread", or if that's taken to
 // "notebook.unread.2" and so on.
 fn unreadable_keys() -> List<Text> {
-  Storage.keys(:unsent)
-    .filter(key => key.starts_with("notebook.unread") or (key == "notebook" and @store.is_unreadable))
+  Storage.keys(:unsent).filter(
+    key => key.starts_with("notebook.unread") or (key == "notebook" and @store.is_unreadable)
+  )
 }
 
-// Deletes just the text that she saw. If it held the notebook's place, what's on the page takes that.
+// Deletes just the text that she saw. If it held the notebook's place, what's on the page takes
+// that.
 pub fn dismiss_unreadable(seen: Str) {
   shown = @store.value
   for key in unreadable_keys() {
