@@ -16,13 +16,33 @@ It's written in Stet, whose pages are experimental. It has been tried only in Ch
 1. **Paint** each line's cells as strong, weak, either or optional, and mark its pauses. If you
    begin a poem from its Korean, the cells and pauses are traced for you.
 2. **Type** the English with alternatives: `the [bright / full] moon [is / ] rising`. A new row is
-   another wording of the whole line.
+   another wording of the whole line. Type `^` where your English breaks, and `~` between two words
+   that no pause may part.
 3. **Correct** the page's guesses. Click a word to cut or join its syllables and set their stress.
 4. **Choose.** Every combination is ranked, with each clash, extra syllable and missing syllable in
    its cell. Hold an alternative to sift the list, hear a wording on the drum, and keep one.
 
 **Translation** sets the result beside the original, to copy or download. **Your words** lists your
 corrections, and the **Poems** menu makes a backup. The first visit opens a sijo by Hwang Jini.
+
+## Where the pauses fall
+
+Here a pause is one that's painted between two cells. One after the last cell takes no part.
+
+- **A break,** `^`, falls on a pause, whatever that costs in extra or missing syllables. With more
+  breaks than pauses, every pause takes a break of its own. Each break that's left over is a flaw, a
+  "spare break", and counts 2. Where there's a choice, the page takes the closest layout.
+- **A join,** `~`, forbids a pause between two words, whatever that costs. They stay two words.
+- **Both marks** work inside brackets and outside, and part two words as a space does. Several between
+  the same two words count as one, which is a break if any of them is. One before the first word or
+  after the last counts for nothing. On the Translation screen, and in a copy or a download, a mark
+  becomes a space, or nothing if it touches a dash.
+- **A stop** is any of , ; : . ! ? … or a dash, between two words. One with no pause and no mark is "run
+  over". That's no flaw, but of layouts or wordings that cost the same, the one that runs over fewer wins.
+- **An awkward pause** is a flaw, and counts 1. It's a pause between two words that comes straight after
+  a, an, the, my, your, our, their, its, of, and or "or", with no stop or break there. That list is all
+  the grammar that the page knows: it finds no fault with a pause after "his", "in" or "to", or between
+  an adjective and its noun. Use a join for those.
 
 ## The rules it keeps
 
@@ -67,8 +87,16 @@ often wrong on others, such as "asunder". The drum's timing is tested, but nobod
 
 ## Rules that the brief left open
 
-- A clash counts 1 against a wording, and an extra or a missing syllable counts 2. Ties stay in the
-  order that they were typed.
+- A clash counts 1 against a wording, and an extra or a missing syllable counts 2. Ties that the stops
+  don't settle stay in the order that they were typed.
+- Wordings that read alike are ranked separately if they break or join differently. Otherwise they're one
+  wording, shown as it was first typed, so `the^sea` and `the ^ sea` are listed once and kept together.
+- Several stops between the same two words, such as "?!", count as one. The full stop of "Mr." is a stop.
+- A dash is a long one, such as — or –, or two hyphens. A hyphen with a space on each side is a stop too,
+  but a mark that touches a lone hyphen becomes a space.
+- Two pauses can fall at the same place, with an empty phrase between them. They take only one break, and
+  if that place is awkward, each counts.
+- The full-width ＾ and ～ are marks too, and "&" counts as "and" before a pause.
 - A syllable can be set to go either way, and then suits any cell. Many small words, such as "you"
   and "in", are guessed to.
 - A spelling has one pronunciation, in capitals or small letters, and in all your poems.
@@ -90,7 +118,7 @@ often wrong on others, such as "asunder". The drum's timing is tested, but nobod
 - A kept wording stays in the poem, and goes on being refitted, even if the draft no longer makes it.
 - A line has up to 32 cells, and a draft up to 2,000 wordings of 160 letters. A larger draft is
   refused with a reason, and never ranked in part. Combinations that read alike each count, and
-  spaces and punctuation count as letters.
+  spaces, marks and punctuation count as letters.
 - A line whose draft is refused is blank in a copy or a download, unless you've kept a wording for it.
 - If another tab changes a poem while you're asked whether to delete it, or a line while you edit its
   original, your answer is refused, and the page says so.
