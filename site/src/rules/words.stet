@@ -1,29 +1,68 @@
-// Finds the words in a piece of verse.
+// Finds the words in a piece of verse, and the marks and stops between them.
 import unicode
 
+// She types ^ where her English breaks, and ~ between two words that no pause may part.
+pub table Mark | sign: Str {
+  break        | "^"
+  join         | "~"
+}
+
+// What stands between a word and the next. `stop` is as a cell shows it, or empty if there's none.
+pub data Seam { mark: Mark? = none, stop: Text = "" }
+
+// Each word has the seam that follows it. Nothing counts after the last word, so its seam is bare.
+pub data Split { words: List<Text>, seams: List<Seam> }
+
 // Each word is given in the form that it's looked up by, so "Moon," and "moon" are the same.
-pub fn words_in(text: Str) -> List<Text> {
-  // `marks` has whatever has come since the last letter.
-  var words = List<Text>(), marks = "", last_letter: Char? = none
+pub fn words_in(text: Str) -> List<Text> { split_words(text).words }
+
+pub fn split_words(text: Str) -> Split {
+  claim result.seams.size == result.words.size
+
+  // `between` has whatever has come since the last letter.
+  var words = List<Text>(), seams = List<Seam>(), between = "", last_letter: Char? = none
   for letter in plain(text).chars {
     if not is_letter(letter) {
-      marks.push_char(letter)
+      between.push_char(letter)
       continue
     }
 
-    if last_letter is some(before) and is_inside_word(before, marks, letter) {
-      if not marks.is_empty() { words[words.size - 1].add(spelled(marks)) }
+    if last_letter is some(before) and is_inside_word(before, between, letter) {
+      if not between.is_empty() { words[words.size - 1].add(spelled(between)) }
     } else {
+      if not words.is_empty() { seams.push(seam_of(between)) }
       words.push("")
     }
 
     words[words.size - 1].push_char(letter)
-    marks.clear()
+    between.clear()
     last_letter = letter
   }
 
-  words
+  if not words.is_empty() { seams.push(Seam {}) }
+  Split { words, seams }
 }
+
+// Several marks count as one, which is a break if any of them is.
+fn seam_of(between: Str) -> Seam {
+  if between == " " { return Seam {} }
+  dashed = unicode.split_where(between, is_sign).join(" ").replace("--", "—").replace(" - ", "–")
+  Seam {
+    mark: [Mark.break, Mark.join].first_where(mark => between.contains(mark.sign)),
+    stop: unicode.split_where(dashed, letter => not is_stop(letter)).join("").replace("...", "…"),
+  }
+}
+
+// By now "…" is three full stops.
+fn is_stop(letter: Char) -> Bool {
+  letter is ',' | ';' | ':' | '.' | '!' | '?' or is_dash(letter)
+}
+
+// From the figure dash to the horizontal bar, with the en and em dashes between them.
+fn is_dash(letter: Char) -> Bool { letter is '‒'..='―' }
+
+// Whether it's a break or a join as she may type it, which includes their full-width forms.
+fn is_sign(letter: Char) -> Bool { letter is '^' | '~' | '＾' | '～' }
 
 // Marks can be part of a word, as in "o'er", "U.S.-born", "(un)seen" and "1,000". A pause can't
 // fall at those.

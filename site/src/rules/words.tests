@@ -103,3 +103,72 @@ test "a word is found whole, whatever marks are inside it" (
   expect found.map(word => unicode.split_where(word, mark => mark is not 'a' | 'b').join(""))
     == line.map(((runs, _)) => "a{"b".repeat(runs.size)}")
 }
+
+fn seams_in(text: Str) -> List<Text> {
+  split_words(text).seams.map(seam => seam.stop + (seam.mark?.sign else ""))
+}
+
+test "several marks count as one, which is a break if any of them is" {
+  expect seams_in("a ^ b~c~^d ^ ~ e~~f ^^ g") == ["^", "~", "^", "^", "~", "^", ""]
+}
+
+test "nothing counts before the first word or after the last" {
+  expect seams_in(each("^ a b ~", "…~a b, ^", "—a b?")) == ["", ""]
+  expect seams_in("^, ~").is_empty()
+}
+
+test "a mark parts what would otherwise be one word" {
+  expect words_in("jade-^green o'~er 10,^000 (un)~seen").join(" ")
+    == "jade green o er 10 000 un seen"
+}
+
+test "a stop or a hyphen that's inside a word or hangs on one is no stop" {
+  expect seams_in("10,000 4:30 u.s.-born pre- and -post jade-^green")
+    == ["", "", "", "", "", "", "^", ""]
+}
+
+table Stop    | typed: Str | shown: Str {
+  nothing     | " "        | ""
+  quotes      | "” (“"     | ""
+  star        | " * "      | ""
+  comma       | ", "       | ","
+  wide_comma  | "， "      | ","
+  semicolon   | ";"        | ";"
+  colon       | ": "       | ":"
+  full_stop   | ".” "      | "."
+  outcry      | "! "       | "!"
+  question    | "? "       | "?"
+  both        | "?! "      | "?!"
+  ellipsis    | "…"        | "…"
+  dots        | "..."      | "…"
+  em_dash     | "—"        | "—"
+  en_dash     | " – "      | "–"
+  bar         | "―"        | "―"
+  hyphens     | "--"       | "—"
+  lone_hyphen | " - "      | "–"
+}
+
+table Signs  | typed: Str | mark: Mark? {
+  unmarked   | ""         | none
+  caret      | "^"        | :break
+  tilde      | "~"        | :join
+  tildes     | "~ ~"      | :join
+  mixed      | "~^~"      | :break
+  wide_caret | "＾"       | :break
+  wide_tilde | "～"       | :join
+}
+
+// The claims about breaks, joins and stops go by these seams.
+test "the marks and stops that are typed are found, each after its own word" (
+  start: Signs,
+  line: List<(Typed, Signs, Stop, Signs)>,
+) {
+  var text = Text(start.typed), expected = List<Seam>()
+  for at, (word, first, stop, second) in line {
+    text.add("{word.text}{first.typed}{stop.typed}{second.typed}")
+    mark = if second.mark is :break { second.mark } else { first.mark else second.mark }
+    expected.push(if at == line.size - 1 { Seam {} } else { Seam { mark, stop: stop.shown } })
+  }
+
+  expect split_words(text) == Split { words: line.map(it => Text(it.0.word)), seams: expected }
+}
