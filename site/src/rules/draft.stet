@@ -1,7 +1,7 @@
 // Reads what's typed for a line, such as "the [bright / full] moon", and spells out its wordings.
 // Each row of the text is another way to write the whole line.
 import unicode
-import ./words { has_said_symbol, words_in }
+import ./words { ends_with_dash, has_said_symbol, is_sign, starts_with_dash, words_in }
 
 // Every wording is fitted again at each keystroke. A draft that's over these limits is refused
 // whole, since a ranking of only some of its wordings could miss the best.
@@ -257,26 +257,61 @@ fn spell(picked: [Alternative]) -> Text {
 }
 
 // Marks that touched a left-out word go to the next one, as in "“[O / ] moon" and "far [off / ]”".
+// The sign of a break or a join acts as it will be read: as a space, or as part of a dash it
+// touches.
 fn close_gap(before: Str, after: Str) -> Text {
-  (start, opening) = unicode.split_suffix_where(before, is_mark)
-  (closing, end) = unicode.split_prefix_where(after, is_mark)
+  is_dash_before = ends_with_dash(unicode.split_suffix_where(before, is_sign).0)
+  is_dash_after = starts_with_dash(unicode.split_prefix_where(after, is_sign).1)
+  (start, opening) = unicode.split_suffix_where(before, letter => is_mark(letter, is_dash_before))
+  (closing, end) = unicode.split_prefix_where(after, letter => is_mark(letter, is_dash_after))
   if opening.is_empty() and are_loose(closing, end.chars.first()) {
-    unicode.split_suffix_where(before, letter => letter.is_space()).0 + after
+    (rest, spacing) = unicode.split_suffix_where(before, is_spacing)
+    rest + (absorb(closing, spacing) else closing + spacing) + end
   } else if closing.is_empty() and are_loose(opening, start.chars.last()) {
-    before + unicode.split_prefix_where(after, letter => letter.is_space()).1
+    (spacing, rest) = unicode.split_prefix_where(after, is_spacing)
+    start + (absorb(opening, spacing) else spacing + opening) + rest
   } else {
     before + after
   }
 }
 
-// Marks belong to a word that's just `beyond` them, unless there's a dash among them.
-fn are_loose(marks: Str, beyond: Char?) -> Bool {
-  is_by_word = beyond is some(letter) and not letter.is_space()
-  not marks.is_empty() and (not is_by_word or ["—", "–", "--"].any(dash => marks.contains(dash)))
+// The signs among the spaces that are closed up go beside a dash, where they leave no space.
+// Returns none if there are signs but no dash, and then the spacing has to go beyond the marks.
+fn absorb(marks: Str, spacing: Str) -> Text? {
+  signs = unicode.words(spacing).join("")
+  if signs.is_empty() { return marks }
+  dash = try dashes.first_where(dash => marks.contains(dash))
+  (before, after) = marks.cut_text(dash)
+  before + signs + dash + try after
 }
 
-fn is_mark(letter: Char) -> Bool {
+const dashes: List<Text> = ["—", "–", "--"]
+
+// Marks belong to a word that's just `beyond` them, unless there's a dash among them.
+fn are_loose(marks: Str, beyond: Char?) -> Bool {
+  is_by_word = beyond is some(letter) and not is_spacing(letter)
+  not marks.is_empty() and (not is_by_word or dashes.any(dash => marks.contains(dash)))
+}
+
+fn is_spacing(letter: Char) -> Bool { letter.is_space() or is_sign(letter) }
+
+fn is_mark(letter: Char, is_by_dash: Bool) -> Bool {
+  if is_sign(letter) { return is_by_dash }
   unicode.is_punctuation_or_symbol(letter) and not has_said_symbol("{letter}")
+}
+
+// How a wording reads in the translation. A break or a join becomes a space, unless it touches a
+// dash.
+pub fn without_signs(text: Str) -> Text {
+  if not text.chars.any(is_sign) { return text }
+  var read = ""
+  for piece in unicode.split_where(text, is_sign) {
+    if piece.is_empty() { continue }
+    if not ends_with_dash(read) and not starts_with_dash(piece) { read.add(" ") }
+    read.add(piece)
+  }
+
+  tidy(read)
 }
 
 // Leaves one space between words, and none before a closing mark.

@@ -225,3 +225,47 @@ test "a space is the same inside a bracket as outside it, whatever marks are the
   expect texts("{start}[ so / ]{end}") == texts("{start} [so / ]{end}")
   expect texts("{start}[ / so ]{end}") == texts("{start}[ / so] {end}")
 }
+
+test "a break or a join is read as a space, or as nothing beside a dash" {
+  for (typed, expected) in [
+    ("Deep in the ^ mountains~I wait", "Deep in the mountains I wait"),
+    ("^ In the hills—^I wait for you ~", "In the hills—I wait for you"),
+    ("Cold green moon~^light on the hills", "Cold green moon light on the hills"),
+    ("far~^–so--~far^--so―＾far", "far–so--far--so―far"),
+    ("far — ^ so —^ far", "far — so — far"),
+    ("far ^, so,^far^.", "far, so, far."),
+    ("jade-^green sea^-^sky", "jade- green sea - sky"),
+  ] {
+    expect without_signs(typed) == expected
+  }
+}
+
+test "breaks and joins work inside brackets, and count as letters" {
+  expect texts("the [^ / ] [open~ / wide] sea").join("; ")
+    == "the ^ open~ sea; the ^ wide sea; the open~ sea; the wide sea"
+  expect texts("é".repeat(158) + "^é").size == 1
+  expect texts(each("^^", "~é") + "é".repeat(159)) fails Problem.too_long
+}
+
+// Each # stands for a mark, and `plain` is what she would have typed without it.
+table Marked   | typed: Str              | plain: Str {
+  spaced       | "far # [so / ] on"      | "far [so / ] on"
+  comma        | "far#[so / ], on"       | "far [so / ], on"
+  closing      | "far#[so / ]” on"       | "far [so / ]” on"
+  past_closing | "far [so / ]”#on"       | "far [so / ]” on"
+  opening      | "far “[so / ]#on"       | "far “[so / ] on"
+  past_opening | "far#“[so / ] on"       | "far “[so / ] on"
+  twice        | "far “[a / ]#[b / ] on" | "far “[a / ] [b / ] on"
+  to_dash      | "far # [so / ]—on"      | "far [so / ]—on"
+  from_dash    | "far,--“[so / ]#on"     | "far,--“[so / ] on"
+  after_dash   | "far—#[so / ] on"       | "far—[so / ] on"
+  before_dash  | "far [so / ]#—on"       | "far [so / ]—on"
+  dash_between | "far#[a / ]—[b / ] on"  | "far [a / ]—[b / ] on"
+}
+
+test "a left-out word closes up as it would with no mark there, and the mark stays between the words" {
+  (marked, mark) = (each(Marked.all), each(words.Mark.all))
+  found = texts(marked.typed.replace("#", mark.sign))
+  expect found.map(text => without_signs(text)) == texts(marked.plain)
+  expect words.split_words(found[found.size - 1]).seams.map(seam => seam.mark) == [some(mark), none]
+}

@@ -61,8 +61,16 @@ fn is_stop(letter: Char) -> Bool {
 // From the figure dash to the horizontal bar, with the en and em dashes between them.
 fn is_dash(letter: Char) -> Bool { letter is '‒'..='―' }
 
+pub fn starts_with_dash(text: Str) -> Bool {
+  text.starts_with("--") or (text.chars.first() is some(letter) and is_dash(letter))
+}
+
+pub fn ends_with_dash(text: Str) -> Bool {
+  text.ends_with("--") or (text.chars.last() is some(letter) and is_dash(letter))
+}
+
 // Whether it's a break or a join as she may type it, which includes their full-width forms.
-fn is_sign(letter: Char) -> Bool { letter is '^' | '~' | '＾' | '～' }
+pub fn is_sign(letter: Char) -> Bool { letter is '^' | '~' | '＾' | '～' }
 
 // Marks can be part of a word, as in "o'er", "U.S.-born", "(un)seen" and "1,000". A pause can't
 // fall at those.

@@ -3,7 +3,7 @@ import browser
 import icons { Icon }
 import widgets/toasts
 import ../desk
-import ../rules/draft { Problem }
+import ../rules/draft { Problem, without_signs }
 import ../rules/notebook { Line }
 import ../rules/ranking { Candidate }
 import ../rules/rhythm { Rhythm }
@@ -19,9 +19,13 @@ fn verse_of(line: Line) -> Verse {
   Verse { line, standing, problem: if standing is none { sifting.problem } else { none } }
 }
 
+fn Verse.english(self) -> Text? {
+  @standing.map(candidate => without_signs(candidate.wording.text))
+}
+
 pub view Reading(on.revise) {
   live verses = desk.poem.lines.map(line => verse_of(line))
-  live english = @verses.map(verse => verse.standing?.wording.text else "").join("\n")
+  live english = @verses.map(verse => verse.english() else "").join("\n")
 
   fn revise(line_id: Int) {
     desk.select_line(line_id)
@@ -58,7 +62,7 @@ view VerseRow(verse: Verse, on.revise) {
         on.click={on.revise()}
       >
         if verse.problem is none {
-          {verse.standing?.wording.text else "Not translated yet"}
+          {verse.english() else "Not translated yet"}
         } else {
           "Check the English"
         }

@@ -1,5 +1,5 @@
 import test_tabs { css, open_tab }
-import ../pages { open_with_draft }
+import ../pages { open_new_poem, open_with_draft }
 
 with test_tabs
 
@@ -82,4 +82,20 @@ test "a line with a stray bracket isn't passed off as untranslated" {
   expect tab.texts(css(".english"))[0] == "Check the English"
   expect tab.texts(css(".reading footer .problem"))
     == ["A copy or a download will leave line 1 blank."]
+}
+
+test "the translation, a copy and a download have no breaks or joins" {
+  (typed, expected) = each(
+    ("^ In the hills—^I wait for you ~", "In the hills—I wait for you"),
+    ("Cold green moon~^light on the hills", "Cold green moon light on the hills"),
+  )
+
+  tab = open_new_poem(typed)
+  expect tab.texts(css(".wording")) == [typed]
+  tab.click("Translation")
+  expect tab.texts(css(".english")) == [expected] and tab.texts(css(".verdict")) == ["Perfect fit"]
+  tab.click("Copy the English")
+  expect tab.copied() == expected
+  tab.click("Download")
+  expect tab.downloads()[0].text() == "Untitled\n\n{expected}\n"
 }
