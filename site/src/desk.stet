@@ -152,7 +152,7 @@ pub fn set_original(seen: SeenLine, original: Str, traced: Rhythm?) -> Bool {
 pub fn type_draft(text: Str) { change_line(step: "typing", it => it.draft = text) }
 
 pub fn toggle_kept(wording: Str) {
-  change_line(it => it.kept = if it.kept == wording { none } else { Text(wording) })
+  change_line(it => it.kept = if it.has_kept(wording) { none } else { Text(wording) })
 }
 
 pub fn correct(spelling: Str, sounds: Sounds) { change(it => it.lexicon.correct(spelling, sounds)) }

@@ -1,7 +1,9 @@
 // Reads what's typed for a line, such as "the [bright / full] moon", and spells out its wordings.
 // Each row of the text is another way to write the whole line.
 import unicode
-import ./words { ends_with_dash, has_said_symbol, is_sign, starts_with_dash, words_in }
+import ./words {
+  Mark, Seam, ends_with_dash, has_said_symbol, is_sign, split_words, starts_with_dash, words_in,
+}
 
 // Every wording is fitted again at each keystroke. A draft that's over these limits is refused
 // whole, since a ranking of only some of its wordings could miss the best.
@@ -22,19 +24,38 @@ pub data Alternative { key id: Int, text: Text }
 // A pair of brackets. The text between two pairs is a slot too, with one alternative.
 pub data Slot { alternatives: List<Alternative> }
 
-// Different picks can come to the same text, so `ways` has the ids of the alternatives for each.
+// Two texts are the same wording if they read alike, and break and join at the same places.
+pub data Identity { reading: Text, marks: List<Mark?> }
+
+pub fn identity_of(text: Str) -> Identity { identity(text, split_words(text).seams) }
+
+fn identity(text: Str, seams: [Seam]) -> Identity {
+  Identity { reading: without_signs(text), marks: seams.map(seam => seam.mark) }
+}
+
+// Different picks can come to the same wording, so `ways` has the ids of the alternatives for each.
 pub type Wording {
   pub readonly text: Text,
   pub readonly words: List<Text>,
+  pub readonly seams: List<Seam>,
+  pub readonly identity: Identity,
   pub readonly ways: List<List<Int>>,
 }
-  // The words that are fitted are those of the text that's shown.
-  claim @words == words_in(@text)
+  // The words, marks and stops that are fitted are those of the text that's shown.
+  claim @words == words_in(@text) and @seams == split_words(@text).seams
+  claim @identity == identity_of(@text)
 
 pub fn Wording.new(take text: Text) -> Wording {
   claim result.text == text
 
-  Wording { words: words_in(text), text, ways: [] }
+  split = split_words(text)
+  Wording {
+    identity: identity(text, split.seams),
+    words: split.words,
+    seams: split.seams,
+    text,
+    ways: [],
+  }
 }
 
 pub fn Wording.has_all(self, picks: [Int]) -> Bool {
@@ -58,7 +79,7 @@ pub spec fn is_spelled_out(rows: [List<Slot>], wordings: [Wording]) -> Bool {
   every picked: List<Alternative> {
     if is_offered(picked, rows) {
       words_in(spell(picked)).is_empty()
-        or any wording in wordings { wording.text == spell(picked) }
+        or any wording in wordings { wording.identity == identity_of(spell(picked)) }
     }
   }
     and every wording in wordings {
@@ -67,7 +88,7 @@ pub spec fn is_spelled_out(rows: [List<Slot>], wordings: [Wording]) -> Bool {
       }
     }
     and every later, wording in wordings {
-      every earlier in 0..later { wordings[earlier].text != wording.text }
+      every earlier in 0..later { wordings[earlier].identity != wording.identity }
     }
 }
 
@@ -201,12 +222,14 @@ fn continued(starts: [List<Alternative>], slot: Slot) -> List<List<Alternative>>
   starts.flat_map(start => slot.alternatives.map(next => start + [next]))
 }
 
-// Combinations that come to the same text are listed once, and one with no words isn't listed.
+// Combinations that come to the same wording are listed once, as the first was typed. One with no
+// words isn't listed.
 fn spell_out(combinations: [List<Alternative>]) -> List<Wording> fails Problem {
   claim fails == any picked in combinations { spell(picked).char_count() > max_letters }
   claim if succeeds {
     every picked in combinations {
-      words_in(spell(picked)).is_empty() or any wording in result { wording.text == spell(picked) }
+      words_in(spell(picked)).is_empty()
+        or any wording in result { wording.identity == identity_of(spell(picked)) }
     }
   }
 
@@ -218,27 +241,27 @@ fn spell_out(combinations: [List<Alternative>]) -> List<Wording> fails Problem {
 
   claim if succeeds {
     every later, wording in result {
-      every earlier in 0..later { result[earlier].text != wording.text }
+      every earlier in 0..later { result[earlier].identity != wording.identity }
     }
   }
 
-  var wordings = Map<Text, Wording>()
+  var wordings = Map<Identity, Wording>()
   for at, picked in combinations {
     invariant every done in combinations[..at] {
       spell(done).char_count() <= max_letters
-        and (words_in(spell(done)).is_empty() or wordings.has(spell(done)))
+        and (words_in(spell(done)).is_empty() or wordings.has(identity_of(spell(done))))
     }
 
-    invariant every text, wording in wordings {
-      wording.text == text
+    invariant every key, wording in wordings {
+      wording.identity == key
         and not wording.words.is_empty()
-        and any done in combinations { text == spell(done) }
+        and any done in combinations { wording.text == spell(done) }
     }
 
     wording = Wording(spell(picked))
     if wording.text.char_count() > max_letters { fail Problem.too_long }
     if wording.words.is_empty() { continue }
-    wordings.get_or_insert(wording.text, wording).ways
+    wordings.get_or_insert(wording.identity, wording).ways
       .push(picked.map(alternative => alternative.id))
   }
 
@@ -302,7 +325,7 @@ fn is_mark(letter: Char, is_by_dash: Bool) -> Bool {
 
 // How a wording reads in the translation. A break or a join becomes a space, unless it touches a
 // dash.
-pub fn without_signs(text: Str) -> Text {
+fn without_signs(text: Str) -> Text {
   if not text.chars.any(is_sign) { return text }
   var read = ""
   for piece in unicode.split_where(text, is_sign) {

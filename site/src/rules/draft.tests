@@ -269,3 +269,14 @@ test "a left-out word closes up as it would with no mark there, and the mark sta
   expect found.map(text => without_signs(text)) == texts(marked.plain)
   expect words.split_words(found[found.size - 1]).seams.map(seam => seam.mark) == [some(mark), none]
 }
+
+test "wordings that read alike are listed apart just if they break or join differently" {
+  expect texts("so [^ / ~ / ] far") == ["so ^ far", "so ~ far", "so far"]
+  expect texts("[^ / ] so[^ / ~^ / ^ ^]far [ / ~]\nso ^ far\nso far ^") == ["^ so^far", "so far ^"]
+  expect texts("so—^far\nso— ^ far").size == 2
+}
+
+test "a wording that's listed once can be held by any way of typing it" {
+  draft = read_draft("so [^ / ^^] far")
+  expect draft.choices[0].alternatives.all(way => draft.wordings[0].has_all([way.id]))
+}

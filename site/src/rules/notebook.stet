@@ -1,6 +1,7 @@
 // All that's saved: the poems, and the corrections that they share.
 import json { Json }
 import unicode
+import ./draft { identity_of }
 import ./lexicon { Lexicon }
 import ./rhythm { Rhythm }
 import ./sounds { Sounds }
@@ -13,6 +14,11 @@ pub data Line {
   rhythm: Rhythm,
   draft: Text = "",
   kept: Text? = none,
+}
+
+// Its marks may be typed in another way, as in "the^sea" and "the ^ sea".
+pub fn Line.has_kept(self, wording: Str) -> Bool {
+  @kept is some(kept) and identity_of(kept) == identity_of(wording)
 }
 
 pub data Poem { key id: Int, title: Text, lines: List<Line> } where lines.size >= 1

@@ -83,11 +83,11 @@ pub fn Sifting.kept_apart(self) -> Candidate? {
 
   // It's always shown once, so that she can let go of it.
   claim if @kept is some(kept) {
-    (result is none) == any other in @ranked { other.wording.text == kept.wording.text }
+    (result is none) == any other in @ranked { other.wording.identity == kept.wording.identity }
   }
 
   kept = try @kept
-  if @ranked.any(other => other.wording.text == kept.wording.text) { none } else { kept }
+  if @ranked.any(other => other.wording.identity == kept.wording.identity) { none } else { kept }
 }
 
 // Each word of the line once, in the order that it was typed.

@@ -75,7 +75,7 @@ view Candidates(line: Line, ranked: [Candidate], slots: [Slot]) {
 
 view CandidateRow(candidate: Candidate, line: Line) {
   text = candidate.wording.text
-  is_kept = line.kept == text
+  is_kept = line.has_kept(text)
   drum_name = "wording {text}"
 
   <div class="candidate" class.kept={is_kept}>

@@ -3,7 +3,7 @@ import browser
 import icons { Icon }
 import widgets/toasts
 import ../desk
-import ../rules/draft { Problem, without_signs }
+import ../rules/draft { Problem }
 import ../rules/notebook { Line }
 import ../rules/ranking { Candidate }
 import ../rules/rhythm { Rhythm }
@@ -19,9 +19,7 @@ fn verse_of(line: Line) -> Verse {
   Verse { line, standing, problem: if standing is none { sifting.problem } else { none } }
 }
 
-fn Verse.english(self) -> Text? {
-  @standing.map(candidate => without_signs(candidate.wording.text))
-}
+fn Verse.english(self) -> Text? { @standing?.wording.identity.reading }
 
 pub view Reading(on.revise) {
   live verses = desk.poem.lines.map(line => verse_of(line))

@@ -155,3 +155,15 @@ test "a symbol that stands alone is a guessed word, unless it's a silent one" {
   tab.type("Your English", "Cold green stream, moon * in the hills")
   expect verdicts(tab) == ["Perfect fit"]
 }
+
+test "a kept wording is known by where it breaks, however the break is typed" {
+  tab = open_new_poem("Deep in the [^ / ] mountains I wait")
+  tab.click("Keep “Deep in the ^ mountains I wait”")
+  expect tab.texts(css(".kept .wording")) == ["Deep in the ^ mountains I wait"]
+  tab.type("Your English", "Deep in the mountains I wait")
+  expect tab.texts(css(".kept-apart .wording")) == ["Deep in the ^ mountains I wait"]
+  tab.type("Your English", "Deep in the^mountains I wait ~")
+  expect tab.texts(css(".kept .wording")) == ["Deep in the^mountains I wait ~"]
+  tab.click("Keep “Deep in the^mountains I wait ~”")
+  expect tab.count(css(".kept, .kept-mark")) == 0
+}
