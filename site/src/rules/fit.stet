@@ -1,4 +1,6 @@
-// A fit lays a wording's syllables over a rhythm's cells. No fit can put a pause inside a word.
+// A fit lays a wording's syllables over a rhythm's cells. No fit can put a pause inside a word,
+// or on a join.
+import ./juncture { juncture_at }
 import ./rhythm { Beat, Cell }
 import ./scan { Syllable }
 import ./sounds { Stress }
@@ -7,6 +9,7 @@ import ./sounds { Stress }
 pub const clash_cost = 1
 pub const extra_cost = 2
 pub const gap_cost = 2
+pub const awkward_cost = 1
 
 pub table suits(stress: Stress, beat: Beat) -> Bool {
   :strong | :weak   => false
@@ -39,7 +42,7 @@ pub spec fn is_matched(beat: Beat, run: [Syllable]) -> Bool {
 }
 
 // A layout is a list of cuts, and cell `at` holds the syllables in `cuts[at]..cuts[at + 1]`. So
-// every syllable is in just one cell, in order. What follows a pause has to begin a word.
+// every syllable is in just one cell, in order. A cell's pause falls at place `cuts[at + 1]`.
 pub spec fn is_layout(cells: [Cell], syllables: [Syllable], cuts: [Int]) -> Bool {
   syllables.size <= Size.max_items()
     and cuts.size == cells.size + 1
@@ -47,19 +50,26 @@ pub spec fn is_layout(cells: [Cell], syllables: [Syllable], cuts: [Int]) -> Bool
     and cuts[cells.size] == syllables.size
     and every at in 0..cells.size {
       0 <= cuts[at] <= cuts[at + 1] <= syllables.size
-        and (not cells[at].has_pause
-          or cuts[at + 1] == syllables.size
-          or syllables[cuts[at + 1]].position == 0)
+        and may_end(cells[at], syllables, cuts[at + 1])
     }
 }
 
-// What a layout's cells cost, from cell `at` to the end.
+pub fn may_end(cell: Cell, syllables: [Syllable], to: Int) -> Bool {
+  not cell.has_pause or juncture_at(syllables, to) != :closed
+}
+
+pub fn pause_cost(cell: Cell, syllables: [Syllable], to: Int) -> Int {
+  if cell.has_pause and juncture_at(syllables, to) == :awkward { awkward_cost } else { 0 }
+}
+
+// What a layout's cells and their pauses cost, from cell `at` to the end.
 pub spec fn cost_from(cells: [Cell], syllables: [Syllable], cuts: [Int], at: Int) -> Int {
   require is_layout(cells, syllables, cuts) and 0 <= at <= cells.size
   decreases cells.size - at
 
   if at == cells.size { return 0 }
   cell_cost(cells[at].beat, syllables[cuts[at]..cuts[at + 1]])
+    + pause_cost(cells[at], syllables, cuts[at + 1])
     + cost_from(cells, syllables, cuts, at + 1)
 }
 
@@ -83,6 +93,7 @@ pub fn Fit.new(
   var cost = 0
   for at in reverse 0..cells.size {
     cost += cell_cost(cells[at].beat, syllables[cuts[at]..cuts[at + 1]])
+      + pause_cost(cells[at], syllables, cuts[at + 1])
   }
 
   Fit { cells, syllables, cuts, cost }
@@ -95,8 +106,20 @@ pub fn Fit.run(self, at: Size) -> [Syllable] {
   @syllables[@cuts[at]..@cuts[at + 1]]
 }
 
+pub fn Fit.has_awkward_pause(self, at: Size) -> Bool {
+  require at < @cells.size
+
+  @cells[at].has_pause and juncture_at(@syllables, @cuts[at + 1]) == :awkward
+}
+
+pub spec fn Fit.is_flawless(self) -> Bool {
+  every at in 0..@cells.size {
+    is_matched(@cells[at].beat, @run(at)) and not @has_awkward_pause(at)
+  }
+}
+
 pub fn Fit.is_perfect(self) -> Bool {
-  claim result == every at in 0..@cells.size { is_matched(@cells[at].beat, @run(at)) }
+  claim result == @is_flawless()
 
   @cost == 0
 }

@@ -11,16 +11,19 @@ pub data Candidate { wording: Wording, fit: Fit }
 // The wording's own words are laid over this rhythm, as she has corrected them, and at their best.
 pub spec fn Candidate.is_fitted(self, rhythm: Rhythm, lexicon: Lexicon) -> Bool {
   @fit.cells == rhythm.cells
-    and is_scan(@fit.syllables, @wording.words, lexicon)
+    and is_scan(@fit.syllables, @wording.words, @wording.seams, lexicon)
     and is_cheapest(@fit)
     and pauses_between_words(@fit)
 }
 
-// Whatever is said just before a pause is the end of a word.
+// Whatever is said just before a pause is the end of a word, which isn't joined to a next.
 spec fn pauses_between_words(fit: Fit) -> Bool {
   every at, cell in fit.cells {
     said = fit.cuts[at + 1]
-    not cell.has_pause or said == 0 or fit.syllables[said - 1].ends_word
+    not cell.has_pause
+      or said == 0
+      or (fit.syllables[said - 1].ends_word
+        and (said == fit.syllables.size or fit.syllables[said - 1].seam.mark is not some(:join)))
   }
 }
 
@@ -39,7 +42,7 @@ pub fn rank(wordings: [Wording], rhythm: Rhythm, lexicon: Lexicon) -> List<Candi
   // The wordings share most of their words, so each word is looked up once.
   var seen = Map<Text, Word>(), candidates = List<Candidate>()
   for wording in wordings {
-    fit = best_fit(rhythm.cells, scan(wording.words, lexicon, edit seen))
+    fit = best_fit(rhythm.cells, scan(wording.words, wording.seams, lexicon, edit seen))
     candidates.push(Candidate { wording, fit })
   }
 

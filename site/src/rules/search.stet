@@ -1,5 +1,5 @@
 // Finds the cheapest way to lay some syllables over a row of cells.
-import ./fit { Fit, cell_cost, cost_from, extra_cost, is_layout }
+import ./fit { Fit, cell_cost, cost_from, extra_cost, is_layout, may_end, pause_cost }
 import ./rhythm { Cell }
 import ./scan { Syllable }
 
@@ -40,9 +40,9 @@ pub fn best_fit(cells: [Cell], take syllables: List<Syllable>) -> Fit {
   Fit(cells, syllables, cuts)
 }
 
-// Where a cell's run ends, and what it and all the later cells then cost. Their `awkwardness`
+// Where a cell's run ends, and what it and all the later cells then cost. Their `roughness`
 // only settles ties.
-data Move { to: Int, cost: Int, awkwardness: Int }
+data Move { to: Int, cost: Int, roughness: Int }
 
 // Works back from the last cell, which takes whatever is left. `result[at][from]` is the best move
 // for cell `at`, if its run begins at syllable `from`.
@@ -55,7 +55,7 @@ fn plan(cells: [Cell], syllables: [Syllable]) -> List<List<Move>> {
   moves[last] = List.filled_by(syllables.size + 1, from => Move {
     to: syllables.size,
     cost: cell_cost(cells[last].beat, syllables[from..]),
-    awkwardness: awkwardness(cells[last], syllables, from, syllables.size),
+    roughness: roughness(cells[last], syllables, from, syllables.size),
   })
 
   for at in reverse 0..last { moves[at] = best_moves(cells[at], syllables, moves[at + 1]) }
@@ -90,24 +90,22 @@ fn best_move(cell: Cell, syllables: [Syllable], from: Int, later: [Move]) -> Mov
 
 // Of equal moves, the shortest that fills the cell wins, so flaws gather at a phrase's end.
 fn is_neater(one: Move, other: Move, from: Int) -> Bool {
-  (one.awkwardness, one.to == from, one.to) < (other.awkwardness, other.to == from, other.to)
-}
-
-fn may_end(cell: Cell, syllables: [Syllable], to: Int) -> Bool {
-  not cell.has_pause or to == syllables.size or syllables[to].position == 0
+  (one.roughness, one.to == from, one.to) < (other.roughness, other.to == from, other.to)
 }
 
 fn move(cell: Cell, syllables: [Syllable], from: Int, to: Int, later: [Move]) -> Move {
   Move {
     to,
-    cost: cell_cost(cell.beat, syllables[from..to]) + later[to].cost,
-    awkwardness: awkwardness(cell, syllables, from, to) + later[to].awkwardness,
+    cost: cell_cost(cell.beat, syllables[from..to])
+      + pause_cost(cell, syllables, to)
+      + later[to].cost,
+    roughness: roughness(cell, syllables, from, to) + later[to].roughness,
   }
 }
 
 // It reads badly to leave a cell empty in the middle of a word, or to call a stressed syllable the
 // extra one.
-fn awkwardness(cell: Cell, syllables: [Syllable], from: Int, to: Int) -> Int {
+fn roughness(cell: Cell, syllables: [Syllable], from: Int, to: Int) -> Int {
   if from == to {
     return if to < syllables.size and syllables[to].position > 0 { 1 } else { 0 }
   }
@@ -127,10 +125,16 @@ spec fn is_best_move(
   0 <= from <= best.to <= syllables.size <= Size.max_items()
     and later.size == syllables.size + 1
     and may_end(cell, syllables, best.to)
-    and best.cost == cell_cost(cell.beat, syllables[from..best.to]) + later[best.to].cost
+    and best.cost
+      == cell_cost(cell.beat, syllables[from..best.to])
+        + pause_cost(cell, syllables, best.to)
+        + later[best.to].cost
     and every to in from..=syllables.size {
       not may_end(cell, syllables, to)
-        or best.cost <= cell_cost(cell.beat, syllables[from..to]) + later[to].cost
+        or best.cost
+          <= cell_cost(cell.beat, syllables[from..to])
+            + pause_cost(cell, syllables, to)
+            + later[to].cost
     }
 }
 

@@ -4,11 +4,12 @@ import ./rhythm { Beat }
 import ./scan { Syllable }
 
 // One of a cell's syllables is seated there, and any others are extra.
-pub data Tile { beat: Beat, syllables: List<Syllable>, seated: Size }
+pub data Tile { beat: Beat, syllables: List<Syllable>, seated: Size, has_awkward_pause: Bool }
 
 pub fn tile_at(fit: Fit, at: Size) -> Tile {
   require at < fit.cells.size
   claim result.syllables == fit.run(at) and result.beat == fit.cells[at].beat
+  claim result.has_awkward_pause == fit.has_awkward_pause(at)
 
   // A cell shows no flaw just when it's matched.
   claim is_matched(result.beat, result.syllables)
@@ -24,7 +25,7 @@ pub fn tile_at(fit: Fit, at: Size) -> Tile {
   first_suited = run.find_where(syllable => suits(syllable.stress, beat))
   first_stressed = run.find_where(syllable => syllable.stress == :strong and beat != :weak)
   seated = first_stressed else first_suited else 0
-  Tile { beat, syllables: run, seated }
+  Tile { beat, syllables: run, seated, has_awkward_pause: fit.has_awkward_pause(at) }
 }
 
 pub fn Tile.has_clash(self) -> Bool {
@@ -44,14 +45,16 @@ pub fn Tile.complaint(self) -> Str? {
   if @beat == :strong { "too weak" } else { "too strong" }
 }
 
-pub type Verdict = perfect | flawed(clashes: Int, extras: Int, gaps: Int)
+pub type Verdict = perfect | flawed(clashes: Int, extras: Int, gaps: Int, awkward: Int)
 
 pub fn verdict(fit: Fit) -> Verdict {
-  claim (result is :perfect)
-    == every at in 0..fit.cells.size { is_matched(fit.cells[at].beat, fit.run(at)) }
+  claim (result is :perfect) == fit.is_flawless()
 
-  // A clash counts 1 in the ranking, and an extra or a missing syllable counts 2.
-  claim if result is :flawed(clashes, extras, gaps) { fit.cost == clashes + 2 * extras + 2 * gaps }
+  // A clash or an awkward pause counts 1 in the ranking, and an extra or a missing syllable
+  // counts 2.
+  claim if result is :flawed(clashes, extras, gaps, awkward) {
+    fit.cost == clashes + 2 * extras + 2 * gaps + awkward
+  }
 
   if fit.is_perfect() { return :perfect }
   tiles = List.filled_by(fit.cells.size, at => tile_at(fit, at))
@@ -60,23 +63,29 @@ pub fn verdict(fit: Fit) -> Verdict {
       == tiles[at..].count(tile => tile.has_clash())
         + 2 * tiles[at..].sum(tile => tile.extras())
         + 2 * tiles[at..].count(tile => tile.has_gap())
+        + tiles[at..].count(tile => tile.has_awkward_pause)
   }
 
   :flawed(
     tiles.count(tile => tile.has_clash()),
     tiles.sum(tile => tile.extras()),
     tiles.count(tile => tile.has_gap()),
+    tiles.count(tile => tile.has_awkward_pause),
   )
 }
 
 pub fn Verdict.label(self) -> Text {
   claim (result == "Perfect fit") == (self is :perfect)
 
-  :flawed(clashes, extras, gaps) = self else return "Perfect fit"
+  :flawed(clashes, extras, gaps, awkward) = self else return "Perfect fit"
   var flaws = List<Text>()
   if clashes > 0 { flaws.push(clashes.with_noun("clash", "clashes")) }
   if extras > 0 { flaws.push("{extras} extra") }
   if gaps > 0 { flaws.push("{gaps} missing") }
+  if awkward > 0 {
+    flaws.push(awkward.with_noun("awkward pause", "awkward pauses"))
+  }
+
   flaws.join(", ")
 }
 

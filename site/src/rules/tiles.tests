@@ -1,8 +1,9 @@
-import ./fit { clash_cost, extra_cost, gap_cost }
+import ./fit { awkward_cost, clash_cost, extra_cost, gap_cost }
 import ./search { best_fit, fit_of }
 import ./lexicon { Word }
 import ./rhythm { Rhythm }
 import ./scan { syllables_of }
+import ./words { Seam }
 
 test "a verdict counts each kind of flaw" {
   expect verdict(fit_of("Sw|oS", "WA-ter FALLS")).label() == "Perfect fit"
@@ -24,13 +25,14 @@ test "a clash says which way it's wrong" {
 
 test "the flaws that are shown add up to the cost that's ranked" (
   rhythm: Rhythm,
-  words: List<Word>,
+  words: List<(Word, Seam)>,
 ) {
-  syllables = words.flat_map(syllables_of)
+  syllables = words.flat_map(((word, seam)) => syllables_of(word, seam))
   fit = best_fit(rhythm.cells, syllables[..min(syllables.size, 40)])
   shown = match verdict(fit) {
     :perfect => 0
-    :flawed(clashes, extras, gaps) => clashes * clash_cost + extras * extra_cost + gaps * gap_cost
+    :flawed(clashes, extras, gaps, awkward) =>
+      clashes * clash_cost + extras * extra_cost + gaps * gap_cost + awkward * awkward_cost
   }
 
   expect shown == fit.cost
