@@ -1,6 +1,6 @@
 // A fit lays a wording's syllables over a rhythm's cells. No fit can put a pause inside a word,
-// or on a join.
-import ./juncture { juncture_at }
+// or on a join, or pass a break by that it could have taken.
+import ./juncture { Juncture, juncture_at }
 import ./rhythm { Beat, Cell }
 import ./scan { Syllable }
 import ./sounds { Stress }
@@ -9,6 +9,7 @@ import ./sounds { Stress }
 pub const clash_cost = 1
 pub const extra_cost = 2
 pub const gap_cost = 2
+pub const spare_cost = 2
 pub const awkward_cost = 1
 
 pub table suits(stress: Stress, beat: Beat) -> Bool {
@@ -58,6 +59,40 @@ pub fn may_end(cell: Cell, syllables: [Syllable], to: Int) -> Bool {
   not cell.has_pause or juncture_at(syllables, to) != :closed
 }
 
+// Whether a pause of the first `count` cells falls at this place.
+pub fn is_paused(cells: [Cell], cuts: [Int], count: Int, place: Int) -> Bool {
+  require 0 <= count <= cells.size < cuts.size
+
+  for at in 0..count {
+    if cells[at].has_pause and cuts[at + 1] == place { return true }
+  }
+
+  false
+}
+
+// A break is off a pause only when every pause between two cells has a break of its own.
+pub spec fn follows_breaks(cells: [Cell], syllables: [Syllable], cuts: [Int]) -> Bool {
+  require is_layout(cells, syllables, cuts)
+
+  every place in 0..syllables.size {
+    juncture_at(syllables, place) != :break or is_paused(cells, cuts, cells.size, place)
+  }
+    or every at in 0..cells.size - 1 {
+      not cells[at].has_pause
+        or (juncture_at(syllables, cuts[at + 1]) == :break
+          and not is_paused(cells, cuts, at, cuts[at + 1]))
+    }
+}
+
+// How many of the breaks, or of the stops, have no pause.
+pub spec fn count_passed(cells: [Cell], syllables: [Syllable], cuts: [Int], kind: Juncture) -> Int {
+  require is_layout(cells, syllables, cuts)
+
+  range_list(0, syllables.size).count(
+    place => juncture_at(syllables, place) == kind and not is_paused(cells, cuts, cells.size, place)
+  )
+}
+
 pub fn pause_cost(cell: Cell, syllables: [Syllable], to: Int) -> Int {
   if cell.has_pause and juncture_at(syllables, to) == :awkward { awkward_cost } else { 0 }
 }
@@ -73,21 +108,32 @@ pub spec fn cost_from(cells: [Cell], syllables: [Syllable], cuts: [Int], at: Int
     + cost_from(cells, syllables, cuts, at + 1)
 }
 
+pub spec fn cost_of(cells: [Cell], syllables: [Syllable], cuts: [Int]) -> Int {
+  require is_layout(cells, syllables, cuts)
+
+  cost_from(cells, syllables, cuts, 0) + spare_cost * count_passed(cells, syllables, cuts, :break)
+}
+
+// `run_over` counts the stops that have no pause and no mark.
 pub type Fit {
   pub readonly cells: List<Cell>,
   pub readonly syllables: List<Syllable>,
   pub readonly cuts: List<Int>,
   pub readonly cost: Int,
+  pub readonly spare_breaks: Int,
+  pub readonly run_over: Int,
 }
-  claim is_layout(@cells, @syllables, @cuts)
-  claim @cost == cost_from(@cells, @syllables, @cuts, 0)
+  claim is_layout(@cells, @syllables, @cuts) and follows_breaks(@cells, @syllables, @cuts)
+  claim @cost == cost_of(@cells, @syllables, @cuts)
+  claim @spare_breaks == count_passed(@cells, @syllables, @cuts, :break)
+  claim @run_over == count_passed(@cells, @syllables, @cuts, :stop)
 
 pub fn Fit.new(
   take cells: List<Cell>,
   take syllables: List<Syllable>,
   take cuts: List<Int>,
 ) -> Fit {
-  proved require is_layout(cells, syllables, cuts)
+  proved require is_layout(cells, syllables, cuts) and follows_breaks(cells, syllables, cuts)
   claim result.cells == cells and result.syllables == syllables and result.cuts == cuts
 
   var cost = 0
@@ -96,7 +142,14 @@ pub fn Fit.new(
       + pause_cost(cells[at], syllables, cuts[at + 1])
   }
 
-  Fit { cells, syllables, cuts, cost }
+  var spare_breaks = 0, run_over = 0
+  for place in 0..syllables.size {
+    juncture = juncture_at(syllables, place)
+    if juncture is not :break | :stop or is_paused(cells, cuts, cells.size, place) { continue }
+    if juncture == :break { spare_breaks += 1 } else { run_over += 1 }
+  }
+
+  Fit { cells, syllables, cuts, cost: cost + spare_cost * spare_breaks, spare_breaks, run_over }
 }
 
 // The syllables that are in one cell.
@@ -112,8 +165,12 @@ pub fn Fit.has_awkward_pause(self, at: Size) -> Bool {
   @cells[at].has_pause and juncture_at(@syllables, @cuts[at + 1]) == :awkward
 }
 
+pub fn Fit.has_spare_break(self, place: Int) -> Bool {
+  juncture_at(@syllables, place) == :break and not is_paused(@cells, @cuts, @cells.size, place)
+}
+
 pub spec fn Fit.is_flawless(self) -> Bool {
-  every at in 0..@cells.size {
+  every place in 0..@syllables.size { not @has_spare_break(place) } and every at in 0..@cells.size {
     is_matched(@cells[at].beat, @run(at)) and not @has_awkward_pause(at)
   }
 }

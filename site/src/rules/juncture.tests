@@ -2,6 +2,7 @@ import ./lexicon { Lexicon }
 import ./ranking { Candidate, rank }
 import ./draft { read_draft }
 import ./rhythm { Rhythm }
+import ./sounds { from_notation }
 import ./tiles { verdict }
 
 fn ranked(draft: Str, pattern: Str = "eee|eeee", lexicon: Lexicon = Lexicon()) -> List<Candidate> {
@@ -56,4 +57,64 @@ test "only a pause between two words is awkward" {
 test "an awkward pause is avoided where that costs less, and each one counts" {
   expect judged("of dreams", "o|eo") == "| of dreams: Perfect fit"
   expect judged("the moon", "e|o|e") == "the | | moon: 2 awkward pauses"
+}
+
+test "every break falls on a pause, and those that are left over are spare" {
+  expect ranked("Deep in the [^ / ] mountains [^ / ] I wait").map(it => phrased(it)) == [
+    "deep in the | mountains i wait: Perfect fit",
+    "deep in the | mountains i wait: 1 awkward pause",
+    "deep in the | mountains i wait: 1 spare break",
+    "deep in the mountains | i wait: 2 extra, 2 missing",
+  ]
+}
+
+test "the page chooses which pauses take the breaks, and which breaks are left over" {
+  expect judged("Tread softly on fallen blooms ^ as you go away", "eee|eeee|eeeee")
+    == "tread softly | on fallen blooms | as you go away: Perfect fit"
+  expect judged("Tread ^ softly ^ on fallen blooms ^ as you go away", "eee|eeee|eeeee")
+    == "tread softly | on fallen blooms | as you go away: 1 spare break"
+}
+
+test "two pauses can't share one break while another is left over" {
+  expect judged("go ^ far ^ so", "e|o|ee") == "go | far | so: 1 missing"
+  expect judged("go ^ far so", "e|o|ee") == "go | | far so: Perfect fit"
+}
+
+test "a pause after the last cell takes no break" {
+  expect judged("go ^ far", "ee|") == "go far |: 1 spare break"
+}
+
+test "a verdict lists the new flaws after the old ones" {
+  expect judged("go ^ far ^ so far", "eee") == "go far so far: 1 extra, 2 spare breaks"
+  expect judged("the moon~so ^ far", "e|e|e") == "the | moon so | far: 1 extra, 1 awkward pause"
+}
+
+test "of layouts that cost the same, one that pauses at a stop wins" {
+  expect judged("Go now, sweet young love", "eeo|oee") == "go now | sweet young love: Perfect fit"
+  expect judged("Go home now, sweet love", "eeo|oee") == "go home now | sweet love: Perfect fit"
+  expect judged("Go, home now sweet love", "eeo|oee").ends_with(": Perfect fit")
+}
+
+test "wordings that cost the same are ordered by the stops that they run over, and then as typed" {
+  rows: List<Text> = [
+    "Deep in the mountains I wait",
+    "Cold, green stream runs to the sea",
+    "In the hills, I wait for you",
+  ]
+  expect ranked(rows.join("\n")).map(it => it.wording.text) == rows.reversed()
+
+  // A stop that has a mark isn't run over.
+  expect ranked("Cold[, / ,~ / ] green stream runs to the sea").map(it => it.wording.text[..6])
+    == ["Cold,~", "Cold g", "Cold, "]
+}
+
+test "a break holds when a correction changes the syllables before it" {
+  var lexicon = Lexicon()
+  text = "Emerald ^ stream deep in the hills"
+  expect judged(text, "SeS|SwwS") == "emerald | stream deep in the hills: 1 extra"
+  lexicon.correct("emerald", from_notation("EM-~erald"))
+  expect judged(text, "SeS|SwwS", lexicon)
+    == "emerald | stream deep in the hills: 1 extra, 1 missing"
+  expect judged(text.replace("^ ", ""), "SeS|SwwS", lexicon)
+    == "emerald stream | deep in the hills: Perfect fit"
 }

@@ -4,7 +4,7 @@ import ./fit { Fit }
 import ./lexicon { Lexicon, Word }
 import ./rhythm { Rhythm }
 import ./scan { is_scan, scan }
-import ./search { best_fit, is_cheapest }
+import ./search { best_fit, is_closest }
 
 pub data Candidate { wording: Wording, fit: Fit }
 
@@ -12,7 +12,7 @@ pub data Candidate { wording: Wording, fit: Fit }
 pub spec fn Candidate.is_fitted(self, rhythm: Rhythm, lexicon: Lexicon) -> Bool {
   @fit.cells == rhythm.cells
     and is_scan(@fit.syllables, @wording.words, @wording.seams, lexicon)
-    and is_cheapest(@fit)
+    and is_closest(@fit)
     and pauses_between_words(@fit)
 }
 
@@ -27,9 +27,12 @@ spec fn pauses_between_words(fit: Fit) -> Bool {
   }
 }
 
+// The cost comes first, and the stops that are run over settle its ties.
+pub fn Candidate.distance(self) -> (Int, Int) { (@fit.cost, @fit.run_over) }
+
 pub spec fn is_closest_first(ranked: [Candidate]) -> Bool {
   every later, candidate in ranked {
-    every earlier in 0..later { ranked[earlier].fit.cost <= candidate.fit.cost }
+    every earlier in 0..later { ranked[earlier].distance() <= candidate.distance() }
   }
 }
 
@@ -46,7 +49,7 @@ pub fn rank(wordings: [Wording], rhythm: Rhythm, lexicon: Lexicon) -> List<Candi
     candidates.push(Candidate { wording, fit })
   }
 
-  candidates.sort_by(candidate => candidate.fit.cost)
+  candidates.sort_by(candidate => candidate.distance())
   candidates
 }
 

@@ -45,15 +45,14 @@ pub fn Tile.complaint(self) -> Str? {
   if @beat == :strong { "too weak" } else { "too strong" }
 }
 
-pub type Verdict = perfect | flawed(clashes: Int, extras: Int, gaps: Int, awkward: Int)
+pub type Verdict = perfect | flawed(clashes: Int, extras: Int, gaps: Int, spare: Int, awkward: Int)
 
 pub fn verdict(fit: Fit) -> Verdict {
   claim (result is :perfect) == fit.is_flawless()
 
-  // A clash or an awkward pause counts 1 in the ranking, and an extra or a missing syllable
-  // counts 2.
-  claim if result is :flawed(clashes, extras, gaps, awkward) {
-    fit.cost == clashes + 2 * extras + 2 * gaps + awkward
+  // A clash or an awkward pause counts 1 in the ranking, and each other flaw counts 2.
+  claim if result is :flawed(clashes, extras, gaps, spare, awkward) {
+    fit.cost == clashes + 2 * extras + 2 * gaps + 2 * spare + awkward
   }
 
   if fit.is_perfect() { return :perfect }
@@ -70,6 +69,7 @@ pub fn verdict(fit: Fit) -> Verdict {
     tiles.count(tile => tile.has_clash()),
     tiles.sum(tile => tile.extras()),
     tiles.count(tile => tile.has_gap()),
+    fit.spare_breaks,
     tiles.count(tile => tile.has_awkward_pause),
   )
 }
@@ -77,11 +77,12 @@ pub fn verdict(fit: Fit) -> Verdict {
 pub fn Verdict.label(self) -> Text {
   claim (result == "Perfect fit") == (self is :perfect)
 
-  :flawed(clashes, extras, gaps, awkward) = self else return "Perfect fit"
+  :flawed(clashes, extras, gaps, spare, awkward) = self else return "Perfect fit"
   var flaws = List<Text>()
   if clashes > 0 { flaws.push(clashes.with_noun("clash", "clashes")) }
   if extras > 0 { flaws.push("{extras} extra") }
   if gaps > 0 { flaws.push("{gaps} missing") }
+  if spare > 0 { flaws.push(spare.with_noun("spare break", "spare breaks")) }
   if awkward > 0 {
     flaws.push(awkward.with_noun("awkward pause", "awkward pauses"))
   }

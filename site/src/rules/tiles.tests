@@ -1,4 +1,4 @@
-import ./fit { awkward_cost, clash_cost, extra_cost, gap_cost }
+import ./fit { awkward_cost, clash_cost, extra_cost, gap_cost, spare_cost }
 import ./search { best_fit, fit_of }
 import ./lexicon { Word }
 import ./rhythm { Rhythm }
@@ -31,8 +31,11 @@ test "the flaws that are shown add up to the cost that's ranked" (
   fit = best_fit(rhythm.cells, syllables[..min(syllables.size, 40)])
   shown = match verdict(fit) {
     :perfect => 0
-    :flawed(clashes, extras, gaps, awkward) =>
-      clashes * clash_cost + extras * extra_cost + gaps * gap_cost + awkward * awkward_cost
+    :flawed(clashes, extras, gaps, spare, awkward) => clashes * clash_cost
+      + extras * extra_cost
+      + gaps * gap_cost
+      + spare * spare_cost
+      + awkward * awkward_cost
   }
 
   expect shown == fit.cost
