@@ -18,6 +18,7 @@ const drafts: List<Text> = [
   "Cold white stream, [the fog / fire] and smoke",
   "[Fire / Water] [flowers / falls] [away / ]",
   "water and [fire / flowers]\ncold cold smoke away",
+  "Cold ^ white~stream, [^ / ] fire—and [^ / ] smoke",
 ]
 
 // What the page should be holding, kept by hand. The rules are proved, so they may say what to
@@ -88,21 +89,27 @@ fn judgment(shown: Candidate, lexicon: Lexicon) -> Text {
 }
 
 fn expect_row(tab: BrowserTab, row: Str, shown: Candidate, given: Line, lexicon: Lexicon) {
-  var cells = List<Text>(), dotted = List<Text>()
+  var cells = List<Text>(), dotted = List<Text>(), pauses = List<Text>()
   for at in 0..shown.fit.cells.size {
     tile = tile_at(shown.fit, at)
     var parts = List<Text>()
-    for syllable in tile.syllables {
-      parts.push(if syllable.ends_word { syllable.text } else { "{syllable.text}-" })
+    for within, syllable in tile.syllables {
+      seam = syllable.seam.stop + (syllable.seam.mark?.sign else "")
+      parts.push(syllable.text + if syllable.ends_word { seam } else { "-" })
       if not lexicon.corrections.has(syllable.word) { dotted.push(parts[parts.size - 1]) }
+      if shown.fit.has_spare_break(shown.fit.cuts[at] + within + 1) { parts.push("spare break") }
     }
 
     if tile.complaint() is some(complaint) { parts.push(complaint) }
     cells.push(parts.join(" "))
+    if shown.fit.cells[at].has_pause {
+      pauses.push(if shown.fit.has_awkward_pause(at) { "awkward pause" } else { "" })
+    }
   }
 
   expect pattern_in(tab, row) == given.rhythm.pattern()
   expect tab.texts(css("{row} .cell")) == cells
+  expect tab.texts(css("{row} .pause")) == pauses
   expect tab.texts(css("{row} .guess")) == dotted
   expect tab.texts(css("{row} .judgment")) == [judgment(shown, lexicon)]
 }
@@ -122,10 +129,10 @@ fn expect_screens(tab: BrowserTab, model: Model) {
   }
 
   tab.click("Translation")
-  expect tab.texts(css(".english")) == standing.map(shown => shown.wording.text)
+  expect tab.texts(css(".english")) == standing.map(shown => shown.wording.identity.reading)
   expect tab.texts(css(".judgment")) == standing.map(shown => judgment(shown, lexicon))
   tab.click("Copy the English")
-  expect tab.copied() == standing.map(shown => shown.wording.text).join("\n")
+  expect tab.copied() == standing.map(shown => shown.wording.identity.reading).join("\n")
   tab.click("Grid")
 }
 
@@ -141,10 +148,10 @@ test "every screen shows what the rules make of her work, whatever she has done"
     lines: [Line { id: 1, rhythm: Rhythm("eee|eeee") }, Line { id: 2, rhythm: Rhythm("ee|ee") }],
   }
 
-  for at in [1, 0] {
-    model.lines[at].draft = drafts[at]
+  for (at, draft) in [(1, drafts[3]), (0, drafts[0])] {
+    model.lines[at].draft = draft
     tab.click("Work on line {at + 1}")
-    tab.paste("Your English", drafts[at])
+    tab.paste("Your English", draft)
   }
 
   var rng = random.new(5), steps = Step.all.map(step => step)

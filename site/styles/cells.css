@@ -3,6 +3,11 @@
 .phrase { display: flex; flex-wrap: wrap; align-items: start; gap: 3px }
 
 .pause { flex: none; box-sizing: border-box; width: 6px; height: 2.9rem; margin-inline: 7px 10px; border-inline: 2px solid var(--faint-ink) }
+/* An awkward pause opens up, to say so between its bars. */
+.pause.awkward {
+  display: grid; place-items: center; width: min-content; padding-inline: 3px; margin-inline: 4px 7px; border-color: var(--flaw);
+  color: var(--flaw); font: 600 .62rem/.85rem var(--font-sans); letter-spacing: -.02em; text-align: center;
+}
 
 [data-beat=strong] { --fill: var(--strong); --on-fill: var(--on-strong); --mark: currentColor }
 [data-beat=weak] { --fill: var(--weak); --on-fill: var(--ink); --mark: transparent }
@@ -32,9 +37,10 @@
 .syllable { display: block; padding-bottom: 2px; overflow-wrap: anywhere }
 .syllable[data-stress=strong] { font-weight: 700 }
 .syllable.long { font-size: .78rem; line-height: 1.5rem; letter-spacing: -.03em }
+.seam { display: inline-block; font-style: normal }
 .guess { text-decoration: underline dotted 1.5px; text-underline-offset: 3px }
 
-.cell.clash, .cell.gap, .cell:has(.extra) { box-shadow: 0 0 0 2px var(--flaw) }
+.cell.clash, .cell.gap, .cell.spare, .cell:has(.extra) { box-shadow: 0 0 0 2px var(--flaw) }
 .cell.gap { background: repeating-linear-gradient(135deg, var(--sheet) 0 4px, var(--flaw-wash) 4px 8px); color: var(--ink) }
 .cell.gap .complaint { margin-top: 1.75rem }
 
@@ -46,15 +52,17 @@
   margin-top: auto; border-radius: 0 0 5px 5px; background: var(--flaw); color: var(--sheet);
   font: 600 .62rem/1.05rem var(--font-sans); letter-spacing: -.02em; white-space: nowrap; pointer-events: none;
 }
+.spare-break { padding: 2px .5rem; background: var(--flaw); color: var(--sheet); font: 600 .62rem/.75rem var(--font-sans); pointer-events: none }
+.spare-break:last-child { border-radius: 0 0 5px 5px }
 
 .play { color: var(--faint-ink) }
 .play svg { width: .9rem; fill: currentColor }
 
-.judgment { display: inline-flex; flex: none; align-items: center; gap: .5rem }
-.guesses { color: var(--faint-ink); font-size: .75rem; text-decoration: underline dotted 1.5px; text-underline-offset: 3px }
+.judgment { display: inline-flex; flex: none; align-items: center; gap: .5rem; max-width: 100% }
+.guesses { flex: none; color: var(--faint-ink); font-size: .75rem; text-decoration: underline dotted 1.5px; text-underline-offset: 3px }
 .verdict {
   display: inline-flex; align-items: center; gap: .2rem; padding: .1rem .55rem; border-radius: 1rem;
-  background: var(--flaw-wash); color: var(--flaw); font-size: .75rem; font-weight: 600; white-space: nowrap;
+  background: var(--flaw-wash); color: var(--flaw); font-size: .75rem; font-weight: 600;
 }
 .verdict.perfect { background: var(--good-wash); color: var(--good) }
 

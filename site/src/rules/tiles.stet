@@ -3,15 +3,28 @@ import ./fit { Fit, cell_cost, cost_from, is_matched, suits }
 import ./rhythm { Beat }
 import ./scan { Syllable }
 
-// One of a cell's syllables is seated there, and any others are extra.
-pub data Tile { beat: Beat, syllables: List<Syllable>, seated: Size, has_awkward_pause: Bool }
+// One of a cell's syllables is seated there, and any others are extra. `spare_after` says for
+// each of them whether a spare break follows it.
+pub data Tile {
+  beat: Beat,
+  syllables: List<Syllable>,
+  seated: Size,
+  spare_after: List<Bool>,
+  has_awkward_pause: Bool,
+}
 
 pub fn tile_at(fit: Fit, at: Size) -> Tile {
   require at < fit.cells.size
   claim result.syllables == fit.run(at) and result.beat == fit.cells[at].beat
-  claim result.has_awkward_pause == fit.has_awkward_pause(at)
 
-  // A cell shows no flaw just when it's matched.
+  // A spare break and an awkward pause are given to the cell that they follow.
+  claim result.has_awkward_pause == fit.has_awkward_pause(at)
+  claim result.spare_after.size == result.syllables.size
+  claim every within, is_spare in result.spare_after {
+    is_spare == fit.has_spare_break(fit.cuts[at] + within + 1)
+  }
+
+  // A cell shows no other flaw just when it's matched.
   claim is_matched(result.beat, result.syllables)
     == not (result.has_clash() or result.has_gap() or result.extras() > 0)
 
@@ -25,7 +38,8 @@ pub fn tile_at(fit: Fit, at: Size) -> Tile {
   first_suited = run.find_where(syllable => suits(syllable.stress, beat))
   first_stressed = run.find_where(syllable => syllable.stress == :strong and beat != :weak)
   seated = first_stressed else first_suited else 0
-  Tile { beat, syllables: run, seated, has_awkward_pause: fit.has_awkward_pause(at) }
+  spare_after = List.filled_by(run.size, within => fit.has_spare_break(fit.cuts[at] + within + 1))
+  Tile { beat, syllables: run, seated, spare_after, has_awkward_pause: fit.has_awkward_pause(at) }
 }
 
 pub fn Tile.has_clash(self) -> Bool {
@@ -33,6 +47,8 @@ pub fn Tile.has_clash(self) -> Bool {
 }
 
 pub fn Tile.has_gap(self) -> Bool { @syllables.is_empty() and @beat.is_required() }
+
+pub fn Tile.has_spare_break(self) -> Bool { @spare_after.has(true) }
 
 pub fn Tile.extras(self) -> Int { max(0, @syllables.size - 1) }
 

@@ -4,14 +4,20 @@ import ../rules/fit { Fit }
 import ../rules/rhythm { Rhythm }
 import ../rules/scan { Syllable }
 import ../rules/tiles { Tile, count_guesses, verdict }
+import ../rules/words { Seam }
 
-// A row wraps at its pauses first, so a phrase stays together where there's room.
-pub view Phrases(rhythm: Rhythm, cell: view(Size), ...div) {
+// A row wraps at its pauses first, so a phrase stays together where there's room. `fit` says
+// which of the pauses are awkward.
+pub view Phrases(rhythm: Rhythm, cell: view(Size), fit: read Fit? = none, ...div) {
   <div class="phrases" ...>
     for phrase in rhythm.phrases() {
       <div class="phrase">
         for at in phrase.from..phrase.to { cell(at) }
-        if rhythm.cells[phrase.to - 1].has_pause {
+        if fit is some(found)
+            and phrase.to <= found.cells.size
+            and found.has_awkward_pause(phrase.to - 1) {
+          <span class="pause awkward" role="img" aria-label="Awkward pause">"awkward pause"</span>
+        } else if rhythm.cells[phrase.to - 1].has_pause {
           <span class="pause" role="img" aria-label="Pause"></span>
         }
       </div>
@@ -22,17 +28,20 @@ pub view Phrases(rhythm: Rhythm, cell: view(Size), ...div) {
 // What a wording puts in one cell. `on.pick` is given the word of a syllable that's clicked.
 pub view Filling(tile: Tile, on.pick: Text) {
   for at, syllable in tile.syllables key at {
+    seam = seam_after(syllable)
     <span
       class="syllable"
       class.extra={at != tile.seated}
       class.guess={syllable.is_guess}
-      class.long={syllable.text.char_count() > 6}
+      class.long={syllable.text.char_count() + seam.char_count() > 6}
       data-stress={syllable.stress}
       role="presentation"
       on.click={on.pick(syllable.word)}
     >
       {written(syllable)}
+      if not seam.is_empty() { <span class="seam">{seam}</span> }
     </span>
+    if tile.spare_after[at] { <small class="spare-break">"spare break"</small> }
   }
   if tile.complaint() is some(complaint) { <small class="complaint">{complaint}</small> }
 }
@@ -45,16 +54,26 @@ fn written(syllable: Syllable) -> Text {
   if begins_with_i and text.strip_prefix("i") is some(rest) { "I{rest}" } else { text }
 }
 
+// Her stop and her mark, which follow a word's last syllable.
+fn seam_after(syllable: Syllable) -> Text {
+  if syllable.ends_word { syllable.seam.stop + (syllable.seam.mark?.sign else "") } else { "" }
+}
+
 // Says in words what a cell shows, for a screen reader.
 pub fn describe(tile: Tile) -> Text {
   var parts = List<Text>()
   for at, syllable in tile.syllables {
     extra = if at == tile.seated { "" } else { "extra " }
     guessed = if syllable.is_guess { " (a guess)" } else { "" }
-    parts.push("{extra}{syllable.text}{guessed}")
+    seam = if syllable.ends_word { syllable.seam } else { Seam {} }
+    parts.push("{extra}{syllable.text}{seam.stop}{guessed}")
+    if seam.mark is some(mark) {
+      parts.push("then a {if tile.spare_after[at] { "spare " } else { "" }}{mark.name}")
+    }
   }
 
   if tile.complaint() is some(complaint) { parts.push(complaint) }
+  if tile.has_awkward_pause { parts.push("then an awkward pause") }
   parts.join(", ")
 }
 

@@ -58,7 +58,7 @@ view LineRow(line: Line, number: Int) {
 
   <div class="line" class.selected={@is_selected} data-line={number}>
     <LineHead line={line} number={number} fit={@fit} has_problem={@sifting.problem is not none}/>
-    <Phrases rhythm={line.rhythm} role="group" aria-label="Cells of line {number}">
+    <Phrases rhythm={line.rhythm} fit={@fit} role="group" aria-label="Cells of line {number}">
       view cell(at) {
         <PaintedCell line={line} number={number} at={at} fit={@fit}/>
       }
@@ -113,6 +113,7 @@ view PaintedCell(line: Line, number: Int, at: Size, fit: Fit?) {
     class="plain cell"
     class.clash={tile?.has_clash() else false}
     class.gap={tile?.has_gap() else false}
+    class.spare={tile?.has_spare_break() else false}
     class.sounding={drum.is_sounding(drum_name(line), at)}
     data-beat={painting.wet_paint(line.id, at) else cell.beat}
     tabindex={if at == 0 { 0 } else { -1 }}

@@ -42,6 +42,27 @@ pub view Help(on.close) {
       }
       <li><span class="pause"></span>"A pause has to come between two words."</li>
     </ul>
+    <h3>"Where your English pauses"</h3>
+    <p>
+      "Type "
+      <b>"^"</b>
+      " where it breaks, as in “Deep in the hills ^ I wait”. A break falls on a pause, whatever that "
+      "costs. If there are more breaks than pauses, each one that's left over is a spare break."
+    </p>
+    <p>
+      "Type "
+      <b>"~"</b>
+      " between two words to join them, as in “open~sea”, and no pause will part them. Both marks "
+      "work in brackets too, and are left out of the translation."
+    </p>
+    <p>
+      "A stop is any of , ; : . ! ? … or a dash. Running over one is no flaw, but of two equal fits, "
+      "the one that runs over fewer wins."
+    </p>
+    <p>
+      "A pause with no stop or break is awkward if it comes straight after one of these: "
+      <i>"a, an, the, my, your, our, their, its, of, and, or."</i>
+    </p>
     <h3>"What you're shown"</h3>
     <p>
       "A syllable is "
@@ -54,8 +75,8 @@ pub view Help(on.close) {
       "the spelling."
     </p>
     <p>
-      "A red cell has a clash of stress, an extra syllable or a missing one. A wording with no red "
-      "cell is a perfect fit."
+      "A red cell has a clash of stress, an extra syllable, a missing one or a spare break, and a red "
+      "pause is awkward. A wording with nothing red is a perfect fit."
     </p>
     <p>
       "Above the ranking, an alternative has a tick if it can be part of a perfect fit. Otherwise its "

@@ -64,7 +64,8 @@ view Candidates(line: Line, ranked: [Candidate], slots: [Slot]) {
     </ol>
     <footer>
       <p class="hint">
-        "A clash counts {clash_cost} against a wording, and an extra or a missing syllable counts {extra_cost}."
+        "A clash or an awkward pause counts {clash_cost} against a wording. An extra or a missing "
+        "syllable, or a spare break, counts {extra_cost}."
       </p>
       if @sifted.size > @limit {
         <button on.click={@limit += 2 * page_size}>"Show more"</button>
@@ -99,7 +100,7 @@ view CandidateRow(candidate: Candidate, line: Line) {
         </button>
       </div>
     </div>
-    <Phrases rhythm={line.rhythm}>
+    <Phrases rhythm={line.rhythm} fit={candidate.fit}>
       view cell(at) {
         <FittedCell fit={candidate.fit} at={at} is_sounding={drum.is_sounding(drum_name, at)}/>
       }
@@ -118,6 +119,7 @@ view FittedCell(fit: Fit, at: Size, is_sounding: Bool) {
     class="plain cell"
     class.clash={tile.has_clash()}
     class.gap={tile.has_gap()}
+    class.spare={tile.has_spare_break()}
     class.sounding={is_sounding}
     data-beat={tile.beat}
     tabindex="-1"

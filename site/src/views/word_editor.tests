@@ -21,7 +21,7 @@ test "a correction overrides the guess in every line, and outlasts a reload" {
   tab.click("Save")
   tab.reload()
   expect verdicts(tab) == ["Perfect fit"]
-  expect cells_in(tab, line(1)) == "[cold][white][stream]|[fi-][re][and][smoke]"
+  expect cells_in(tab, line(1)) == "[cold][white][stream,]|[fi-][re][and][smoke]"
   tab.click("Next line")
   tab.type("Your English", "FIRE!")
   expect tab.texts(css("{line(2)} .syllable")) == ["fi-", "re"]
@@ -29,13 +29,13 @@ test "a correction overrides the guess in every line, and outlasts a reload" {
 
 test "a guess stays marked until its own word is confirmed" {
   tab = open_fire()
-  expect guessed(tab) == "cold white stream fire and smoke"
+  expect guessed(tab) == "cold white stream, fire and smoke"
   tab.click("Confirm")
-  expect guessed(tab) == "cold white stream and smoke"
+  expect guessed(tab) == "cold white stream, and smoke"
   expect tab.texts(css("{line(1)} .guesses")) == ["5 guesses"]
   expect tab.texts(css(".word .guess")).join(" ") == "cold white stream and smoke"
   tab.click("Keep “Cold white stream, fire and smoke”")
-  expect guessed(tab) == "cold white stream and smoke"
+  expect guessed(tab) == "cold white stream, and smoke"
   tab.click("confirm all 5")
   expect guessed(tab) == "" and tab.is_visible("All confirmed")
   expect tab.count(css("{line(1)} .guess, {line(1)} .guesses")) == 0
@@ -48,7 +48,7 @@ test "confirming the rest leaves a correction alone, and it can be given up" {
   tab.click("Syllable 1: Unstressed")
   tab.press_in(field, "enter")
   tab.click("confirm all 5")
-  expect cells_in(tab, candidate(1)) == "[cold][white][stream]|[fi- too weak][er][and][smoke]"
+  expect cells_in(tab, candidate(1)) == "[cold][white][stream,]|[fi- too weak][er][and][smoke]"
   tab.click("Correct “fire”")
   tab.click("Go back to the guess")
   expect guessed(tab) == "fire"
@@ -58,7 +58,7 @@ test "a correction that's abandoned changes nothing" {
   tab = open_fire()
   tab.type(field, "f-i-r-e")
   if each(true, false) { tab.press("escape") } else { tab.click("Cancel") }
-  expect guessed(tab) == "cold white stream fire and smoke"
+  expect guessed(tab) == "cold white stream, fire and smoke"
   tab.click("Correct “fire”")
   expect tab.value(field) == "fire"
 }
@@ -76,7 +76,7 @@ test "a click on a cell in the ranking opens its word, whose syllables can be jo
   tab.click(css("{candidate(1)} .cell", text: "em-"))
   tab.click("Join er and ald")
   tab.click("Save")
-  expect cells_in(tab, candidate(1)) == "[em-][erald][stream]|[deep][in][the][hills]"
+  expect cells_in(tab, candidate(1)) == "[em-][erald][stream,]|[deep][in][the][hills]"
 }
 
 test "a click on an extra syllable opens its own word" {
@@ -113,13 +113,13 @@ test "Undo takes back a correction in its turn, and not with a later change" {
   tab.click("Add a cell to line 2")
   tab.click("confirm all 10")
   for _ in 0..2 { tab.click("Undo") }
-  expect cells_in(tab, line(1)) == "[cold][white][stream]|[fi-][re][and][smoke]"
+  expect cells_in(tab, line(1)) == "[cold][white][stream,]|[fi-][re][and][smoke]"
   expect tab.texts(css("{line(2)} .guesses")) == ["5 guesses"]
   tab.click("Undo")
-  expect guessed(tab) == "cold white stream fire and smoke"
+  expect guessed(tab) == "cold white stream, fire and smoke"
   tab.click("Redo")
   tab.click("Work on line 1")
-  expect guessed(tab) == "cold white stream and smoke" and verdicts(tab) == ["Perfect fit"]
+  expect guessed(tab) == "cold white stream, and smoke" and verdicts(tab) == ["Perfect fit"]
 }
 
 test "two tabs that correct words at once lose neither's" {

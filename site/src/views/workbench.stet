@@ -79,7 +79,12 @@ view DraftField(text: Str, problem: Problem?) {
       <code>"[bright / full]"</code>
       " or "
       <code>"[so / ]"</code>
-      ", or a whole wording on a new row."
+      ", or a whole wording on a new row. Type "
+      <code>"^"</code>
+      " for a break, which takes a pause, or "
+      <code>"~"</code>
+      " to join two words, so that none parts them. A spare break is a flaw, and so is an awkward "
+      "pause, as after “the”. Ties go to pausing at your punctuation."
     </p>
   }
 }

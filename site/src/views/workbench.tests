@@ -138,7 +138,7 @@ test "“9%” has three syllables, which are marked as guesses" {
   tab.type("Your English", "Cold green stream, 9% moon")
   expect verdicts(tab) == ["Perfect fit"]
   expect tab.texts(css("{candidate(1)} .syllable.guess")).join(" ")
-    == "cold green stream 9- per- cent moon"
+    == "cold green stream, 9- per- cent moon"
 }
 
 test "a pause doesn't part a symbol from its word" {
