@@ -62,19 +62,29 @@ fn plan(cells: [Cell], syllables: [Syllable]) -> List<List<Moves>> {
     Moves { unpaused: only, paused: only }
   })
 
-  for at in reverse 0..last { moves[at] = best_moves(cells[at], syllables, moves[at + 1]) }
+  takeable = List.filled_by(syllables.size + 1, place => is_takeable(syllables, place))
+  for at in reverse 0..last {
+    moves[at] = best_moves(cells[at], syllables, takeable, moves[at + 1])
+  }
 
   moves
 }
 
-fn best_moves(cell: Cell, syllables: [Syllable], later: [Moves]) -> List<Moves> {
-  require later.size == syllables.size + 1
+fn is_takeable(syllables: [Syllable], place: Int) -> Bool {
+  juncture_at(syllables, place) is :break | :stop
+}
+
+fn best_moves(cell: Cell, syllables: [Syllable], takeable: [Bool], later: [Moves]) -> List<Moves> {
+  require later.size == takeable.size == syllables.size + 1
 
   endings = List.filled_by(later.size, to => ending(cell, syllables, to, false, later))
   List.filled_by(later.size, from => {
     filled = best_filled(cell, syllables, from, endings)
+    unpaused = or_empty(cell, syllables, filled, endings[from])
+    if not takeable[from] { return Moves { unpaused, paused: unpaused } }
+
     Moves {
-      unpaused: or_empty(cell, syllables, filled, endings[from]),
+      unpaused,
       paused: or_empty(cell, syllables, filled, ending(cell, syllables, from, true, later)),
     }
   })
@@ -105,15 +115,18 @@ fn with_run(cell: Cell, syllables: [Syllable], from: Int, end: Move) -> Move {
 // The best move that puts something in the cell, if any syllables are left. Of equal moves the
 // shortest wins, so flaws gather at a phrase's end.
 fn best_filled(cell: Cell, syllables: [Syllable], from: Int, endings: [Move]) -> Move? {
-  if from == syllables.size { return none }
-  var best = with_run(cell, syllables, from, endings[syllables.size])
-  for to in from + 1..syllables.size {
+  var best: Move? = none
+  for to in from + 1..=syllables.size {
     // Most runs are so long that their extra syllables alone rule them out.
     least = (to - from - 1) * extra_cost + endings[to].cost
-    if endings[to].breaks <= best.breaks and least > best.cost { continue }
+    if best is some(found) and endings[to].breaks <= found.breaks and least > found.cost {
+      continue
+    }
+
     if not may_end(cell, syllables, to) { continue }
     next = with_run(cell, syllables, from, endings[to])
-    if is_better(next, best) or (to < best.to and not is_better(best, next)) { best = next }
+    if best is some(found) and not is_better(next, found) { continue }
+    best = next
   }
 
   best
