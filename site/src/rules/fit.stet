@@ -62,6 +62,7 @@ pub fn may_end(cell: Cell, syllables: [Syllable], to: Int) -> Bool {
 // Whether a pause of the first `count` cells falls at this place.
 pub fn is_paused(cells: [Cell], cuts: [Int], count: Int, place: Int) -> Bool {
   require 0 <= count <= cells.size < cuts.size
+  claim result == any at in 0..count { cells[at].has_pause and cuts[at + 1] == place }
 
   for at in 0..count {
     if cells[at].has_pause and cuts[at + 1] == place { return true }
