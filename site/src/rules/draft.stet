@@ -2,7 +2,7 @@
 // Each row of the text is another way to write the whole line.
 import unicode
 import ./words {
-  Mark, Seam, ends_with_dash, has_said_symbol, is_sign, split_words, starts_with_dash, words_in,
+  Seam, ends_with_dash, has_said_symbol, is_sign, split_words, starts_with_dash, words_in,
 }
 
 // Every wording is fitted again at each keystroke. A draft that's over these limits is refused
@@ -25,12 +25,16 @@ pub data Alternative { key id: Int, text: Text }
 pub data Slot { alternatives: List<Alternative> }
 
 // Two texts are the same wording if they read alike, and break and join at the same places.
-pub data Identity { reading: Text, marks: List<Mark?> }
+// `marks` has the sign that follows each word, or else a space.
+pub data Identity { reading: Text, marks: Text }
 
 pub fn identity_of(text: Str) -> Identity { identity(text, split_words(text).seams) }
 
 fn identity(text: Str, seams: [Seam]) -> Identity {
-  Identity { reading: without_signs(text), marks: seams.map(seam => seam.mark) }
+  var marks = ""
+  for seam in seams { marks.add(seam.mark?.sign else " ") }
+
+  Identity { reading: without_signs(text), marks }
 }
 
 // Different picks can come to the same wording, so `ways` has the ids of the alternatives for each.

@@ -89,11 +89,11 @@ fn plan(cells: [Cell], syllables: [Syllable]) -> List<List<Moves>> {
   takeable = List.filled_by(syllables.size + 1, place => is_takeable(syllables, place))
   for at in reverse 0..last {
     invariant moves.size == cells.size and are_last_moves(cells[last], syllables, moves[last])
-    invariant every done in at + 1..last {
+    invariant every done in at..last {
       are_best_moves(cells[done], syllables, moves[done + 1], moves[done])
     }
 
-    invariant differ_only_where_takeable(syllables, moves[at + 1])
+    invariant differ_only_where_takeable(syllables, moves[at])
 
     moves[at] = best_moves(cells[at], syllables, takeable, moves[at + 1])
   }
@@ -113,16 +113,35 @@ fn best_moves(cell: Cell, syllables: [Syllable], takeable: [Bool], later: [Moves
     and differ_only_where_takeable(syllables, result)
 
   endings = List.filled_by(later.size, to => ending(cell, syllables, to, false, later))
-  List.filled_by(later.size, from => {
-    filled = best_filled(cell, syllables, from, endings)
-    unpaused = or_empty(cell, syllables, filled, endings[from])
-    if not takeable[from] { return Moves { unpaused, paused: unpaused } }
-
-    Moves {
-      unpaused,
-      paused: or_empty(cell, syllables, filled, ending(cell, syllables, from, true, later)),
+  var moves = List<Moves>()
+  for from in 0..later.size {
+    invariant moves.size == from and every done, best in moves {
+      is_best_move(cell, syllables, done, false, later, best.unpaused)
+        and is_best_move(cell, syllables, done, true, later, best.paused)
+        and (is_takeable(syllables, done) or best.paused == best.unpaused)
     }
-  })
+
+    filled = best_filled(cell, syllables, from, endings)
+    prove every to in from + 1..later.size {
+      run_score(cell, syllables, from, endings[to])
+          == move_score(cell, syllables, from, false, to, later)
+        and run_score(cell, syllables, from, endings[to])
+          == move_score(cell, syllables, from, true, to, later)
+    }
+
+    unpaused = or_empty(cell, syllables, filled, endings[from])
+    prove is_best_move(cell, syllables, from, false, later, unpaused)
+    paused = if takeable[from] {
+      or_empty(cell, syllables, filled, ending(cell, syllables, from, true, later))
+    } else {
+      unpaused
+    }
+
+    prove is_best_move(cell, syllables, from, true, later, paused)
+    moves.push(Moves { unpaused, paused })
+  }
+
+  moves
 }
 
 // All of a move but the run itself, which is the cell's pause and the later cells.
