@@ -78,13 +78,17 @@ pub spec fn is_offered(picked: [Alternative], rows: [List<Slot>]) -> Bool {
   any row in rows { is_combination(picked, row) }
 }
 
+// A text with no words needn't be.
+spec fn is_listed(text: Str, wordings: [Wording]) -> Bool {
+  opaque
+
+  words_in(text).is_empty() or any wording in wordings { wording.identity == identity_of(text) }
+}
+
 // Every combination that has a word is listed once, and nothing else is.
 pub spec fn is_spelled_out(rows: [List<Slot>], wordings: [Wording]) -> Bool {
   every picked: List<Alternative> {
-    if is_offered(picked, rows) {
-      words_in(spell(picked)).is_empty()
-        or any wording in wordings { wording.identity == identity_of(spell(picked)) }
-    }
+    if is_offered(picked, rows) { is_listed(spell(picked), wordings) }
   }
     and every wording in wordings {
       not wording.words.is_empty() and any picked: List<Alternative> {
@@ -231,10 +235,7 @@ fn continued(starts: [List<Alternative>], slot: Slot) -> List<List<Alternative>>
 fn spell_out(combinations: [List<Alternative>]) -> List<Wording> fails Problem {
   claim fails == any picked in combinations { spell(picked).char_count() > max_letters }
   claim if succeeds {
-    every picked in combinations {
-      words_in(spell(picked)).is_empty()
-        or any wording in result { wording.identity == identity_of(spell(picked)) }
-    }
+    every picked in combinations { is_listed(spell(picked), result) }
   }
 
   claim if succeeds {
@@ -252,8 +253,7 @@ fn spell_out(combinations: [List<Alternative>]) -> List<Wording> fails Problem {
   var wordings = Map<Identity, Wording>()
   for at, picked in combinations {
     invariant every done in combinations[..at] {
-      spell(done).char_count() <= max_letters
-        and (words_in(spell(done)).is_empty() or wordings.has(identity_of(spell(done))))
+      spell(done).char_count() <= max_letters and has_key_for(spell(done), wordings)
     }
 
     invariant every key, wording in wordings {
@@ -269,7 +269,28 @@ fn spell_out(combinations: [List<Alternative>]) -> List<Wording> fails Problem {
       .push(picked.map(alternative => alternative.id))
   }
 
+  prove every picked in combinations { has_key_for(spell(picked), wordings) }
+  prove every picked in combinations { is_listed(spell(picked), wordings.values()) } by {
+    is_listed_by_key(spell(picked), wordings)
+  }
+
   wordings.values()
+}
+
+spec fn has_key_for(text: Str, wordings: Map<Identity, Wording>) -> Bool {
+  opaque
+
+  words_in(text).is_empty() or wordings.has(identity_of(text))
+}
+
+proof fn is_listed_by_key(text: Str, wordings: Map<Identity, Wording>) {
+  require every key, wording in wordings { wording.identity == key }
+  require has_key_for(text, wordings)
+  claim is_listed(text, wordings.values())
+
+  if wordings.get(identity_of(text)) is some(found) {
+    prove wordings.values().has(found) and found.identity == identity_of(text)
+  }
 }
 
 fn spell(picked: [Alternative]) -> Text {
