@@ -68,7 +68,7 @@ pub fn verdict(fit: Fit) -> Verdict {
 
   // A clash or an awkward pause counts 1 in the ranking, and each other flaw counts 2.
   claim if result is :flawed(clashes, extras, gaps, spare, awkward) {
-    fit.cost == clashes + 2 * extras + 2 * gaps + 2 * spare + awkward
+    fit.cost == clashes + 2 * extras + 2 * gaps + 2 * spare + awkward and spare == fit.spare_breaks
   }
 
   if fit.is_perfect() { return :perfect }
