@@ -287,10 +287,6 @@ proof fn is_listed_by_key(text: Str, wordings: Map<Identity, Wording>) {
   require every key, wording in wordings { wording.identity == key }
   require has_key_for(text, wordings)
   claim is_listed(text, wordings.values())
-
-  if wordings.get(identity_of(text)) is some(found) {
-    prove wordings.values().has(found) and found.identity == identity_of(text)
-  }
 }
 
 fn spell(picked: [Alternative]) -> Text {

@@ -399,19 +399,11 @@ proof fn plan_is_best(
   }
 
   if from + 1 < cells.size {
-    cuts_rise(cells, syllables, cuts, from)
     is_again = has_paused_at(cells, cuts, from) and cuts[from + 1] == cuts[from]
     prove is_paused(cells, cuts, from, cuts[from + 1]) == is_again
     prove has_paused_at(cells, cuts, from + 1) == (cells[from].has_pause or is_again)
     plan_is_best(cells, syllables, moves, cuts, from + 1)
   }
-}
-
-proof fn cuts_rise(cells: [Cell], syllables: [Syllable], cuts: [Int], at: Int) {
-  require is_layout(cells, syllables, cuts) and 0 <= at <= cells.size
-  claim every done in 0..=at { cuts[done] <= cuts[at] }
-
-  if at > 0 { cuts_rise(cells, syllables, cuts, at - 1) }
 }
 
 // Each pause could take the next break, until one or the other runs out, and the plan does as well.

@@ -67,6 +67,8 @@ pub proof fn counts_agree(cells: [Cell], syllables: [Syllable], cuts: [Int]) {
     == (taken_from(cells, syllables, cuts, 0, :break)
       == min(pauses_from(cells, 0), count_ahead(syllables, 0, :break)))
 
+  // For the breaks and the stops alike: all are left at first, each one that's taken leaves one
+  // fewer, and those that are left at the end are passed.
   passed_or_taken(cells, syllables, cuts, 0, :break)
   passed_or_taken(cells, syllables, cuts, 0, :stop)
   all_are_left(cells, syllables, cuts, 0, :break)
