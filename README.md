@@ -19,8 +19,8 @@ It's written in Stet, whose pages are experimental. It has been tried only in Ch
    another wording of the whole line. Type `^` where your English breaks, and `~` between two words
    that no pause may part.
 3. **Correct** the page's guesses. Click a word to cut or join its syllables and set their stress.
-4. **Choose.** Every combination is ranked, with each clash, extra syllable and missing syllable in
-   its cell. Hold an alternative to sift the list, hear a wording on the drum, and keep one.
+4. **Choose.** Every combination is ranked, with each flaw shown where it falls. Hold an alternative
+   to sift the list, hear a wording on the drum, and keep one.
 
 **Translation** sets the result beside the original, to copy or download. **Your words** lists your
 corrections, and the **Poems** menu makes a backup. The first visit opens a sijo by Hwang Jini.
@@ -40,7 +40,7 @@ Here a pause is one that's painted between two cells. One after the last cell ta
 - **A stop** is any of , ; : . ! ? … or a dash, between two words. One with no pause and no mark is "run
   over". That's no flaw, but of layouts or wordings that cost the same, the one that runs over fewer wins.
 - **An awkward pause** is a flaw, and counts 1. It's a pause between two words that comes straight after
-  a, an, the, my, your, our, their, its, of, and or "or", with no stop or break there. That list is all
+  one of these, with no stop or break there: a, an, the, my, your, our, their, its, of, and, or. That's all
   the grammar that the page knows: it finds no fault with a pause after "his", "in" or "to", or between
   an adjective and its noun. Use a join for those.
 
@@ -52,32 +52,35 @@ stands in the poem.
 
 | Rule | What's proved | Where, in site/src/rules |
 |-|-|-|
-| A pause never falls inside a word. | Each syllable is in just one cell of this line's rhythm, in order, and what's said before a pause ends a word. The phrases that a row is drawn from hold every cell, and break just at the pauses. | fit, scan, ranking, sifting, rhythm |
+| A pause never falls inside a word, or on a join. | Each syllable is in just one cell of this line's rhythm, in order, and what's said before a pause ends a word that isn't joined to the next. The phrases that a row is drawn from hold every cell, and break just at the pauses. | juncture, fit, scan, ranking, sifting, rhythm |
+| Your breaks take the pauses. | Either every break has a pause, or every pause between two cells is on a break that no other pause is on. | juncture, fit, search, taking |
 | Your corrections override the guess. | A corrected word is fitted with just your syllables and stresses. Correcting or forgetting one word leaves the others alone. Confirming guesses, restoring a backup, and adding, changing or deleting a poem never replace a correction. | lexicon, scan, sifting, notebook |
 | Unconfirmed guesses stay marked. | A fitted syllable is flagged as a guess exactly when you haven't corrected or confirmed its word, and a fit counts some guesses exactly when it has such a syllable. Confirming saves the guess as it was, and takes the flag off no other words. A line lists just the words that are fitted in it. | lexicon, scan, tiles, sifting |
 | A restore leaves out no correction in silence. | Each word of a backup ends up as the backup has it, or else is reported with the backup's reading. Only words that both have, with different syllables or stress, are reported. Drawing that list and taking a reading from it are only tested. | notebook |
-| A perfect fit matches everything. | What's fitted is every syllable of every word that's found in the wording's text. The verdict reads "Perfect fit" exactly when each required cell holds one syllable that suits it, and each optional cell one or none. A cell is given a flaw exactly when it isn't matched. | draft, scan, fit, tiles |
-| Every combination is ranked. | Once the brackets have been read, each way to pick from them that has a word is listed, with no text twice and nothing else. A draft that can be read is refused only if it's over a limit, and then none of it is ranked. | draft, sifting |
-| The ranking is fair. | Each wording has a layout that no other beats, and the cheapest come first. Its cost is 1 for each clash that its verdict reports, and 2 for each extra or missing syllable. | search, ranking, tiles |
+| A perfect fit matches everything. | What's fitted is every syllable of every word that's found in the wording's text. The verdict reads "Perfect fit" exactly when each required cell holds one syllable that suits it, each optional cell holds one or none, no break is spare and no pause is awkward. A cell is given a clash, an extra or a missing syllable exactly when it isn't matched. Each spare break is given to the syllable before it, and each awkward pause to the cell before it. | draft, scan, juncture, fit, tiles |
+| Every combination is ranked. | Once the brackets have been read, each way to pick from them that has a word is listed, as itself or as a text that reads, breaks and joins alike. No wording is listed twice, and nothing else is listed. A draft that can be read is refused only if it's over a limit, and then none of it is ranked. | draft, sifting |
+| The ranking is fair. | Of the layouts that keep the rules for words, joins and breaks, none costs less than the one that's shown, or costs the same and runs over fewer stops. The wordings are in that order too. The cost is 1 for each clash or awkward pause that the verdict reports, and 2 for each extra syllable, missing syllable or spare break. | search, ranking, tiles |
 | What you keep stands. | The wording in the poem is the kept one, or if there's none, one that no other beats. Restoring a backup or adding a poem leaves your poems as they were, and deleting a poem removes no other. | sifting, notebook |
 
 The proofs stop at both ends, and what lies beyond is only tested.
 
 - **Before them** come reading the brackets (`read_rows`), joining the picks into a text (`spell`),
-  and finding its words (`words_in`). The claims take those answers as given, so a word that was
-  found as two could still have a pause inside it, and one that was missed wouldn't spoil a perfect
-  fit. All three are tested on generated lines. That each said symbol is found with its word, and is
-  guessed to have a syllable, is only tested too.
+  and finding its words, marks and stops (`split_words`). The claims take those answers as given, so a
+  word that was found as two could still have a pause inside it, and a word or a break that was missed
+  wouldn't spoil a perfect fit. All three are tested on generated lines, and rules/phrasing.tests
+  compares typed lines with a model that tries every layout. That each said symbol is found with its
+  word, and is guessed to have a syllable, is only tested too. So are how a wording reads without its
+  marks, and which texts are taken for the same wording (`identity_of`).
 - **After them** comes the page. The compiler lets only desk.stet call `sift_line`, and no view call
   the fitting code behind it (package.stet). That each screen asks for the right line and draws the answer
   is tested: site/src/screens.tests reads back the grid, the ranking and the translation after each
   of 45 mixed steps.
-- **The marks,** such as the dotted line under a guess, are tested by test/marks.mjs. It compares
-  the built page's pixels with and without each one, in light and dark. It can't tell whether a
-  mark is easy to see.
-- **Also only tested** are how ties are settled, the exact counts of guesses and of each kind of flaw, holding
-  alternatives, the word editor, painting, tracing, undo, saving, keeping unreadable work, working in
-  two tabs, and which poems a backup adds.
+- **What the styles draw,** such as the dotted line under a guess or a red pause, is tested by
+  test/marks.mjs. It compares the built page's pixels with and without each one, in light and dark. It
+  can't tell whether one is easy to see.
+- **Also only tested** are the ties that stops don't settle, the exact counts of guesses and of each
+  kind of flaw, holding alternatives, the word editor, painting, tracing, undo, saving, keeping
+  unreadable work, working in two tabs, and which poems a backup adds.
 
 Two rules are checked at run time, whenever a value is made or loaded: a rhythm has 1 to 32 cells,
 and a correction has at least one syllable.
@@ -96,6 +99,8 @@ often wrong on others, such as "asunder". The drum's timing is tested, but nobod
   but a mark that touches a lone hyphen becomes a space.
 - Two pauses can fall at the same place, with an empty phrase between them. They take only one break, and
   if that place is awkward, each counts.
+- A cell shows only the marks and stops that count, so not the comma that ends a line.
+- A ^ or ~ in an older notebook, which was silent then, is now a mark.
 - The full-width ＾ and ～ are marks too, and "&" counts as "and" before a pause.
 - A syllable can be set to go either way, and then suits any cell. Many small words, such as "you"
   and "in", are guessed to.
