@@ -51,7 +51,7 @@ pub spec fn is_layout(cells: [Cell], syllables: [Syllable], cuts: [Int]) -> Bool
     and cuts[cells.size] == syllables.size
     and every at in 0..cells.size {
       0 <= cuts[at] <= cuts[at + 1] <= syllables.size
-        and may_end(cells[at], syllables, cuts[at + 1])
+        and (not cells[at].has_pause or juncture_at(syllables, cuts[at + 1]) != :closed)
     }
 }
 

@@ -28,11 +28,14 @@ spec fn pauses_between_words(fit: Fit) -> Bool {
 }
 
 // The cost comes first, and the stops that are run over settle its ties.
-pub fn Candidate.distance(self) -> (Int, Int) { (@fit.cost, @fit.run_over) }
+pub spec fn Candidate.is_as_close_as(self, other: Candidate) -> Bool {
+  @fit.cost < other.fit.cost
+    or (@fit.cost == other.fit.cost and @fit.run_over <= other.fit.run_over)
+}
 
 pub spec fn is_closest_first(ranked: [Candidate]) -> Bool {
   every later, candidate in ranked {
-    every earlier in 0..later { ranked[earlier].distance() <= candidate.distance() }
+    every earlier in 0..later { ranked[earlier].is_as_close_as(candidate) }
   }
 }
 
@@ -45,11 +48,14 @@ pub fn rank(wordings: [Wording], rhythm: Rhythm, lexicon: Lexicon) -> List<Candi
   // The wordings share most of their words, so each word is looked up once.
   var seen = Map<Text, Word>(), candidates = List<Candidate>()
   for wording in wordings {
+    invariant every candidate in candidates { candidate.is_fitted(rhythm, lexicon) }
+
     fit = best_fit(rhythm.cells, scan(wording.words, wording.seams, lexicon, edit seen))
+    prove pauses_between_words(fit)
     candidates.push(Candidate { wording, fit })
   }
 
-  candidates.sort_by(candidate => candidate.distance())
+  candidates.sort_by(candidate => (candidate.fit.cost, candidate.fit.run_over))
   candidates
 }
 

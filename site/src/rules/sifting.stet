@@ -71,7 +71,7 @@ pub fn Sifting.standing(self) -> Candidate? {
   claim (result is none) == (@kept is none and @ranked.is_empty())
   claim if @kept is not none { result == @kept }
   claim if @kept is none and result is some(closest) {
-    @ranked.has(closest) and every other in @ranked { closest.distance() <= other.distance() }
+    @ranked.has(closest) and every other in @ranked { closest.is_as_close_as(other) }
   }
 
   if @kept is some(kept) { kept } else { @ranked.first() }
