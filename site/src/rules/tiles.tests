@@ -10,6 +10,7 @@ test "a verdict counts each kind of flaw" {
   expect verdict(fit_of("SSS", "a WA-ter")).label() == "2 clashes"
   expect verdict(fit_of("S|SS", "the")).label() == "1 clash, 2 missing"
   expect verdict(fit_of("w", "the WA-ter")).label() == "2 extra"
+  expect Verdict.flawed(0, 1, 0, 2, 1).label() == "1 extra, 2 spare breaks, 1 awkward pause"
 }
 
 test "the syllable that suits a cell is seated, and the others are extra" {

@@ -81,10 +81,10 @@ view DraftField(text: Str, problem: Problem?) {
       <code>"[so / ]"</code>
       ", or a whole wording on a new row. Type "
       <code>"^"</code>
-      " for a break, which takes a pause, or "
+      " for a break, where a pause must fall, or "
       <code>"~"</code>
-      " to join two words, so that none parts them. A spare break is a flaw, and so is an awkward "
-      "pause, as after “the”. Ties go to pausing at your punctuation."
+      " to join two words, so that no pause parts them. A spare break is a flaw, and so is an "
+      "awkward pause, as after “the”. Ties go to pausing at your punctuation."
     </p>
   }
 }
