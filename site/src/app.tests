@@ -54,6 +54,7 @@ test "saved work that can't be read is reported" {
 }
 
 test "every screen fits a phone, even with a long line" {
+  set_time_limit(2m)
   tab = open_tab("/")
   tab.resize(360, 740)
   tab.click("More for this line")

@@ -49,6 +49,7 @@ fn change_elsewhere(tab: BrowserTab, meanwhile: Meanwhile) -> Notebook {
 }
 
 test "an original replaces only the line that she saw, and is otherwise left in its field" {
+  set_time_limit(2m)
   tab = open_two_poems()
   seen = saved(tab).poems[1].lines[1]
   tab.click("Edit the original")
@@ -70,6 +71,7 @@ test "an original replaces only the line that she saw, and is otherwise left in 
 }
 
 test "a poem is deleted only as it was when she was asked" {
+  set_time_limit(2m)
   tab = open_two_poems()
   seen = saved(tab).poems[1]
   tab.click("Poems")

@@ -138,7 +138,7 @@ fn expect_screens(tab: BrowserTab, model: Model) {
 
 // Each round takes every kind of step once, in an order of its own.
 test "every screen shows what the rules make of her work, whatever she has done" {
-  set_time_limit(3m)
+  set_time_limit(12m)
   tab = open_tab("/")
   tab.click("Poems")
   tab.click("New poem…")

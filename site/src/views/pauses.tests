@@ -5,6 +5,7 @@ import ../pages { candidate, cells_in, line, open_new_poem, verdicts, wordings }
 with test_tabs
 
 test "an awkward pause is shown where it falls, in words and to a screen reader" {
+  set_time_limit(2m)
   rows: List<Text> = [
     "Deep in the mountains I wait",
     "Cold, green stream runs to the sea",
@@ -28,6 +29,7 @@ test "an awkward pause is shown where it falls, in words and to a screen reader"
 }
 
 test "a spare break is shown after its word, and counts beside the alternatives" {
+  set_time_limit(2m)
   tab = open_new_poem("Deep in the [^ / ] mountains [^ / ] I wait")
   expect wordings(tab) == [
     "Deep in the ^ mountains I wait",
@@ -51,6 +53,7 @@ test "a spare break is shown after its word, and counts beside the alternatives"
 }
 
 test "the break that's left over is the one that fits no pause" {
+  set_time_limit(2m)
   tab = open_new_poem("Tread softly on fallen blooms ^ as you go away")
   for _ in 0..5 { tab.click("Add a cell to line 1") }
   tab.click("Pause")
@@ -65,6 +68,7 @@ test "the break that's left over is the one that fits no pause" {
 }
 
 test "joined words show their joins, and are corrected one by one" {
+  set_time_limit(2m)
   tab = open_new_poem("I~wait~for~you~in~the~hills")
   expect verdicts(tab) == ["3 extra, 3 missing"]
   expect tab.texts(css("{line(1)} .phrase:nth-child(2) .syllable")).join("")
@@ -74,6 +78,7 @@ test "joined words show their joins, and are corrected one by one" {
 }
 
 test "the cells show no mark that counts for nothing, and several as one" {
+  set_time_limit(2m)
   tab = open_new_poem("^ In the hills—^I wait for you ~")
   expect cells_in(tab, line(1)) == "[in][the][hills—^]|[I][wait][for][you]"
   tab.type("Your English", "Cold green moon~^light on the hills")
@@ -81,6 +86,7 @@ test "the cells show no mark that counts for nothing, and several as one" {
 }
 
 test "a kept wording keeps its marks through a reload, an undo and a backup" {
+  set_time_limit(2m)
   home = open_new_poem("Deep in the ^ mountains~I wait")
   home.click("Keep “Deep in the ^ mountains~I wait”")
   home.type("Your English", "")
@@ -112,6 +118,7 @@ fn expect_standing(tab: test_tabs.BrowserTab, verdict: Str) {
 }
 
 test "the example's closest wordings and verdicts are as they were before there were breaks" {
+  set_time_limit(2m)
   tab = open_tab("/")
   tab.click("Translation")
   expect tab.texts(css(".english")) == [
@@ -127,6 +134,7 @@ test "the example's closest wordings and verdicts are as they were before there 
 }
 
 test "the hint and the help explain the marks, and a long verdict fits a phone" {
+  set_time_limit(2m)
   tab = open_tab("/")
   tab.resize(320, 740)
   tab.type("Your English", "")

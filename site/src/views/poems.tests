@@ -68,6 +68,7 @@ test "deleting the only poem leaves a blank one, and keeps the corrections" {
 }
 
 test "two tabs can work on different poems" {
+  set_time_limit(2m)
   (first, second) = (open_tab("/"), open_tab("/"))
   begin_azaleas(second)
   first.type("Your English", "stream")
@@ -76,6 +77,7 @@ test "two tabs can work on different poems" {
 }
 
 test "a backup adds what another browser lacks, once, and leaves its corrections alone" {
+  set_time_limit(2m)
   home = open_tab("/")
   home.click("confirm all 12")
   begin_azaleas(home)
@@ -100,6 +102,7 @@ test "a backup adds what another browser lacks, once, and leaves its corrections
 }
 
 test "an original that's saved after another tab has deleted its poem goes into no other poem" {
+  set_time_limit(2m)
   first = open_tab("/")
   begin_azaleas(first)
   second = open_tab("/")
@@ -114,6 +117,7 @@ test "an original that's saved after another tab has deleted its poem goes into 
 }
 
 test "a question about one poem never deletes another" {
+  set_time_limit(2m)
   first = open_tab("/")
   begin_azaleas(first)
   second = open_tab("/")
@@ -150,6 +154,7 @@ fn restore_on_laptop() -> (BrowserTab, List<u8>) {
 }
 
 test "a restore lists the words that differ, and one click takes the backup's reading until Undo" {
+  set_time_limit(2m)
   (tab, _) = restore_on_laptop()
   expect listed(tab) == ["deep", "emerald"]
   expect tab.texts(css(".differences .sounded-out")) == ["deep", "deep", "em·er·ald", "em·erald"]
@@ -166,6 +171,7 @@ test "a restore lists the words that differ, and one click takes the backup's re
 }
 
 test "a reading that has been taken isn't listed by the next restore" {
+  set_time_limit(2m)
   (tab, backup) = restore_on_laptop()
   tab.click("Take the backup's “emerald”")
   tab.click("Close")
@@ -178,6 +184,7 @@ test "a reading that has been taken isn't listed by the next restore" {
 }
 
 test "the list shows her reading as it is now, if another tab changes it" {
+  set_time_limit(2m)
   (tab, _) = restore_on_laptop()
   other = open_tab("/", browser: "laptop")
   for button in ["Correct “deep”", "Syllable 1: Either way", "Save"] { other.click(button) }

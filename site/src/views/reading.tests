@@ -30,6 +30,7 @@ test "the translation has each line's kept wording, or else its closest" {
 }
 
 test "a correction decides which wording is shown, copied and downloaded" {
+  set_time_limit(2m)
   tab = open_with_draft("Cold white stream, [the fog / fire] and smoke")
   tab.click("Translation")
   expect tab.texts(css(".english"))[0] == "Cold white stream, the fog and smoke"
@@ -48,6 +49,7 @@ test "a correction decides which wording is shown, copied and downloaded" {
 }
 
 test "a kept wording is judged with a later correction, even once the draft has dropped it" {
+  set_time_limit(2m)
   tab = open_with_draft("Cold white stream, fire and smoke")
   tab.click("Keep “Cold white stream, fire and smoke”")
   tab.type("Your English", "Cold white stream high in the hills")

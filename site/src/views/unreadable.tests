@@ -13,6 +13,7 @@ fn open_with_saved(key: Str, text: Str) -> BrowserTab {
 }
 
 test "unreadable work is offered as a file, through changes and reloads, until it's dismissed" {
+  set_time_limit(2m)
   tab = open_with_saved("notebook", cut_off)
   tab.type("Your English", "Cold white stream")
   tab.reload()

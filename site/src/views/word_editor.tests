@@ -14,6 +14,7 @@ fn open_fire() -> BrowserTab {
 fn guessed(tab: BrowserTab) -> Text { tab.texts(css("{candidate(1)} .syllable.guess")).join(" ") }
 
 test "a correction overrides the guess in every line, and outlasts a reload" {
+  set_time_limit(2m)
   tab = open_fire()
   expect verdicts(tab) == ["1 missing"]
   tab.click("Cut syllable 1 after letter 2")
@@ -107,6 +108,7 @@ test "a guess is marked in words too, and no longer once it's confirmed" {
 }
 
 test "Undo takes back a correction in its turn, and not with a later change" {
+  set_time_limit(2m)
   tab = open_fire()
   tab.type(field, "fi-re")
   tab.click("Save")
@@ -123,6 +125,7 @@ test "Undo takes back a correction in its turn, and not with a later change" {
 }
 
 test "two tabs that correct words at once lose neither's" {
+  set_time_limit(2m)
   first = open_fire()
   second = open_tab("/")
   first.type(field, "fi-re")

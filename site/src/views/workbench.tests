@@ -20,6 +20,7 @@ test "wordings are ranked, and each flaw shows in its cell" {
 }
 
 test "a kept wording stands in the poem, even after the draft has changed" {
+  set_time_limit(2m)
   tab = open_with_draft("Cold white stream [high / ] in the hills")
   tab.click("Keep “Cold white stream in the hills”")
   expect tab.texts(css("{line(1)} .verdict")) == ["1 missing"]
@@ -71,6 +72,7 @@ test "each line has its own draft, and its typing is undone by itself" {
 }
 
 test "holding an alternative sifts the ranking, and says what each of the others would cost" {
+  set_time_limit(2m)
   tab = open_with_draft("Cold white [stream / water] [high / the] in the hills")
   expect tab.texts(css(".choice")) == ["stream", "water 2", "high", "the 1"]
   tab.click("Hold water")
@@ -157,6 +159,7 @@ test "a symbol that stands alone is a guessed word, unless it's a silent one" {
 }
 
 test "a kept wording is known by where it breaks, however the break is typed" {
+  set_time_limit(2m)
   tab = open_new_poem("Deep in the [^ / ] mountains I wait")
   tab.click("Keep “Deep in the ^ mountains I wait”")
   expect tab.texts(css(".kept .wording")) == ["Deep in the ^ mountains I wait"]
