@@ -179,5 +179,20 @@ pub spec fn Fit.is_flawless(self) -> Bool {
 pub fn Fit.is_perfect(self) -> Bool {
   claim result == @is_flawless()
 
+  prove @spare_breaks >= 0
+    and (@spare_breaks == 0) == every place in 0..@syllables.size { not @has_spare_break(place) }
+  proof costs_nothing_if_matched(self, 0)
   @cost == 0
+}
+
+proof fn costs_nothing_if_matched(fit: Fit, from: Int) {
+  require 0 <= from <= fit.cells.size
+  decreases fit.cells.size - from
+  claim cost_from(fit.cells, fit.syllables, fit.cuts, from) >= 0
+  claim (cost_from(fit.cells, fit.syllables, fit.cuts, from) == 0)
+    == every at in from..fit.cells.size {
+      is_matched(fit.cells[at].beat, fit.run(at)) and not fit.has_awkward_pause(at)
+    }
+
+  if from < fit.cells.size { costs_nothing_if_matched(fit, from + 1) }
 }
