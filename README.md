@@ -44,6 +44,24 @@ Here a pause is one that's painted between two cells. One after the last cell ta
   the grammar that the page knows: it finds no fault with a pause after "his", "in" or "to", or between
   an adjective and its noun. Use a join for those.
 
+## Hyphenated words
+
+A hyphenated word is worked out from its parts, one after another. It's still one word.
+
+- **A part** is all that lies between two hyphens, or between a hyphen and an end of the word. It takes
+  the syllables and stress of the word that's spelled just as it is, if you've corrected or confirmed
+  that. Any other part is guessed. So "fire" reaches "fire-lit" and "camp-fire", but not "fires",
+  "fire's" or "firelight".
+- **The spelling is exact,** apart from capitals. "O" doesn't reach the "o'" of "will-o'-the-wisp", and
+  "U.S.", which the page reads as "u.s", doesn't reach the "u.s." of "U.S.-born". Correct those whole.
+- **It's no longer a guess** once you've corrected or confirmed every part that's said. Until then the
+  whole word is dotted, and counts as one guess.
+- **It follows its parts** as they change, and has no row in Your words.
+- **A correction to the whole word comes first.** You make one by saving the word in the editor, or by
+  confirming it while it's dotted, alone or with "confirm all". That keeps the syllables that you were
+  shown, and a backup can bring one too. Forget it, or "Go back to the guess", and the word follows its
+  parts again. It never reaches the parts, or a longer word.
+
 ## The rules it keeps
 
 These are proved for every draft, rhythm and set of corrections, whenever the code returns. They
@@ -105,7 +123,7 @@ often wrong on others, such as "asunder". The drum's timing is tested, but nobod
 - A syllable can be set to go either way, and then suits any cell. Many small words, such as "you"
   and "in", are guessed to.
 - A spelling has one pronunciation, in capitals or small letters, and in all your poems.
-- A correction to "fire" doesn't reach "fires" or "fire-lit". They stay marked as guesses.
+- In Your words, "The page's guess" is what it would say with none of your corrections.
 - A restore replaces nothing by itself. It lists each word that you and the backup say differently, with
   both readings, and one click takes the backup's. Closing the list leaves the rest as they are, and
   Undo then takes back each click in turn.
