@@ -24,12 +24,16 @@ const joining_marks = ascii_set("-.,:")
 
 // Expects a word in lower case, with plain apostrophes.
 pub fn guess(word: Str) -> Sounds {
+  Sounds.of(guess_within(word)) else [Sound { text: word, stress: :either }]
+}
+
+// The guess at some of a word. It can be silent, as the full stop is in "a-.-b".
+pub fn guess_within(word: Str) -> List<Sound> {
   // The ending of "Jr.'s" belongs to the part before its stop.
   closed_up = word.replace(".'", "'")
   marked = set_off_symbols(closed_up)
   parts = marked.split_in(joining_marks).filter(part => not part.is_empty())
-  found = parts.flat_map(guess_part)
-  Sounds.of(found) else [Sound { text: word, stress: :either }]
+  parts.flat_map(guess_part)
 }
 
 // Makes each said symbol a part of its own, which gives it a syllable.

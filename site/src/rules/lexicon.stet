@@ -1,7 +1,7 @@
 // The translator's own word on how words are said, which always comes before the page's guess.
 import json { Json }
-import ./guess { guess }
-import ./sounds { Sounds }
+import ./guess { guess, guess_within }
+import ./sounds { Sound, Sounds }
 
 // Confirming a guess is a correction that happens to agree with it.
 pub type Lexicon { pub readonly corrections: Map<Text, Sounds> }
@@ -9,24 +9,65 @@ pub Lexicon is Json
 
 pub fn Lexicon.new() -> Lexicon { Lexicon { corrections: Map() } }
 
-pub data Word { key spelling: Text, sounds: Sounds, is_guess: Bool }
+// A word that `follows_parts` has her correction to at least one of them, and none of its own.
+pub data Word { key spelling: Text, sounds: Sounds, is_guess: Bool, follows_parts: Bool = false }
 
-// The word is hers if she has corrected it, and is the page's guess, marked as one, if she hasn't.
+// Whether she has corrected or confirmed this very word, so that it's in her list.
+pub fn Word.is_hers(self) -> Bool { not @is_guess and not @follows_parts }
+
+// Her correction to the whole word comes first, then those to its parts, and then the guess.
+pub spec fn Lexicon.reading_of(self, spelling: Str) -> [Sound] {
+  if @corrections.get(spelling) is some(hers) { return hers }
+  if not @has_part_of(spelling) { return guess(spelling) }
+  spelling.split_text("-").flat_map(part => match @corrections.get(part) {
+    some(hers) => hers
+    none => guess_within(part)
+  })
+}
+
+// Her corrections say how a word goes if she has one for it, or for each part of it that's said.
+pub spec fn Lexicon.settles(self, spelling: Str) -> Bool {
+  @corrections.has(spelling)
+    or (@has_part_of(spelling) and every part in spelling.split_text("-") {
+      @corrections.has(part) or guess_within(part).is_empty()
+    })
+}
+
+spec fn Lexicon.has_part_of(self, spelling: Str) -> Bool {
+  any part in spelling.split_text("-") { @corrections.has(part) }
+}
+
+// The word is said as her corrections have it, and is marked as a guess unless they settle it.
 pub spec fn Lexicon.agrees_with(self, spelling: Str, word: Word) -> Bool {
-  if word.spelling != spelling { return false }
-  match @corrections.get(spelling) {
-    some(hers) => word.sounds == hers and not word.is_guess
-    none => word.is_guess and word.sounds == guess(spelling)
-  }
+  word.spelling == spelling
+    and word.sounds == @reading_of(spelling)
+    and word.is_guess == not @settles(spelling)
 }
 
 pub fn Lexicon.look_up(self, spelling: Str) -> Word {
   claim @agrees_with(spelling, result)
+  claim result.is_hers() == @corrections.has(spelling)
+  claim result.follows_parts == (not @corrections.has(spelling) and @has_part_of(spelling))
 
-  match @corrections.get(spelling) {
-    some(hers) => Word { spelling, sounds: hers, is_guess: false }
-    none => Word { spelling, sounds: guess(spelling), is_guess: true }
+  if @corrections.get(spelling) is some(hers) {
+    return Word { spelling, sounds: hers, is_guess: false }
   }
+
+  parts = spelling.split_text("-")
+  if not parts.any(part => @corrections.has(part)) {
+    return Word { spelling, sounds: guess(spelling), is_guess: true }
+  }
+
+  Word {
+    spelling,
+    sounds: Sounds(parts.flat_map(part => @say_part(part))),
+    is_guess: parts.any(part => not @corrections.has(part) and not guess_within(part).is_empty()),
+    follows_parts: true,
+  }
+}
+
+fn Lexicon.say_part(self, part: Str) -> List<Sound> {
+  if @corrections.get(part) is some(hers) { hers } else { guess_within(part) }
 }
 
 pub fn Lexicon.correct(edit self, spelling: Str, take sounds: Sounds) {
@@ -38,22 +79,23 @@ pub fn Lexicon.correct(edit self, spelling: Str, take sounds: Sounds) {
   @corrections[spelling] = sounds
 }
 
-// Accepts the page's guesses at these words. It never replaces a correction, and never takes the
-// mark off a word that wasn't named.
+// Accepts those of these words that are still guesses. It never replaces a correction, and saves no
+// word that wasn't named, or that her corrections to its parts have settled.
 pub fn Lexicon.confirm(edit self, spellings: [Text]) {
-  claim every spelling in spellings { @corrections.has(spelling) }
+  claim every spelling in spellings { @corrections.has(spelling) or (old self).settles(spelling) }
   claim every spelling, hers in old @corrections { @corrections.get(spelling) == hers }
   claim every spelling, _ in @corrections {
-    (old @corrections).has(spelling) or spellings.has(spelling)
+    (old @corrections).has(spelling)
+      or (spellings.has(spelling) and not (old self).settles(spelling))
   }
 
   // What she confirms is what she was shown.
-  claim every spelling, hers in @corrections {
-    (old @corrections).has(spelling) or hers == guess(spelling)
-  }
+  claim every spelling, hers in @corrections { hers == (old self).reading_of(spelling) }
 
-  for spelling in spellings {
-    if not @corrections.has(spelling) { @corrections[spelling] = guess(spelling) }
+  // All are looked up before any is saved, since one may be a part of another.
+  shown = spellings.map(spelling => @look_up(spelling))
+  for word in shown {
+    if word.is_guess { @corrections[word.spelling] = word.sounds }
   }
 }
 

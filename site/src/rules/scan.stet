@@ -1,5 +1,4 @@
 // Turns a wording's words into the row of syllables that's fitted and drawn.
-import ./guess { guess }
 import ./lexicon { Lexicon, Word }
 import ./sounds { Sound, Stress }
 import ./words { Seam }
@@ -48,13 +47,11 @@ spec fn follows(earlier: Syllable, later: Syllable) -> Bool {
     and later.position > 0
 }
 
-// A syllable is hers wherever she has corrected its word. Everywhere else it's the page's guess,
-// and is marked as one.
+// A syllable is hers wherever she has corrected its word, or its part of the word. It's marked as a
+// guess unless her corrections settle the whole word.
 spec fn respects(syllable: Syllable, lexicon: Lexicon) -> Bool {
-  match lexicon.corrections.get(syllable.word) {
-    some(hers) => not syllable.is_guess and is_taken_from(syllable, hers)
-    none => syllable.is_guess and is_taken_from(syllable, guess(syllable.word))
-  }
+  is_taken_from(syllable, lexicon.reading_of(syllable.word))
+    and syllable.is_guess == not lexicon.settles(syllable.word)
 }
 
 spec fn is_taken_from(syllable: Syllable, sounds: [Sound]) -> Bool {
