@@ -46,5 +46,15 @@ pub fn open_new_poem(draft: Str) -> BrowserTab {
   tab
 }
 
+pub fn choose(tab: BrowserTab, item: Str) {
+  tab.click("Poems")
+  tab.click(item)
+}
+
+pub fn restore(tab: BrowserTab, contents: [u8]) {
+  tab.add_file("backup.json", "application/json", contents)
+  tab.type(css("input[type=file]"), "backup.json")
+}
+
 pub fn wordings(tab: BrowserTab) -> List<Text> { tab.texts(css(".candidates .wording")) }
 pub fn verdicts(tab: BrowserTab) -> List<Text> { tab.texts(css(".candidates .verdict")) }

@@ -90,7 +90,7 @@ view Differences(readings: Map<Text, Sounds>) {
 
 view DifferenceCell(word: Str, theirs: Sounds, field: Str) {
   live here = desk.lexicon.look_up(word)
-  live is_taken = not @here.is_guess and @here.sounds == theirs
+  live is_taken = @here.is_hers() and @here.sounds == theirs
 
   match field {
     "word" => "{word}"

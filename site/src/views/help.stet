@@ -75,6 +75,11 @@ pub view Help(on.close) {
       "the spelling."
     </p>
     <p>
+      "A hyphenated word follows your corrections to its parts, so “fire” reaches “fire-lit”, though "
+      "not “fires” or “firelight”. It's dotted until you've corrected or confirmed every part. If you "
+      "correct or confirm the whole word, that comes first."
+    </p>
+    <p>
       "A red cell has a clash of stress, an extra syllable, a missing one or a spare break, and a red "
       "pause is awkward. A wording with nothing red is a perfect fit."
     </p>

@@ -1,16 +1,11 @@
 import json
 import test_tabs { BrowserTab, css, open_tab }
-import ../pages { line, pattern_in }
+import ../pages { choose, line, pattern_in, restore }
 import ../rules/example
 import ../rules/notebook { Notebook }
 import ../rules/sounds { from_notation }
 
 with test_tabs
-
-fn choose(tab: BrowserTab, item: Str) {
-  tab.click("Poems")
-  tab.click(item)
-}
 
 fn titles(tab: BrowserTab) -> List<Text> {
   tab.click("Poems")
@@ -24,11 +19,6 @@ fn begin_azaleas(tab: BrowserTab) {
   tab.type("Its title", "Azaleas")
   tab.type("The original, if you have it", "나 보기가 / 역겨워\n\n가실 때에는")
   tab.click("Begin")
-}
-
-fn restore(tab: BrowserTab, contents: [u8]) {
-  tab.add_file("backup.json", "application/json", contents)
-  tab.type(css("input[type=file]"), "backup.json")
 }
 
 test "a new poem is traced from its original, and is still open after a reload" {

@@ -44,7 +44,7 @@ pub view WordEditor(word: Word) {
     <form on.submit={save()}>
       <h2>"How is “{word.spelling}” said?"</h2>
       <p class="hint">
-        if word.is_guess { "This is the page's guess. " } else { "This is how you've set it. " }
+        "{origin(word.follows_parts, word.is_guess)} "
         "Click between two letters to cut a syllable there."
       </p>
       <div class="sounds" tabindex="-1">
@@ -76,9 +76,12 @@ pub view WordEditor(word: Word) {
           on.input={retype(value)}
         />
       </label>
-      <p class="hint">"What you save holds wherever this word comes, in all your poems."</p>
+      <p class="hint">
+        "What you save holds wherever this word comes, in all your poems."
+        if word.follows_parts { " It will then no longer follow its parts." }
+      </p>
       <footer>
-        if not word.is_guess {
+        if word.is_hers() {
           <button type="button" class="ghost forget" on.click={forget()}>
             "Go back to the guess"
           </button>
@@ -90,6 +93,13 @@ pub view WordEditor(word: Word) {
       </footer>
     </form>
   </dialog.AlertDialog>
+}
+
+table origin(follows_parts: Bool, is_guess: Bool) -> Str {
+  false | true  => "This is the page's guess."
+  false | false => "This is how you've set it."
+  true  | true  => "Some of this comes from your corrections to its parts, and the rest is a guess."
+  true  | false => "These syllables come from your corrections to its parts."
 }
 
 view SoundCard(sound: Sound, number: Int, on.split: Size, on.stress: Stress) {
