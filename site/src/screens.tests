@@ -15,9 +15,9 @@ with test_tabs
 
 // They share their words, so that a correction in one line bears on the others.
 const drafts: List<Text> = [
-  "Cold white stream, [the fog / fire] and smoke",
+  "Cold white stream, [the fog / fire] and smoke\ncold-fire",
   "[Fire / Water] [flowers / falls] [away / ]",
-  "water and [fire / flowers]\ncold cold smoke away",
+  "water and [fire / flowers]\ncold cold smoke away\nfire-water",
   "Cold ^ white~stream, [^ / ] fire—and [^ / ] smoke",
 ]
 
@@ -26,6 +26,11 @@ const drafts: List<Text> = [
 data Model { lines: List<Line>, selected: Int = 0, lexicon: Lexicon = Lexicon() }
 
 fn Model.sifted(self, at: Int) -> Sifting { sift_line(@lines[at], @lexicon) }
+
+// She has told the page how a word goes if she has corrected it, or each of its parts.
+fn is_told(word: Str, lexicon: Lexicon) -> Bool {
+  lexicon.corrections.has(word) or word.split_text("-").all(part => lexicon.corrections.has(part))
+}
 
 type Step = select | retype | paint | pause | keep | correct | confirm | forget | reload
 
@@ -61,7 +66,7 @@ fn take_step(tab: BrowserTab, edit model: Model, step: Step, pick: Int) {
       tab.click("Keep “{text}”")
     }
     :correct => {
-      typed = "{word.spelling[..1]}-{word.spelling[1..]}"
+      typed = "{word.spelling[..1]}-{word.spelling[1..].replace("-", "")}"
       model.lexicon.correct(word.spelling, from_notation(typed[..2] + typed[2..].upper_ascii()))
       tab.click("Correct “{word.spelling}”")
       tab.type("Or type its syllables, with hyphens", typed)
@@ -69,11 +74,11 @@ fn take_step(tab: BrowserTab, edit model: Model, step: Step, pick: Int) {
       tab.click("Syllable 2: Stressed")
       tab.click(css(".word-editor .primary"))
     }
-    :confirm => if sifting.words.any(other => not model.lexicon.corrections.has(other)) {
+    :confirm => if sifting.words.any(other => not is_told(other, model.lexicon)) {
       model.lexicon.confirm(sifting.words)
       tab.click(css(".aside .link"))
     }
-    :forget => if not word.is_guess {
+    :forget => if model.lexicon.corrections.has(word.spelling) {
       model.lexicon.forget(word.spelling)
       tab.click("Correct “{word.spelling}”")
       tab.click("Go back to the guess")
@@ -83,7 +88,7 @@ fn take_step(tab: BrowserTab, edit model: Model, step: Step, pick: Int) {
 }
 
 fn judgment(shown: Candidate, lexicon: Lexicon) -> Text {
-  guesses = Set.of(shown.wording.words.filter(word => not lexicon.corrections.has(word))).size
+  guesses = Set.of(shown.wording.words.filter(word => not is_told(word, lexicon))).size
   label = verdict(shown.fit).label()
   if guesses == 0 { label } else { "{guesses.with_noun("guess", "guesses")} {label}" }
 }
@@ -96,7 +101,7 @@ fn expect_row(tab: BrowserTab, row: Str, shown: Candidate, given: Line, lexicon:
     for within, syllable in tile.syllables {
       seam = syllable.seam.stop + (syllable.seam.mark?.sign else "")
       parts.push(syllable.text + if syllable.ends_word { seam } else { "-" })
-      if not lexicon.corrections.has(syllable.word) { dotted.push(parts[parts.size - 1]) }
+      if not is_told(syllable.word, lexicon) { dotted.push(parts[parts.size - 1]) }
       if shown.fit.has_spare_break(shown.fit.cuts[at] + within + 1) { parts.push("spare break") }
     }
 
