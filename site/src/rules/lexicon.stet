@@ -49,6 +49,21 @@ pub fn Lexicon.look_up(self, spelling: Str) -> Word {
   claim result.is_hers() == @corrections.has(spelling)
   claim result.follows_parts == (not @corrections.has(spelling) and @has_part_of(spelling))
 
+  // Nothing overrides her correction to the word itself.
+  claim if @corrections.get(spelling) is some(hers) {
+    result.sounds == hers and not result.is_guess
+  }
+
+  // Any other word is just the page's guess, if it has no hyphen or she has corrected nothing.
+  claim if @corrections.is_empty() or not (spelling.contains("-") or @corrections.has(spelling)) {
+    result.sounds == guess(spelling) and result.is_guess and not result.follows_parts
+  }
+
+  // No guess is passed off as hers: a word that isn't marked has only syllables that she gave.
+  claim result.is_guess or every sound in result.sounds {
+    any _, hers in @corrections { hers.has(sound) }
+  }
+
   if @corrections.get(spelling) is some(hers) {
     return Word { spelling, sounds: hers, is_guess: false }
   }
@@ -68,6 +83,17 @@ pub fn Lexicon.look_up(self, spelling: Str) -> Word {
 
 fn Lexicon.say_part(self, part: Str) -> List<Sound> {
   if @corrections.get(part) is some(hers) { hers } else { guess_within(part) }
+}
+
+// Whatever she does to other words, a word stays as it was if it and its parts do.
+pub proof fn reaches_no_further(before: Lexicon, after: Lexicon, spelling: Str) {
+  require before.corrections.get(spelling) == after.corrections.get(spelling)
+  require every part in spelling.split_text("-") {
+    before.corrections.get(part) == after.corrections.get(part)
+  }
+
+  claim before.reading_of(spelling) == after.reading_of(spelling)
+  claim before.settles(spelling) == after.settles(spelling)
 }
 
 pub fn Lexicon.correct(edit self, spelling: Str, take sounds: Sounds) {
