@@ -60,7 +60,7 @@ A hyphenated word is worked out from its parts, one after another. It's still on
 - **A correction to the whole word comes first.** You make one by saving the word in the editor, or by
   confirming it while it's dotted, alone or with "confirm all". That keeps the syllables that you were
   shown, and a backup can bring one too. Forget it, or "Go back to the guess", and the word follows its
-  parts again. It never reaches the parts, or a longer word.
+  parts again. A correction to the whole never reaches its parts, or a longer word.
 
 ## The rules it keeps
 
@@ -72,8 +72,9 @@ stands in the poem.
 |-|-|-|
 | A pause never falls inside a word, or on a join. | Each syllable is in just one cell of this line's rhythm, in order, and what's said before a pause ends a word that isn't joined to the next. The phrases that a row is drawn from hold every cell, and break just at the pauses. | juncture, fit, scan, ranking, sifting, rhythm |
 | Your breaks take the pauses. | Either every break has a pause, or every pause between two cells is on a break that no other pause is on. | juncture, fit, search, taking |
-| Your corrections override the guess. | A corrected word is fitted with just your syllables and stresses. Correcting or forgetting one word leaves the others alone. Confirming guesses, restoring a backup, and adding, changing or deleting a poem never replace a correction. | lexicon, scan, sifting, notebook |
-| Unconfirmed guesses stay marked. | A fitted syllable is flagged as a guess exactly when you haven't corrected or confirmed its word, and a fit counts some guesses exactly when it has such a syllable. Confirming saves the guess as it was, and takes the flag off no other words. A line lists just the words that are fitted in it. | lexicon, scan, tiles, sifting |
+| Your corrections override the guess. | A corrected word is fitted with just your syllables and stresses, whatever you've said of its parts. Correcting or forgetting one word leaves your other corrections alone, and changes no other word unless it's a part of it. Confirming guesses, restoring a backup, and adding, changing or deleting a poem never replace a correction. | lexicon, scan, sifting, notebook |
+| A hyphenated word follows its parts. | If you've corrected a part and not the whole word, it's fitted with each part's syllables in turn: yours where you have them, and otherwise the guess at that part. A word with no hyphen is fitted with your correction, or else with the page's guess, flagged as one. With no corrections, every word has the page's guess and the flag. | lexicon, scan, sifting |
+| Unconfirmed guesses stay marked. | A fitted syllable is flagged as a guess exactly when you've corrected or confirmed neither its word nor every part of it that's said, and a fit counts some guesses exactly when it has such a syllable. A word with no flag has only syllables that you gave. Confirming saves each named guess as it was shown, and saves no other word. A line lists just the words that are fitted in it. | lexicon, scan, tiles, sifting |
 | A restore leaves out no correction in silence. | Each word of a backup ends up as the backup has it, or else is reported with the backup's reading. Only words that both have, with different syllables or stress, are reported. Drawing that list and taking a reading from it are only tested. | notebook |
 | A perfect fit matches everything. | What's fitted is every syllable of every word that's found in the wording's text. The verdict reads "Perfect fit" exactly when each required cell holds one syllable that suits it, each optional cell holds one or none, no break is spare and no pause is awkward. A cell is given a clash, an extra or a missing syllable exactly when it isn't matched. Each spare break is given to the syllable before it, and each awkward pause to the cell before it. | draft, scan, juncture, fit, tiles |
 | Every combination is ranked. | Once the brackets have been read, each way to pick from them that has a word is listed, as itself or as a text that reads, breaks and joins alike. No wording is listed twice, and nothing else is listed. A draft that can be read is refused only if it's over a limit, and then none of it is ranked. | draft, sifting |
@@ -89,6 +90,8 @@ The proofs stop at both ends, and what lies beyond is only tested.
   compares typed lines with a model that tries every layout. That each said symbol is found with its
   word, and is guessed to have a syllable, is only tested too. So are how a wording reads without its
   marks, and which texts are taken for the same wording (`identity_of`).
+- **The guess** is taken as given too. That a part is guessed by itself just as it is within its word,
+  and which parts are silent, as the full stop is in "a-.-b", are only tested.
 - **After them** comes the page. The compiler lets only desk.stet call `sift_line`, and no view call
   the fitting code behind it (package.stet). That each screen asks for the right line and draws the answer
   is tested: site/src/screens.tests reads back the grid, the ranking and the translation after each
