@@ -64,44 +64,47 @@ A hyphenated word is worked out from its parts, one after another. It's still on
 
 ## The rules it keeps
 
-These are proved for every draft, rhythm and set of corrections, whenever the code returns. They
-hold of all that `sift_line` gives the page: each ranked wording, the kept one, and the one that
-stands in the poem.
+These are proved for every draft, rhythm and set of corrections. They hold of each ranked wording, the
+kept one, and the one that stands in the poem. It isn't proved that the page always reaches an answer.
 
 | Rule | What's proved | Where, in site/src/rules |
 |-|-|-|
-| A pause never falls inside a word, or on a join. | Each syllable is in just one cell of this line's rhythm, in order, and what's said before a pause ends a word that isn't joined to the next. The phrases that a row is drawn from hold every cell, and break just at the pauses. | juncture, fit, scan, ranking, sifting, rhythm |
-| Your breaks take the pauses. | Either every break has a pause, or every pause between two cells is on a break that no other pause is on. | juncture, fit, search, taking |
-| Your corrections override the guess. | A corrected word is fitted with just your syllables and stresses, whatever you've said of its parts. Correcting or forgetting one word leaves your other corrections alone, and changes no other word unless it's a part of it. Confirming guesses, restoring a backup, and adding, changing or deleting a poem never replace a correction. | lexicon, scan, sifting, notebook |
-| A hyphenated word follows its parts. | If you've corrected a part and not the whole word, it's fitted with each part's syllables in turn: yours where you have them, and otherwise the guess at that part. A word with no hyphen is fitted with your correction, or else with the page's guess, flagged as one. With no corrections, every word has the page's guess and the flag. | lexicon, scan, sifting |
-| Unconfirmed guesses stay marked. | A fitted syllable is flagged as a guess exactly when you've corrected or confirmed neither its word nor every part of it that's said, and a fit counts some guesses exactly when it has such a syllable. A word with no flag has only syllables that you gave. Confirming saves each named guess as it was shown, and saves no other word. A line lists just the words that are fitted in it. | lexicon, scan, tiles, sifting |
-| A restore leaves out no correction in silence. | Each word of a backup ends up as the backup has it, or else is reported with the backup's reading. Only words that both have, with different syllables or stress, are reported. Drawing that list and taking a reading from it are only tested. | notebook |
-| A perfect fit matches everything. | What's fitted is every syllable of every word that's found in the wording's text. The verdict reads "Perfect fit" exactly when each required cell holds one syllable that suits it, each optional cell holds one or none, no break is spare and no pause is awkward. A cell is given a clash, an extra or a missing syllable exactly when it isn't matched. Each spare break is given to the syllable before it, and each awkward pause to the cell before it. | draft, scan, juncture, fit, tiles |
-| Every combination is ranked. | Once the brackets have been read, each way to pick from them that has a word is listed, as itself or as a text that reads, breaks and joins alike. No wording is listed twice, and nothing else is listed. A draft that can be read is refused only if it's over a limit, and then none of it is ranked. | draft, sifting |
-| The ranking is fair. | Of the layouts that keep the rules for words, joins and breaks, none costs less than the one that's shown, or costs the same and runs over fewer stops. The wordings are in that order too. The cost is 1 for each clash or awkward pause that the verdict reports, and 2 for each extra syllable, missing syllable or spare break. | search, ranking, tiles |
+| A pause never falls inside a word, or on a join. | Each syllable is in just one of the line's cells, in order. What's said before a pause ends a word that isn't joined to the next. A row is divided just at its pauses, and leaves out no cell. | juncture, fit, scan, ranking, sifting, rhythm |
+| Your breaks take the pauses. | Either every break is on a pause, or every pause between two cells has a break of its own. | juncture, fit, search, taking |
+| Your corrections override the guess. | A corrected word is fitted with just your syllables and stresses. Correcting or forgetting a word changes only that word, and hyphenated words that have it as a part. Confirming guesses, restoring a backup, and adding, changing or deleting a poem never replace a correction. | lexicon, scan, sifting, notebook |
+| A hyphenated word follows its parts. | Unless the whole word has been corrected or confirmed, a part that you've corrected has your syllables, and any other part is guessed. A word with no hyphen has your correction, or else the guess. With no corrections, every word has the guess. | lexicon, scan, sifting |
+| Unconfirmed guesses stay marked. | A word is marked as a guess until you've corrected or confirmed it, or every part of it that's said. An unmarked word has only syllables from Your words. A fit is said to have guesses just when it has a marked word. Confirming saves the guesses that you confirm, as they were shown, and no other word. A line lists just the words that are fitted in it. | lexicon, scan, tiles, sifting |
+| A restore leaves out no correction in silence. | Each of the backup's corrections is taken in, or else is reported. It's reported just when Your words already has that word, with different syllables or stress. | notebook |
+| A perfect fit matches everything. | Every syllable of every word is fitted. The verdict reads "Perfect fit" exactly when each required cell holds one syllable that suits it, each optional cell holds one or none, no break is spare and no pause is awkward. A cell has a clash, an extra or a missing syllable exactly when it isn't matched. A spare break or an awkward pause is placed where it falls. | draft, scan, juncture, fit, tiles |
+| Every combination is ranked. | Each way to pick from the brackets is listed, unless it has no words. Those that read, break and join alike are listed once, and nothing else is listed. A draft whose brackets can be read is refused only if it's over a limit, and then none of it is ranked. | draft, sifting |
+| The ranking is fair. | Of the layouts that keep the first two rules, none costs less than the one that's shown, or costs the same and runs over fewer stops. The wordings are in that order too. A clash or an awkward pause costs 1, and an extra syllable, a missing one or a spare break costs 2. | search, ranking, tiles |
 | What you keep stands. | The wording in the poem is the kept one, or if there's none, one that no other beats. Restoring a backup or adding a poem leaves your poems as they were, and deleting a poem removes no other. | sifting, notebook |
 
-The proofs stop at both ends, and what lies beyond is only tested.
+**A restore can still change how a hyphenated word is said, without telling you.** If you've corrected
+only its parts, and the backup has the whole word, the backup's reading is taken in and comes first.
 
-- **Before them** come reading the brackets (`read_rows`), joining the picks into a text (`spell`),
-  and finding its words, marks and stops (`split_words`). The claims take those answers as given, so a
-  word that was found as two could still have a pause inside it, and a word or a break that was missed
-  wouldn't spoil a perfect fit. All three are tested on generated lines, and rules/phrasing.tests
-  compares typed lines with a model that tries every layout. That each said symbol is found with its
-  word, and is guessed to have a syllable, is only tested too. So are how a wording reads without its
-  marks, and which texts are taken for the same wording (`identity_of`).
-- **The guess** is taken as given too. That a part is guessed by itself just as it is within its word,
-  and which parts are silent, as the full stop is in "a-.-b", are only tested.
-- **After them** comes the page. The compiler lets only desk.stet call `sift_line`, and no view call
-  the fitting code behind it (package.stet). That each screen asks for the right line and draws the answer
-  is tested: site/src/screens.tests reads back the grid, the ranking and the translation after each
-  of 45 mixed steps.
-- **What the styles draw,** such as the dotted line under a guess or a red pause, is tested by
-  test/marks.mjs. It compares the built page's pixels with and without each one, in light and dark. It
-  can't tell whether one is easy to see.
-- **Also only tested** are the ties that stops don't settle, the exact counts of guesses and of each
-  kind of flaw, holding alternatives, the word editor, painting, tracing, undo, saving, keeping
-  unreadable work, working in two tabs, and which poems a backup adds.
+The rest is only tested.
+
+- **Reading what you type.** The proofs start from the words that the page finds, and "word" in the
+  table means one of those. So it isn't proved that the page reads your brackets rightly, or finds each
+  word, said symbol, mark and stop, or looks a word up by the spelling that you corrected. Two slips are
+  known, and are in REVIEWS.md. "Black-&-white" is found as three words, so a pause can fall inside it.
+  A correction to "flowerin'" is saved without its apostrophe, so it doesn't reach "flowerin'-plum".
+  How a wording reads without its marks, and which wordings count as alike, aren't proved either. The
+  code is `read_rows`, `spell`, `split_words` and `identity_of`.
+- **The guess.** That includes giving each said symbol a syllable, guessing a part alone just as it's
+  guessed within its word, and which parts are silent, as the full stop is in "a-.-b".
+- **The screens.** That each one asks for the right line and draws the answer is tested:
+  site/src/screens.tests reads back the grid, the ranking and the translation after each of 45 mixed
+  steps. The compiler does make every screen get its fits from desk.stet, which has your corrections
+  (package.stet).
+- **What the styles draw,** such as the dotted line under a guess or a red pause. test/marks.mjs compares
+  the built page's pixels with and without each one, in light and dark. It can't tell whether one is
+  easy to see.
+- **The controls and your saved work:** the word editor, the Keep button, holding alternatives, painting,
+  tracing, undo, saving, keeping unreadable work, working in two tabs, which poems a backup adds, and
+  showing and taking the readings that a restore reports.
+- **The exact counts** of guesses and of each kind of flaw, and the ties that stops don't settle.
 
 Two rules are checked at run time, whenever a value is made or loaded: a rhythm has 1 to 32 cells,
 and a correction has at least one syllable.
