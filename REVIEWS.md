@@ -52,3 +52,63 @@ README.md gives the first two as rules, and names the gap that the others are in
    the sea` is "Cold stream,, runs on to the sea", and it's downloaded so. `[Oh / ], the moon` gives ", the moon".
 4. **Should a full stop with no space after it part two words?** `wait.Then` is one word, like "a.m.", so it has no
    stop, and no pause can fall there. `wait,then` is two.
+
+## 2027-01-09, at 278ce4a
+
+A second look at the same code. What's listed above is still open, and isn't repeated.
+
+**Tried,** on the built page in Chromium, with mouse, touch and key events: painting at eight window sizes, dragging a
+line, Ctrl+Z in fields and dialogs, the word editor's typed field, about 20 ways of printing Korean, 45 more odd
+drafts, a restore with 121 differences, a frozen tab, a tab reached by Back, blocked storage, and high contrast.
+On 120 random drafts with 360 clicks on alternatives, the wordings matched a separate list of the combinations, and
+their order and the numbers beside the alternatives agreed with the verdicts. The drum's pitches and times were right
+for one rhythm and one wording, though I didn't listen. With 3,000 corrections and 60 other poems, a poem of 150 lines
+opened in under a second. The slowest thing was typing a title on the Translation screen, at 0.9 s a key for 30 lines
+of 486 wordings.
+
+### Bugs, worst first
+
+1. **One click paints a run of cells.**
+   - Input: in a window whose page is 1366 × 768, begin a poem from this original:
+
+         청산리 / 벽계수야 / 수이 감을 / 자랑 마라
+         일도 / 창해하면 / 돌아오기 / 어려우니
+         명월이 / 만공산하니 / 쉬어 간들 / 어떠리
+
+     In line 1, type `[Emerald / Jade-green] [water / stream] [among / deep in] the hills`. Scroll down 50 pixels.
+     With the Strong brush, click line 2's eighth cell, without moving the mouse. I held the button for 30 to 100 ms.
+   - Right: that cell alone becomes strong, as it does if line 2 is selected first.
+   - Seen: the page jumps, and cells 2 to 8 all become strong. That's saved, and Undo takes it back. At 1440 × 900 it
+     needs no scrolling: the scroll bar goes, the row wraps anew, and cells 8 to 12 become strong. It depends on the
+     size: it happened at 1280 × 720 too, but not at 1536 × 864.
+
+2. **In a high-contrast theme, the painted rhythm can't be seen.**
+   - Input: open the example with `forced-colors: active`, which Windows' contrast themes set. I emulated it.
+   - Right: strong, weak and either cells can be told apart, since showing the rhythm is what the page is for.
+   - Seen: all three are the same empty ring, with no fill, in the grid and in the ranking. Painting a blank line
+     strong or weak changes nothing that she can see.
+
+3. **A pause falls inside a fraction, and the line is called perfect.**
+   - Input: on 3 + 4 either cells, `The pale ½ moon has set`, or `Walked 1½ miles to sea`.
+   - Right: "½" and "1½" are each one word, as "10,000" is. SPEC.md says that a pause never falls inside a word.
+   - Seen: each is a "Perfect fit", the first as "the pale 1 | 2 moon has set". "1½" is listed as the words "11" and
+     "2", so it can't be corrected. If "11" has been corrected to "e-lev-en", "1½" begins with that, undotted.
+
+### For the owner to decide
+
+Each is in a part that README.md calls only tested.
+
+1. **Should Undo bring back a draft that she has just typed over?** In a blank line, type `The [bright / full] moon
+   fills the hills`, select it all, and type `x`. The Undo button empties the field, and Redo gives "x". The draft is
+   gone for good, as Ctrl+Z in the field no longer finds it either. Ctrl+Z before the button does work.
+2. **Should deleting a hyphen in the word editor move the stress?** In the typed field, changing "di-a-bo-lic" to
+   "dia-bo-lic" moves the stress from "bo" to "lic", and "be-lieve" to "believe" leaves it unstressed. The join button
+   keeps the stress in both. The cards show the change, but Enter saves it for all her poems.
+3. **Should a restored poem be told from its namesake?** Change the example's first line, make a backup, and restore
+   it in a new browser. It says "Added 1 poem", but the untouched example stays open, and the menu has "Green Stream,
+   by Hwang Jini" twice. Nothing says which is newer, so she could work on the wrong one, or delete the right one.
+4. **Should a correction to "O" reach "o'"?** Set "O" to stressed. On the example's first rhythm, `Cup o' wine, deep in
+   the hills` is "1 clash", with "o" undotted, though she never confirmed "o'". The two can't be set apart.
+5. **Should tracing know two more ways of printing a sijo?** `청산리 (靑山裏) 벽계수야`, with a space before its gloss, is
+   3 + 3 + 4, and not 3 + 4. An old-spelling block that's a private-use character, as in older Korean documents, gets
+   no cell: `말` + U+E982 + ` 없다` is 1 + 2, and not 2 + 2. Neither gives a warning.
