@@ -66,30 +66,23 @@ async function checkFits(page) {
 }
 
 async function checkPauses(page, row) {
-  await type(page, "Cold ^ white stream, ^ high in the hills")
+  await page.type("#draft", "Cold ^ white stream, ^ high in the hills")
   await expectClassShows(page, `${row} .spare`, "spare")
   await expectShows(page, `${row} .spare-break`)
   await expectShows(page, `${row} .seam`)
-  await type(page, "Cold as the stream in the hills")
+  await page.type("#draft", "Cold as the stream in the hills")
   await expectClassShows(page, `${row} .awkward`, "awkward")
   await expectDifference(page, `${row} .awkward`, pause => pause.style.color = "transparent")
 }
 
-function type(page, draft) {
-  return page.on("#draft", (field, text) => {
-    field.value = text
-    field.dispatchEvent(new InputEvent("input", { bubbles: true }))
-  }, draft)
-}
-
 await withPage(process.env.SITE, async page => {
-  await type(page, draft)
+  await page.type("#draft", draft)
   await page.on("[aria-label='Correct “cold”']", button => button.click())
   await page.on(".word-editor .primary", button => button.click())
   await page.on(".word.confirmed", () => document.activeElement.blur())
   for (const scheme of ["light", "dark"]) {
     await page.setScheme(scheme)
-    await type(page, draft)
+    await page.type("#draft", draft)
     await checkGuesses(page)
     await checkFits(page)
     for (const row of [".line", ".candidates"]) await checkPauses(page, row)

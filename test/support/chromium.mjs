@@ -88,12 +88,46 @@ function pageOf(send) {
     return reply.result.value
   }
 
+  function resize(width, height) {
+    return send("Emulation.setDeviceMetricsOverride", { width, height, deviceScaleFactor: 1, mobile: false })
+  }
+
+  let isDown = false
+  async function mouse(type, { x, y }) {
+    if (type !== "mouseMoved") isDown = type === "mousePressed"
+    const button = isDown || type === "mouseReleased" ? "left" : "none"
+    await send("Input.dispatchMouseEvent", { type, x, y, button, buttons: isDown ? 1 : 0, clickCount: 1 })
+    await on("body", () => {})
+  }
+
   return {
     on,
+    resize,
+    moveTo: point => mouse("mouseMoved", point),
+    pressAt: point => mouse("mousePressed", point),
+    releaseAt: point => mouse("mouseReleased", point),
     async open(url) {
-      const window = { width: 1400, height: 1400, deviceScaleFactor: 1, mobile: false }
-      await send("Emulation.setDeviceMetricsOverride", window)
+      await resize(1400, 1400)
       await send("Page.navigate", { url })
+    },
+    click(selector) {
+      return on(selector, element => element.click())
+    },
+    type(selector, text) {
+      return on(selector, (field, value) => {
+        field.value = value
+        field.dispatchEvent(new InputEvent("input", { bubbles: true }))
+      }, text)
+    },
+    async beginPoem(original) {
+      await on("[aria-label=Poems]", button => button.click())
+      await on("[role=menuitem]", () => {
+        const items = [...document.querySelectorAll("[role=menuitem]")]
+        items.find(item => item.textContent === "New poem…").click()
+      })
+
+      await this.type(".source", original)
+      await this.click("dialog .primary")
     },
     setScheme(value) {
       return send("Emulation.setEmulatedMedia", { features: [{ name: "prefers-color-scheme", value }] })
