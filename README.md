@@ -7,7 +7,7 @@ with no server, and saves your work there.
 It's written in Stet, whose pages are experimental. It has been tried only in Chromium.
 
     stet run --watch    # serves it at http://127.0.0.1:8080, and needs Node 22.15 or later
-    stet test --scripts # the page tests and test/marks.mjs need Chromium
+    stet test --scripts # the page tests and the scripts in test/ need Chromium
     stet prove
     stet release        # writes the site to site/dist
 
@@ -101,7 +101,9 @@ The rest is only tested.
 - **What the styles draw,** such as the dotted line under a guess or a red pause. test/marks.mjs compares
   the built page's pixels with and without each one, in light and dark. It can't tell whether one is
   easy to see.
-- **The controls and your saved work:** the word editor, the Keep button, holding alternatives, painting,
+- **Which cells are painted.** test/painting.mjs clicks and drags a real mouse at five window sizes, and
+  expects just the cells that the browser finds under its path.
+- **The controls and your saved work:** the word editor, the Keep button, holding alternatives, the tools,
   tracing, undo, saving, keeping unreadable work, working in two tabs, which poems a backup adds, and
   showing and taking the readings that a restore reports.
 - **The exact counts** of guesses and of each kind of flaw, and the ties that stops don't settle.
@@ -114,6 +116,8 @@ often wrong on others, such as "asunder". The drum's timing is tested, but nobod
 
 ## Rules that the brief left open
 
+- A click paints just the cell that you pressed. A drag paints the cells of that line that it passes over,
+  so going down a wrapped line leaves the rest of each row alone. The line is selected when you let go.
 - A clash counts 1 against a wording, and an extra or a missing syllable counts 2. Ties that the stops
   don't settle stay in the order that they were typed.
 - Wordings that read alike are ranked separately if they break or join differently. Otherwise they're one

@@ -19,7 +19,7 @@ async function middleOf(page, selector) {
 }
 
 function strongCells(page) {
-  return page.on("body", () => {
+  return page.read("body", () => {
     return [...document.querySelectorAll(".line .cell[data-beat=strong]")].map(it => it.ariaLabel)
   })
 }
@@ -45,7 +45,7 @@ async function expectPainted(page, line, numbers, scene) {
   const expected = numbers.map(number => `Line ${line}, cell ${number}`)
   const painted = await strongCells(page)
   assert.deepEqual(painted, expected, `${scene} painted: ${painted.join("; ")}`)
-  assert.equal(await page.on(".line.selected", row => row.dataset.line), `${line}`)
+  assert.equal(await page.read(".line.selected", row => row.dataset.line), `${line}`)
   await page.click("[aria-label=Undo]")
   assert.deepEqual(await strongCells(page), [])
 }
@@ -63,6 +63,18 @@ async function checkAnotherLine(page) {
   await setScene(page, 1366, 768, 50)
   await stroke(page, [await middleOf(page, cell(2, 2)), await middleOf(page, cell(2, 4))])
   await expectPainted(page, 2, [2, 3, 4], "a drag")
+}
+
+// The other tools act on a click, which she can give up by sliding off the cell.
+async function checkSlidingOff(page) {
+  await setScene(page, 1366, 768, 0)
+  await page.click(".tool:has(.pause)")
+  const balance = () => page.read(".line .balance", it => it.textContent)
+  const [first, second] = [await middleOf(page, cell(1, 1)), await middleOf(page, cell(1, 2))]
+  await stroke(page, [first, second])
+  assert.equal(await balance(), "3 + 4 + 4 + 4")
+  await stroke(page, [first])
+  assert.equal(await balance(), "1 + 2 + 4 + 4 + 4")
 }
 
 // The same numbers are drawn on every run.
@@ -83,7 +95,7 @@ async function drawScene(page) {
 
 // The browser's own answer to which of a line's cells show along a path.
 function cellsAlong(page, line, path) {
-  return page.on(`.line[data-line='${line}']`, (row, points) => {
+  return page.read(`.line[data-line='${line}']`, (row, points) => {
     const hits = new Set()
     points.forEach((to, at) => {
       const from = points[at - 1] ?? to
@@ -114,42 +126,51 @@ async function drawPoint(page, line) {
   return { x: Math.round(x) - 30 + below(Math.round(width)), y: Math.round(y) - 30 + below(Math.round(height) + 60) }
 }
 
-// Another tab or the wheel can move the page while the button is down, and a click is still a click.
-async function checkClicks(page) {
-  for (let done = 0; done < 20;) {
+// Draws a scene, and paths in it until `cellsOf` finds cells for one. A line may be out of sight.
+async function drawCase(page, drawPath, cellsOf) {
+  for (;;) {
     const { line, name } = await drawScene(page)
-    const start = await drawPoint(page, line)
-    const path = [start, { x: start.x + below(5) - 2, y: start.y + below(5) - 2 }]
-    const [pressed, slipped] = [await cellsAlong(page, line, [start]), await cellsAlong(page, line, path.slice(1))]
-    if (pressed.length === 0 || pressed[0] !== slipped[0]) continue
-
-    const move = (left, top) => page.on(".lines", (lines, by) => lines.style.translate = by, `${left}px ${top}px`)
-    await stroke(page, path, () => move(57 * (below(3) - 1), 52 * (below(3) - 1)))
-    await move(0, 0)
-    await expectPainted(page, line, pressed, `a click along ${JSON.stringify(path)} on ${name}`)
-    done++
+    for (let tries = 0; tries < 10; tries++) {
+      const start = await drawPoint(page, line)
+      if ((await cellsAlong(page, line, [start])).length === 0) continue
+      const path = await drawPath(start, line)
+      const cells = await cellsOf(line, path)
+      if (cells) return { line, path, cells, name: `${JSON.stringify(path)} on ${name}` }
+    }
   }
 }
 
-async function checkDrags(page) {
-  for (let done = 0; done < 25;) {
-    const { line, name } = await drawScene(page)
-    const path = [await drawPoint(page, line)]
-    if ((await cellsAlong(page, line, path)).length === 0) continue
-    for (let turns = below(3); turns >= 0; turns--) path.push(await drawPoint(page, line))
-    const crossed = await cellsClearlyAlong(page, line, path)
-    if (!crossed) continue
+// Another tab or the wheel can move the page while the button is down, and a click is still a click.
+async function checkClick(page) {
+  const slip = start => [start, { x: start.x + below(5) - 2, y: start.y + below(5) - 2 }]
+  const { line, path, cells, name } = await drawCase(page, slip, async (row, [start, end]) => {
+    const pressed = await cellsAlong(page, row, [start])
+    return String(pressed) === String(await cellsAlong(page, row, [end])) ? pressed : null
+  })
 
-    await stroke(page, path)
-    await expectPainted(page, line, crossed, `a drag along ${JSON.stringify(path)} on ${name}`)
-    done++
+  const move = by => page.on(".lines", (lines, it) => lines.style.translate = it, by)
+  await stroke(page, path, () => move(`${57 * (below(3) - 1)}px ${52 * (below(3) - 1)}px`))
+  await move("")
+  await expectPainted(page, line, cells, `a click along ${name}`)
+}
+
+async function checkDrag(page) {
+  async function wander(start, row) {
+    const points = [start]
+    for (let turns = below(3); turns >= 0; turns--) points.push(await drawPoint(page, row))
+    return points
   }
+
+  const { line, path, cells, name } = await drawCase(page, wander, (...it) => cellsClearlyAlong(page, ...it))
+  await stroke(page, path)
+  await expectPainted(page, line, cells, `a drag along ${name}`)
 }
 
 await withPage(process.env.SITE, async page => {
   await page.beginPoem(sijo)
   await page.type("#draft", draft)
   await checkAnotherLine(page)
-  await checkClicks(page)
-  await checkDrags(page)
+  for (let done = 0; done < 20; done++) await checkClick(page)
+  for (let done = 0; done < 25; done++) await checkDrag(page)
+  await checkSlidingOff(page)
 })

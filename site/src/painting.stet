@@ -1,6 +1,8 @@
 // The tool that's in hand, and what the pointer and the keys do to a line's cells.
+import page { Rect }
 import ./desk
-import ./rules/rhythm { Beat, Tool }
+import ./rules/pointing { Point, crosses }
+import ./rules/rhythm { Beat, Tool, max_cells }
 
 pub var tool = Tool.brush(:strong)
 
@@ -11,31 +13,64 @@ pub fn use_tool(used: Tool, line_id: Int, at: Int) {
   desk.change_line(line => line.rhythm.apply(used, at))
 }
 
-// A stroke stays in the line where it began, and covers the cells `from..=to`. The line is refitted
-// only when it ends, since that can move the cells from under the pointer.
-data Stroke { line_id: Int, beat: Beat, from: Int, to: Int }
+// A cell follows the mouse that pressed it, so it's sent a click even if she slid off to give up.
+pub fn click(event: PointerEvent, line_id: Int, at: Int) {
+  is_by_mouse = event.click_count > 0 and not event.touch
+  if not is_by_mouse or point_of(event).is_in(box_of(event)) { use_tool(@tool, line_id, at) }
+}
+
+// A stroke stays in the line where it began. That line is selected and refitted only when it ends,
+// since either can move the cells from under the pointer. `pressed` is where its first cell was.
+data Stroke { line_id: Int, beat: Beat, cells: List<Int>, pressed: Rect, pointer: Point }
 
 var stroke: Stroke? = none
 
 // The paint that the stroke has put on a cell so far.
 pub fn wet_paint(line_id: Int, at: Int) -> Beat? {
   wet = try @stroke
-  if wet.line_id == line_id and wet.from <= at <= wet.to { wet.beat } else { none }
+  if wet.line_id == line_id and wet.cells.has(at) { wet.beat } else { none }
 }
 
 // A finger that lands on a cell may be about to scroll, so it paints only with a tap.
 pub fn press(event: PointerEvent, line_id: Int, at: Int) {
   if event.touch or event.button != 0 { return }
   :brush(beat) = @tool else return
-  desk.select_line(line_id)
-  @stroke = Stroke { line_id, beat, from: at, to: at }
+  @stroke = Stroke { line_id, beat, cells: [at], pressed: box_of(event), pointer: point_of(event) }
 }
 
-// A quick pointer skips cells, and those are painted too.
-pub fn reach(line_id: Int, at: Int) {
-  if @stroke is some(wet) and wet.line_id == line_id {
-    @stroke = Stroke { ..wet, from: min(wet.from, at), to: max(wet.to, at) }
+// A quick pointer skips cells, so this goes by the whole way that it came. A slip within the cell
+// that was pressed paints no other, even if the page has moved since.
+pub fn drag(event: PointerEvent) {
+  if event.touch { return }
+  wet = @stroke else return
+  (from, to) = (wet.pointer, point_of(event))
+  var cells = wet.cells
+  if not (from.is_in(wet.pressed) and to.is_in(wet.pressed)) {
+    for at in 0..max_cells {
+      box = shown_part(wet.line_id, at) else continue
+      if crosses(from, to, box) and not cells.has(at) { cells.push(at) }
+    }
   }
+
+  @stroke = Stroke { ..wet, cells, pointer: to }
+}
+
+fn point_of(event: PointerEvent) -> Point { Point { x: event.client_x, y: event.client_y } }
+
+// Where the handler's element is in the window, with a pixel to spare since a click's place is
+// rounded.
+fn box_of(event: PointerEvent) -> Rect {
+  (x, y) = (event.client_x - event.x, event.client_y - event.y)
+  Rect { x: x - 1.0, y: y - 1.0, width: event.width + 2.0, height: event.height + 2.0 }
+}
+
+// A cell can be scrolled under the tools, or off the bottom of the window.
+fn shown_part(line_id: Int, at: Int) -> Rect? {
+  cell = try page.rect("#{cell_id(line_id, at)}")
+  tools = try page.rect(".tools")
+  top = max(cell.y, tools.y + tools.height)
+  bottom = min(cell.y + cell.height, F64(Window.size().1))
+  if top < bottom { Rect { ..cell, y: top, height: bottom - top } } else { none }
 }
 
 task end_stroke {
@@ -45,7 +80,7 @@ task end_stroke {
   wet = @stroke.take() else return
   desk.select_line(wet.line_id)
   if desk.line.id != wet.line_id { return }
-  desk.change_line(line => for at in wet.from..=wet.to { line.rhythm.apply(:brush(wet.beat), at) })
+  desk.change_line(line => for at in wet.cells { line.rhythm.apply(:brush(wet.beat), at) })
 }
 
 pub fn cell_id(line_id: Int, at: Int) -> HtmlName { "cell-{line_id}-{at}" }

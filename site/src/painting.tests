@@ -118,3 +118,9 @@ test "Redo shows the line that it changes" {
   tab.click("Redo")
   expect tab.is_visible("Line 3") and third_line(tab) == "SSS|wSwS"
 }
+
+test "Enter uses the tool on the cell that has the focus" {
+  tab = open_tab("/")
+  tab.press_in(cell(2), "enter")
+  expect third_line(tab) == "SSS|wSwS"
+}

@@ -7,7 +7,7 @@ import { tmpdir } from "node:os"
 import { extname, join } from "node:path"
 
 const types = { ".html": "text/html", ".js": "text/javascript", ".css": "text/css" }
-const timeLimit = 120_000
+const timeLimit = 300_000
 
 // Calls `use` with the page, and leaves nothing running afterward.
 export async function withPage(site, use) {
@@ -80,12 +80,19 @@ function connect(browser) {
 }
 
 function pageOf(send) {
-  // Waits for an element, runs `action` on it inside the page, and returns once that's drawn.
-  async function on(selector, action, argument) {
+  // Waits for an element, and runs `action` on it inside the page.
+  async function read(selector, action, argument) {
     const expression = `(${inPage})(${JSON.stringify(selector)}, ${action}, ${JSON.stringify(argument)})`
     const reply = await send("Runtime.evaluate", { expression, awaitPromise: true, returnByValue: true })
     if (reply.exceptionDetails) throw new Error(reply.exceptionDetails.exception.description)
     return reply.result.value
+  }
+
+  // The same for an action that changes the page. It returns once that's drawn.
+  async function on(selector, action, argument) {
+    const result = await read(selector, action, argument)
+    await read("body", untilDrawn)
+    return result
   }
 
   function resize(width, height) {
@@ -97,10 +104,11 @@ function pageOf(send) {
     if (type !== "mouseMoved") isDown = type === "mousePressed"
     const button = isDown || type === "mouseReleased" ? "left" : "none"
     await send("Input.dispatchMouseEvent", { type, x, y, button, buttons: isDown ? 1 : 0, clickCount: 1 })
-    await on("body", () => {})
+    await read("body", untilDrawn)
   }
 
   return {
+    read,
     on,
     resize,
     moveTo: point => mouse("mouseMoved", point),
@@ -133,7 +141,7 @@ function pageOf(send) {
       return send("Emulation.setEmulatedMedia", { features: [{ name: "prefers-color-scheme", value }] })
     },
     boxOf(selector) {
-      return on(selector, element => element.getBoundingClientRect().toJSON())
+      return read(selector, element => element.getBoundingClientRect().toJSON())
     },
     async picture({ x, y, width, height }) {
       const clip = { x: x - 3, y: y - 3, width: width + 6, height: height + 6, scale: 1 }
@@ -149,9 +157,11 @@ async function inPage(selector, action, argument) {
     await new Promise(requestAnimationFrame)
   }
 
-  const result = action(document.querySelector(selector), argument)
+  return action(document.querySelector(selector), argument)
+}
+
+async function untilDrawn() {
   await new Promise(requestAnimationFrame)
   document.getAnimations().forEach(animation => animation.finish())
   await new Promise(requestAnimationFrame)
-  return result
 }

@@ -120,8 +120,8 @@ view PaintedCell(line: Line, number: Int, at: Size, fit: Fit?) {
     aria-label="Line {number}, cell {at + 1}"
     aria-description="{cell.beat.label}. {tile.map(describe) else ""}"
     on.pointerdown={painting.press(event, line.id, at)}
-    on.pointerenter={painting.reach(line.id, at)}
-    on.click={painting.use_tool(painting.tool, line.id, at)}
+    on.pointermove={painting.drag(event)}
+    on.click={painting.click(event, line.id, at)}
     on.keydown={painting.press_key(event, line.id, at)}
   >
     if tile is some(filled) { <Filling tile={filled}/> }
