@@ -172,3 +172,47 @@ test "the marks and stops that are typed are found, each after its own word" (
 
   expect split_words(text) == Split { words: line.map(it => Text(it.0.word)), seams: expected }
 }
+
+// What can stand between an "&" and a word, and whether the two then touch.
+table Beside  | typed: Str | touches: Bool {
+  nothing     | ""         | true
+  hyphen      | "-"        | true
+  hard_hyphen | "\u{2011}" | true
+  space       | " "        | false
+  lone_hyphen | " - "      | false
+  hyphens     | "--"       | false
+  dash        | "—"        | false
+  comma       | ","        | false
+  ellipsis    | "…"        | false
+  caret       | "^"        | false
+}
+
+test "an “&” makes one word of two that it touches, and is otherwise a word of its own" (
+  first: Typed,
+  rest: List<(Beside, Bool, Beside, Typed)>,
+) {
+  var text = Text(first.text), expected: List<Text> = [first.word]
+  for (left, is_wide, right, next) in rest {
+    text.add("{left.typed}{if is_wide { "＆" } else { "&" }}{right.typed}{next.text}")
+    if left.touches and right.touches {
+      expected[expected.size - 1].add("-and-{next.word}")
+    } else {
+      expected.extend(["and", next.word])
+    }
+  }
+
+  expect words_in(text) == expected
+}
+
+test "an “&” parts no word, whatever marks are beside it" (left: List<Inner>, right: List<Inner>) {
+  expect words_in("{with_marks([left]).replace("b", "")}&{with_marks([right])[1..]}").size == 1
+}
+
+test "an “&” that has a word on only one side is a word of its own" {
+  expect words_in("&c. a&&b b-&") == ["and", "c", "a", "and", "and", "b", "b", "and"]
+}
+
+test "an apostrophe or a full stop beside an “&” is spelled as it would be beside “-and-”" {
+  expect words_in("rockin’&rollin’ U.S.-&-U.K. rock-'&'-roll")
+    == words_in("rockin’-and-rollin’ U.S.-and-U.K. rock-'and'-roll")
+}
