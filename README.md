@@ -54,6 +54,9 @@ A hyphenated word is worked out from its parts, one after another. It's still on
   "fire's" or "firelight".
 - **The spelling is exact,** apart from capitals. "O" doesn't reach the "o'" of "will-o'-the-wisp", and
   "U.S.", which the page reads as "u.s", doesn't reach the "u.s." of "U.S.-born". Correct those whole.
+- **An "&" that touches two words,** directly or through a hyphen, is read as "-and-". So "R&B" and
+  "black-&-white" are hyphenated words, and are listed as "r-and-b" and "black-and-white". A mark that
+  can be inside a word doesn't part it either, as in "rockin'&rollin'". Any other "&" is the word "and".
 - **It's no longer a guess** once you've corrected or confirmed every part that's said. Until then the
   whole word is dotted, and counts as one guess.
 - **It follows its parts** as they change, and has no row in Your words.
@@ -87,8 +90,7 @@ The rest is only tested.
 
 - **Reading what you type.** The proofs start from the words that the page finds, and "word" in the
   table means one of those. So it isn't proved that the page reads your brackets rightly, or finds each
-  word, said symbol, mark and stop, or looks a word up by the spelling that you corrected. Two slips are
-  known, and are in REVIEWS.md. "Black-&-white" is found as three words, so a pause can fall inside it.
+  word, said symbol, mark and stop, or looks a word up by the spelling that you corrected.
   A correction to "flowerin'" is saved without its apostrophe, so it doesn't reach "flowerin'-plum".
   How a wording reads without its marks, and which wordings count as alike, aren't proved either. The
   code is `read_rows`, `spell`, `split_words` and `identity_of`.
@@ -129,7 +131,7 @@ often wrong on others, such as "asunder". The drum's timing is tested, but nobod
   if that place is awkward, each counts.
 - A cell shows only the marks and stops that count, so not the comma that ends a line.
 - A ^ or ~ in an older notebook, which was silent then, is now a mark.
-- The full-width ＾ and ～ are marks too, and "&" counts as "and" before a pause.
+- The full-width ＾ and ～ are marks too, and an "&" of its own counts as "and" before a pause.
 - A syllable can be set to go either way, and then suits any cell. Many small words, such as "you"
   and "in", are guessed to.
 - A spelling has one pronunciation, in capitals or small letters, and in all your poems.
@@ -140,7 +142,7 @@ often wrong on others, such as "asunder". The drum's timing is tested, but nobod
 - A perfect fit can rest on guesses, and then says how many.
 - "Jade-green", "o'er", "will-o'-the-wisp" and "10,000" are each one word, so no pause can part them.
   So is "(un)seen", which is said as "unseen". A round bracket alone never parts two words.
-- The symbols % ° + = @ # and the currency signs are said, "&" is the word "and", and other symbols
+- The symbols % ° + = @ # and the currency signs are said, "&" is said as "and", and other symbols
   are silent. A said symbol belongs to the word that it touches, so "9%" and "$5" are each one word,
   and a correction to "9" doesn't reach "9%". Alone, it's a word of its own. "%" is guessed as
   "per-cent" and each of the others as one syllable, which you can correct like any guess.

@@ -76,6 +76,10 @@ pub fn is_sign(letter: Char) -> Bool { letter is '^' | '~' | '＾' | '～' }
 // fall at those.
 fn is_inside_word(before: Char, marks: Str, after: Char) -> Bool {
   if marks is "," | ":" { return before.is_digit() and after.is_digit() }
+  can_be_inside_word(marks)
+}
+
+fn can_be_inside_word(marks: Str) -> Bool {
   is_dash_or_ellipsis = marks.contains("--") or marks.contains("..")
   not is_dash_or_ellipsis and marks.chars.all(mark => mark is '\'' | '-' | '.' or is_silent(mark))
 }
@@ -90,7 +94,32 @@ fn spelled(marks: Str) -> Text { unicode.split_where(marks, is_silent).join("") 
 fn plain(text: Str) -> Text {
   visible = unicode.split_where(text, unicode.is_default_ignorable).join("")
   straightened = unicode.split_where(visible, is_apostrophe).join("'")
-  unicode.lower(normalized(straightened)).replace("\u{2010}", "-").replace("&", " and ")
+  spell_ampersands(unicode.lower(normalized(straightened)).replace("\u{2010}", "-"))
+}
+
+// An "&" that touches two words makes them one hyphenated word, and any other is a word of its own.
+fn spell_ampersands(text: Str) -> Text {
+  pieces = text.split_text("&")
+  var read = Text(pieces[0])
+  for at in 1..pieces.size {
+    (before, left) = unicode.split_suffix_where(pieces[at - 1], mark => not is_letter(mark))
+    (right, after) = unicode.split_prefix_where(pieces[at], mark => not is_letter(mark))
+    is_between_words = not before.is_empty() and not after.is_empty()
+    if is_between_words and can_be_inside_word(left) and can_be_inside_word(right) {
+      read.add("{hyphen_for(left)}and{hyphen_for(right)}")
+    } else {
+      read.add(" and ")
+    }
+
+    read.add(pieces[at])
+  }
+
+  read
+}
+
+// A second hyphen would make a dash.
+fn hyphen_for(marks: Str) -> Str {
+  if marks.has('-') { "" } else { "-" }
 }
 
 // NFKC would turn the signs for the rupee and the rial into letters, and lose their syllables.
