@@ -1,6 +1,6 @@
 // Words with a sign in them, which no pause may part.
-import test_tabs { css }
-import ../pages { line, open_new_poem, verdicts, wordings }
+import test_tabs { BrowserTab, css }
+import ../pages { cells_in, line, open_new_poem, verdicts, wordings }
 
 with test_tabs
 
@@ -27,4 +27,35 @@ test "a word that has “&” in it follows its parts" {
   tab.type("Your English", "black-&-white")
   expect tab.texts(css("{line(1)} .syllable")) == ["black-", "and-", "white"]
   expect tab.texts(css(".word.confirmed")) == ["black·and·white"] and tab.count(css(".guess")) == 0
+}
+
+fn correct(tab: BrowserTab, word: Str, syllables: Str) {
+  tab.click("Correct “{word}”")
+  tab.type("Or type its syllables, with hyphens", syllables)
+  tab.click("Save")
+}
+
+test "a fraction is one word, which can be corrected" {
+  set_time_limit(2m)
+  tab = open_new_poem("The pale ½ moon has set")
+  expect tab.texts(css(".word")) == ["the", "pale", "½", "moon", "has", "set"]
+  expect cells_in(tab, line(1)).starts_with("[the][pale][½]|")
+  correct(tab, "½", "half")
+  expect verdicts(tab) == ["1 missing"]
+  expect cells_in(tab, line(1)).starts_with("[the][pale][half]|")
+}
+
+test "a whole number with a fraction is corrected apart from any other number" {
+  set_time_limit(2m)
+  tab = open_new_poem("11")
+  correct(tab, "11", "e-lev-en")
+  tab.type("Your English", "Walked 1½ miles to sea")
+  expect tab.texts(css(".word .guess")) == ["walked", "1·½", "miles", "to", "sea"]
+  correct(tab, "1½", "one-and-a-half")
+  expect verdicts(tab) == ["2 extra, 1 missing"]
+  expect tab.texts(css("{line(1)} .phrase:first-child .syllable"))
+    == ["walked", "one-", "and-", "a-", "half"]
+  tab.type("Your English", "11 ½")
+  expect tab.texts(css(".word.confirmed")) == ["e·lev·en"]
+  expect tab.texts(css(".word .guess")) == ["½"]
 }
