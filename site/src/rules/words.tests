@@ -216,3 +216,59 @@ test "an apostrophe or a full stop beside an “&” is spelled as it would be b
   expect words_in("rockin’&rollin’ U.S.-&-U.K. rock-'&'-roll")
     == words_in("rockin’-and-rollin’ U.S.-and-U.K. rock-'and'-roll")
 }
+
+test "no character is found as two words" {
+  set_time_limit(2m)
+  for code in 0..0x20000 {
+    letter = Char.of(code) else continue
+    expect words_in("{letter}").size <= 1
+  }
+}
+
+table Whole | text: Str {
+  nothing   | ""
+  one       | "1"
+  eleven    | "11"
+  thousand  | "1,000"
+}
+
+// `upper` and `lower` are the numbers above and below the bar.
+table Fraction | text: Str      | upper: Str | lower: Str {
+  half         | "½"            | "1"        | "2"
+  tenth        | "⅒"            | "1"        | "10"
+  no_thirds    | "↉"            | "0"        | "3"
+  raised       | "¹\u{2044}₂"   | "1"        | "2"
+  raised_more  | "¹¹\u{2044}₂"  | "11"       | "2"
+  one_over     | "⅟₁₆"          | "1"        | "16"
+  slashed      | "1\u{2044}2"   | "1"        | "2"
+  slashed_more | "11\u{2044}2"  | "11"       | "2"
+  wide         | "１\u{2044}２" | "1"        | "2"
+}
+
+// Digits of the ordinary size run on into the number above the bar.
+fn value_of(whole: Whole, fraction: Fraction) -> (Text, Text, Text) {
+  if fraction is :slashed | :slashed_more | :wide {
+    return ("", whole.text + fraction.upper, fraction.lower)
+  }
+
+  (whole.text, fraction.upper, fraction.lower)
+}
+
+test "a fraction is one word with its digits, and is spelled as no other number is" (
+  between: Between,
+) {
+  var values = Map<Text, (Text, Text, Text)>()
+  for whole in Whole.all {
+    for fraction in Fraction.all {
+      found = words_in("a{between.text}{whole.text}{fraction.text}{between.text}b")
+      expect found.size == 3 and not found[1].chars.all(mark => mark.is_digit() or mark == ',')
+      value = value_of(whole, fraction)
+      expect values.get_or_insert(found[1], value) == value
+    }
+  }
+}
+
+test "a fraction slash joins only numbers, and other raised digits are plain ones" {
+  expect words_in("and\u{2044}or 1 \u{2044} 2 ½5 ½-moon １½ m²")
+    == ["and", "or", "1", "2", "½5", "½-moon", "1½", "m2"]
+}
