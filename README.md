@@ -142,6 +142,9 @@ often wrong on others, such as "asunder". The drum's timing is tested, but nobod
 - A perfect fit can rest on guesses, and then says how many.
 - "Jade-green", "o'er", "will-o'-the-wisp" and "10,000" are each one word, so no pause can part them.
   So is "(un)seen", which is said as "unseen". A round bracket alone never parts two words.
+- A fraction, as one sign or with a fraction slash (⁄), is one word with the digits that touch it. It's
+  spelled as you typed it, so "1½", "½" and "1⁄2" are corrected apart, and "11" reaches none of them. Its
+  guess is just a syllable for each character. Any other single sign, such as "℅", is never parted either.
 - The symbols % ° + = @ # and the currency signs are said, "&" is said as "and", and other symbols
   are silent. A said symbol belongs to the word that it touches, so "9%" and "$5" are each one word,
   and a correction to "9" doesn't reach "9%". Alone, it's a word of its own. "%" is guessed as

@@ -76,8 +76,12 @@ pub fn is_sign(letter: Char) -> Bool { letter is '^' | '~' | '＾' | '～' }
 // fall at those.
 fn is_inside_word(before: Char, marks: Str, after: Char) -> Bool {
   if marks is "," | ":" { return before.is_digit() and after.is_digit() }
+  if marks == "\u{2044}" { return is_figure(before) and is_figure(after) }
   can_be_inside_word(marks)
 }
+
+// What may stand on either side of the fraction slash, which is U+2044.
+fn is_figure(letter: Char) -> Bool { unicode.is_digit(letter) or is_small_digit(letter) }
 
 fn can_be_inside_word(marks: Str) -> Bool {
   is_dash_or_ellipsis = marks.contains("--") or marks.contains("..")
@@ -122,17 +126,42 @@ fn hyphen_for(marks: Str) -> Str {
   if marks.has('-') { "" } else { "-" }
 }
 
-// NFKC would turn the signs for the rupee and the rial into letters, and lose their syllables.
+// This is NFKC, but for the signs that it would spoil. Raised and lowered digits are kept in a
+// fraction too, where plain ones would run on from a whole number before them.
 fn normalized(text: Str) -> Text {
-  (rupee, rial) = ("\u{20a8}", "\u{fdfc}")
-  text.split_text(rupee).map(part => part.split_text(rial).map(unicode.nfkc).join(rial)).join(rupee)
+  var done = "", rest = text
+  while not rest.is_empty() {
+    (ordinary, others) = unicode.split_prefix_where(rest, letter => not may_be_kept(letter))
+    (signs, after) = unicode.split_prefix_where(others, may_be_kept)
+    done.add(unicode.nfkc(ordinary))
+    done.add(if signs.chars.all(is_small_digit) { unicode.nfkc(signs) } else { Text(signs) })
+    rest = after
+  }
+
+  done
 }
+
+fn may_be_kept(letter: Char) -> Bool {
+  is_whole_sign(letter) or is_small_digit(letter) or letter == '\u{2044}'
+}
+
+// NFKC would make two words of a fraction, or of an abbreviation such as "℅", and would turn the
+// signs for the rupee and the rial into letters, which lose their syllables.
+fn is_whole_sign(letter: Char) -> Bool {
+  letter is '¼'..='¾' | '⅐'..='⅟' | '↉' | '\u{20a8}' | '\u{fdfa}'..='\u{fdfc}'
+    or letter is '℀' | '℁' | '℅' | '℆' | '㎧' | '㎨' | '㎮' | '㎯' | '㏆' | '㏞' | '㏟'
+}
+
+fn is_small_digit(letter: Char) -> Bool { letter is '⁰' | '¹' | '²' | '³' | '⁴'..='⁹' | '₀'..='₉' }
 
 fn is_apostrophe(mark: Char) -> Bool { mark is '’' | '‘' | '‛' | 'ʼ' | '´' | '`' | '′' }
 
-// A said symbol counts as a letter, so it's part of whatever word it touches.
+// A said symbol or a fraction counts as a letter, so it's part of whatever word it touches.
 fn is_letter(letter: Char) -> Bool {
-  (letter != '_' and unicode.is_word_char(letter)) or is_said_symbol(letter)
+  (letter != '_' and unicode.is_word_char(letter))
+    or is_said_symbol(letter)
+    or is_whole_sign(letter)
+    or is_small_digit(letter)
 }
 
 // Expects a letter of a word as it's looked up.
