@@ -9,4 +9,7 @@ limits site
   only site/src/rules/ may use site/src/rules/ranking.rank, site/src/rules/search.best_fit
   only site/src/rules/ may use site/src/rules/fit.Fit.new, site/src/rules/lexicon.Lexicon.new
 
+  // A screen can replace or forget a correction only by saying what it showed her.
+  only site/src/rules/ may use site/src/rules/lexicon.Lexicon.correct, site/src/rules/lexicon.Lexicon.forget
+
 ui site/

@@ -3,6 +3,7 @@ import storage
 import extra/sortable
 import extra/undo
 import ./rules/example
+import ./rules/lexicon { SeenWord }
 import ./rules/notebook { Line, Notebook, Place, Poem, SeenLine }
 import ./rules/rhythm { Rhythm }
 import ./rules/sifting { Sifting, sift_line }
@@ -155,11 +156,14 @@ pub fn toggle_kept(wording: Str) {
   change_line(it => it.kept = if it.has_kept(wording) { none } else { Text(wording) })
 }
 
-pub fn correct(spelling: Str, sounds: Sounds) { change(it => it.lexicon.correct(spelling, sounds)) }
+pub fn see(spelling: Str) -> SeenWord { SeenWord { spelling, lexicon: @lexicon } }
+
+// This and `forget` return false, and do nothing, if another tab has changed the word since she saw it.
+pub fn correct(seen: SeenWord, sounds: Sounds) -> Bool { change(it => it.lexicon.revise(seen, sounds)) }
+
+pub fn forget(seen: SeenWord) -> Bool { change(it => it.lexicon.revise(seen, none)) }
 
 pub fn confirm(spellings: List<Text>) { change(it => it.lexicon.confirm(spellings)) }
-
-pub fn forget(spelling: Str) { change(it => it.lexicon.forget(spelling)) }
 
 pub fn go_back() {
   var now = snapshot()

@@ -134,6 +134,42 @@ pub fn Lexicon.forget(edit self, spelling: Str) {
   @corrections.swap_remove(spelling)
 }
 
+// A word, with her corrections as they were when she was shown it.
+pub data SeenWord { spelling: Text, lexicon: Lexicon }
+
+pub fn SeenWord.word(self) -> Word { @lexicon.look_up(@spelling) }
+
+// Corrects the word, or forgets it if there are no `sounds`. Returns false, and does nothing, if it
+// has changed since she saw it, or a part that it follows has.
+pub fn Lexicon.revise(edit self, seen: SeenWord, take sounds: Sounds?) -> Bool {
+  spec spelling = seen.spelling
+  spec shown = seen.lexicon.corrections
+  claim result
+    == ((old @corrections).get(spelling) == shown.get(spelling)
+      and (shown.has(spelling) or every part in spelling.split_text("-") {
+        (old @corrections).get(part) == shown.get(part)
+      }))
+
+  claim if result { @corrections.get(spelling) == sounds } else { identical(self, old self) }
+  claim every other: Text {
+    other == spelling or @corrections.get(other) == (old @corrections).get(other)
+  }
+
+  // No correction is lost that she hasn't seen, and no reading is overridden that she hasn't.
+  claim every other, hers in old @corrections {
+    @corrections.get(other) == hers or shown.get(other) == hers
+  }
+
+  claim if result { (old self).reading_of(spelling) == seen.lexicon.reading_of(spelling) }
+
+  match take sounds {
+    some(hers) => @correct(seen.spelling, hers)
+    none => @forget(seen.spelling)
+  }
+
+  true
+}
+
 // Where both have a word, the correction that's already here stays. Returns the other's readings
 // that differ from those.
 pub fn Lexicon.take_in(edit self, other: Lexicon) -> Map<Text, Sounds> {

@@ -100,7 +100,7 @@ view DifferenceCell(word: Str, theirs: Sounds, field: Str) {
       class="small"
       aria-label={if @is_taken { "Taken: “{word}”" } else { "Take the backup's “{word}”" }}
       aria-disabled={@is_taken}
-      on.click={desk.correct(word, theirs)}
+      on.click={_ = desk.correct(desk.see(word), theirs)}
     >
       if @is_taken { "Taken" } else { "Take the backup's" }
     </button>

@@ -63,7 +63,7 @@ view EntryCell(entry: Entry, field: Str) {
       <IconButton
         label="Forget “{entry.word}”"
         icon={icons.trash_2}
-        on.click={desk.forget(entry.word)}
+        on.click={_ = desk.forget(desk.see(entry.word))}
       />
     </div>
   }

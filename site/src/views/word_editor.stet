@@ -31,12 +31,12 @@ pub view WordEditor(word: Word) {
   }
 
   fn save() {
-    desk.correct(word.spelling, Sounds.of(@draft) else return)
+    _ = desk.correct(desk.see(word.spelling), Sounds.of(@draft) else return)
     correcting.close()
   }
 
   fn forget() {
-    desk.forget(word.spelling)
+    _ = desk.forget(desk.see(word.spelling))
     correcting.close()
   }
 
