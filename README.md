@@ -75,6 +75,7 @@ kept one, and the one that stands in the poem. It isn't proved that the page alw
 | A pause never falls inside a word, or on a join. | Each syllable is in just one of the line's cells, in order. What's said before a pause ends a word that isn't joined to the next. A row is divided just at its pauses, and leaves out no cell. | juncture, fit, scan, ranking, sifting, rhythm |
 | Your breaks take the pauses. | Either every break is on a pause, or every pause between two cells has a break of its own. | juncture, fit, search, taking |
 | Your corrections override the guess. | A corrected word is fitted with just your syllables and stresses. Correcting or forgetting a word changes only that word, and hyphenated words that have it as a part. Confirming guesses, restoring a backup, and adding, changing or deleting a poem never replace a correction. | lexicon, scan, sifting, notebook |
+| No correction is replaced unseen. | Saving or forgetting a word is refused, and changes nothing, just when its correction isn't the one that you were shown, or that of a part that it follows isn't. That each screen gives what it showed you is only tested, as is Undo. | lexicon |
 | A hyphenated word follows its parts. | Unless the whole word has been corrected or confirmed, a part that you've corrected has your syllables, and any other part is guessed. A word with no hyphen has your correction, or else the guess. With no corrections, every word has the guess. | lexicon, scan, sifting |
 | Unconfirmed guesses stay marked. | A word is marked as a guess until you've corrected or confirmed it, or every part of it that's said. An unmarked word has only syllables from Your words. A fit is said to have guesses just when it has a marked word. Confirming saves the guesses that you confirm, as they were shown, and no other word. A line lists just the words that are fitted in it. | lexicon, scan, tiles, sifting |
 | A restore leaves out no correction in silence. | Each of the backup's corrections is taken in, or else is reported. It's reported just when Your words already has that word, with different syllables or stress. | notebook |
@@ -160,6 +161,9 @@ often wrong on others, such as "asunder". The drum's timing is tested, but nobod
 - A line whose draft is refused is blank in a copy or a download, unless you've kept a wording for it.
 - If another tab changes a poem while you're asked whether to delete it, or a line while you edit its
   original, your answer is refused, and the page says so.
+- If another tab corrects, confirms or forgets a word while its editor is open, or a part that the word
+  follows, the editor says that it's out of date. Save, Confirm and "Go back to the guess" are then
+  refused, until you open it again or the change is undone. A change to anything else doesn't matter.
 - If saved work can't be read, the page opens the example, warns you, and offers the text as a file,
   exactly as it was saved. The warning stays through changes and reloads, and each such text has its
   own. Dismissing it deletes that text, and Undo doesn't bring it back.

@@ -32,8 +32,8 @@ view Page() {
         }
       </tabs.Panel>
     </main>
-    if correcting.spelling is some(spelling) {
-      <WordEditor key={spelling} word={desk.lexicon.look_up(spelling)}/>
+    if correcting.seen is some(seen) {
+      <WordEditor key={seen.spelling} seen={seen}/>
     }
     <dialog.ConfirmDialog/>
     <toasts.ToastList/>

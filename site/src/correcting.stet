@@ -1,6 +1,10 @@
 // Which word is open for correction. Any part of the page that shows a word can open it.
-pub var spelling: Text? = none
+import ./desk
+import ./rules/lexicon { SeenWord }
 
-pub fn open(word: Str) { @spelling = Text(word) }
+// It stays as it was when it was opened, whatever another tab does.
+pub var seen: SeenWord? = none
 
-pub fn close() { @spelling = none }
+pub fn open(word: Str) { @seen = desk.see(word) }
+
+pub fn close() { @seen = none }

@@ -68,6 +68,7 @@ fn snapshot() -> Snapshot {
 fn here() -> Place { Place { poem: @poem.id, line: @line.id } }
 
 fn change<R: Owned>(make_change: pure fn(edit Notebook) -> R, step: Text? = none) -> R {
+  catch_up()
   before = Snapshot { ..snapshot(), departure: here() }
   outcome = @store.change(it => make_change(edit it))
   @unreadable = find_unreadable()
@@ -158,19 +159,24 @@ pub fn toggle_kept(wording: Str) {
 
 pub fn see(spelling: Str) -> SeenWord { SeenWord { spelling, lexicon: @lexicon } }
 
-// This and `forget` return false, and do nothing, if another tab has changed the word since she saw it.
-pub fn correct(seen: SeenWord, sounds: Sounds) -> Bool { change(it => it.lexicon.revise(seen, sounds)) }
+// This and `forget` return false, and do nothing, if another tab has changed the word since she saw
+// it.
+pub fn correct(seen: SeenWord, sounds: Sounds) -> Bool {
+  change(it => it.lexicon.revise(seen, sounds))
+}
 
 pub fn forget(seen: SeenWord) -> Bool { change(it => it.lexicon.revise(seen, none)) }
 
 pub fn confirm(spellings: List<Text>) { change(it => it.lexicon.confirm(spellings)) }
 
 pub fn go_back() {
+  catch_up()
   var now = snapshot()
   if @history.undo(edit now) { restore(now, now.departure) }
 }
 
 pub fn go_forward() {
+  catch_up()
   var now = snapshot()
   if @history.redo(edit now) { restore(now, now.arrival) }
 }
@@ -183,6 +189,9 @@ fn restore(snapshot: Snapshot, shown: Place) {
   go_to(shown)
   end_step()
 }
+
+// A tab that was frozen hasn't heard what others saved, so its history would erase that.
+fn catch_up() { @store.read_again() }
 
 fn forget_history() {
   @history.clear()

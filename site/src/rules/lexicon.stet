@@ -139,6 +139,17 @@ pub data SeenWord { spelling: Text, lexicon: Lexicon }
 
 pub fn SeenWord.word(self) -> Word { @lexicon.look_up(@spelling) }
 
+// A word that she has corrected whole doesn't follow its parts.
+pub fn Lexicon.still_has(self, seen: SeenWord) -> Bool {
+  if not @agrees_on(seen.spelling, seen.lexicon) { return false }
+  @corrections.has(seen.spelling)
+    or seen.spelling.split_text("-").all(part => @agrees_on(part, seen.lexicon))
+}
+
+fn Lexicon.agrees_on(self, spelling: Str, other: Lexicon) -> Bool {
+  @corrections.get(spelling) == other.corrections.get(spelling)
+}
+
 // Corrects the word, or forgets it if there are no `sounds`. Returns false, and does nothing, if it
 // has changed since she saw it, or a part that it follows has.
 pub fn Lexicon.revise(edit self, seen: SeenWord, take sounds: Sounds?) -> Bool {
@@ -160,8 +171,11 @@ pub fn Lexicon.revise(edit self, seen: SeenWord, take sounds: Sounds?) -> Bool {
     @corrections.get(other) == hers or shown.get(other) == hers
   }
 
-  claim if result { (old self).reading_of(spelling) == seen.lexicon.reading_of(spelling) }
+  claim if result {
+    (old self).reading_of(spelling) == seen.lexicon.reading_of(spelling)
+  }
 
+  if not @still_has(seen) { return false }
   match take sounds {
     some(hers) => @correct(seen.spelling, hers)
     none => @forget(seen.spelling)

@@ -5,6 +5,7 @@ import json
 import uploads
 import extra/data_table
 import widgets/dialog
+import widgets/toasts
 import ../desk
 import ../rules/notebook { Notebook }
 import ../rules/sounds { Sound, Sounds }
@@ -100,10 +101,17 @@ view DifferenceCell(word: Str, theirs: Sounds, field: Str) {
       class="small"
       aria-label={if @is_taken { "Taken: “{word}”" } else { "Take the backup's “{word}”" }}
       aria-disabled={@is_taken}
-      on.click={_ = desk.correct(desk.see(word), theirs)}
+      on.click={take_reading(word, theirs)}
     >
       if @is_taken { "Taken" } else { "Take the backup's" }
     </button>
+  }
+}
+
+// A tab that was frozen may be showing an older correction than the one that's saved.
+fn take_reading(word: Str, theirs: Sounds) {
+  if not desk.correct(desk.see(word), theirs) {
+    toasts.show("Another tab has changed “{word}”, so nothing was replaced.", kind: :warning)
   }
 }
 

@@ -2,6 +2,7 @@
 import fields
 import icons
 import extra/data_table { DataTable }
+import widgets/toasts
 import ../correcting
 import ../desk
 import ../rules/guess { guess }
@@ -60,11 +61,14 @@ view EntryCell(entry: Entry, field: Str) {
         icon={icons.pencil}
         on.click={correcting.open(entry.word)}
       />
-      <IconButton
-        label="Forget “{entry.word}”"
-        icon={icons.trash_2}
-        on.click={_ = desk.forget(desk.see(entry.word))}
-      />
+      <IconButton label="Forget “{entry.word}”" icon={icons.trash_2} on.click={forget(entry.word)}/>
     </div>
+  }
+}
+
+// A tab that was frozen may be showing an older correction than the one that's saved.
+fn forget(word: Str) {
+  if not desk.forget(desk.see(word)) {
+    toasts.show("Another tab has changed “{word}”, so it wasn't forgotten.", kind: :warning)
   }
 }

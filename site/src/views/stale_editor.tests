@@ -144,3 +144,12 @@ test "nor does Your words or a restore replace a correction that this tab hasn't
   expect tab.has_text(css("body"), "Another tab has changed “fire”")
   expect tab.texts(css("tbody .sounded-out"))[0] == "else·where"
 }
+
+test "nor does Undo or Redo" {
+  set_time_limit(2m)
+  tab = open_with_hers("fire")
+  for button in ["Line 2, cell 2", "Line 3, cell 2", "Undo"] { tab.click(button) }
+  theirs = change_elsewhere(tab, :correct, "lit", false)
+  tab.click(each("Undo", "Redo"))
+  expect saved(tab).lexicon == theirs and tab.is_disabled("Undo") and tab.is_disabled("Redo")
+}

@@ -4,20 +4,22 @@ import unicode
 import widgets/dialog
 import ../correcting
 import ../desk
-import ../rules/lexicon { Word }
+import ../rules/lexicon { SeenWord }
 import ../rules/respelling { hyphenated, join_sounds, respell, split_sound }
 import ../rules/sounds { Sound, Sounds, Stress }
 import ./buttons { IconButton }
 
-pub view WordEditor(word: Word) {
-  var draft: List<Sound> = word.sounds
-  var typed = hyphenated(word.sounds)
+pub view WordEditor(seen: SeenWord) {
+  live word = seen.word()
+  var draft: List<Sound> = @word.sounds
+  var typed = hyphenated(@word.sounds)
+  var is_refused = false
 
   fn retype(text: Str) {
     @typed = text
 
     // The old stresses come back if the field is emptied and typed again.
-    @draft = respell(text, @draft + word.sounds[min(@draft.size, word.sounds.size)..])
+    @draft = respell(text, @draft + @word.sounds[min(@draft.size, @word.sounds.size)..])
   }
 
   fn split(at: Size, letter: Size) {
@@ -30,21 +32,21 @@ pub view WordEditor(word: Word) {
     @typed = hyphenated(@draft)
   }
 
-  fn save() {
-    _ = desk.correct(desk.see(word.spelling), Sounds.of(@draft) else return)
-    correcting.close()
-  }
+  fn save() { finish(desk.correct(seen, Sounds.of(@draft) else return)) }
 
-  fn forget() {
-    _ = desk.forget(desk.see(word.spelling))
-    correcting.close()
+  fn finish(is_done: Bool) {
+    if is_done { correcting.close() } else { @is_refused = true }
   }
 
   <dialog.AlertDialog class="word-editor" aria-label="Correct a word" on.close={correcting.close()}>
     <form on.submit={save()}>
-      <h2>"How is “{word.spelling}” said?"</h2>
+      <h2>"How is “{seen.spelling}” said?"</h2>
       <p class="hint">
-        "{origin(word.follows_parts, word.is_guess)} "
+        if desk.lexicon.still_has(seen) {
+          "{origin(@word.follows_parts, @word.is_guess)} "
+        } else {
+          "This is out of date, since another tab has changed it. "
+        }
         "Click between two letters to cut a syllable there."
       </p>
       <div class="sounds" tabindex="-1">
@@ -78,17 +80,23 @@ pub view WordEditor(word: Word) {
       </label>
       <p class="hint">
         "What you save holds wherever this word comes, in all your poems."
-        if word.follows_parts { " It will then no longer follow its parts." }
+        if @word.follows_parts { " It will then no longer follow its parts." }
       </p>
+      if @is_refused {
+        <p class="problem" role="alert">
+          "Another tab has changed this word or a part of it, so nothing was saved. "
+          "Cancel, and open it again to see how it's said now."
+        </p>
+      }
       <footer>
-        if word.is_hers() {
-          <button type="button" class="ghost forget" on.click={forget()}>
+        if @word.is_hers() {
+          <button type="button" class="ghost forget" on.click={finish(desk.forget(seen))}>
             "Go back to the guess"
           </button>
         }
         <button type="button" on.click={correcting.close()}>"Cancel"</button>
         <button class="primary" autofocus disabled={@draft.is_empty()}>
-          if word.is_guess and @draft == word.sounds { "Confirm" } else { "Save" }
+          if @word.is_guess and @draft == @word.sounds { "Confirm" } else { "Save" }
         </button>
       </footer>
     </form>
