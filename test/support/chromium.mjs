@@ -137,14 +137,15 @@ function pageOf(send) {
       await this.type(".source", original)
       await this.click("dialog .primary")
     },
-    setScheme(value) {
-      return send("Emulation.setEmulatedMedia", { features: [{ name: "prefers-color-scheme", value }] })
+    setScheme(scheme, forcedColors = "none") {
+      const features = [{ name: "prefers-color-scheme", value: scheme }, { name: "forced-colors", value: forcedColors }]
+      return send("Emulation.setEmulatedMedia", { features })
     },
     boxOf(selector) {
       return read(selector, element => element.getBoundingClientRect().toJSON())
     },
-    async picture({ x, y, width, height }) {
-      const clip = { x: x - 3, y: y - 3, width: width + 6, height: height + 6, scale: 1 }
+    async picture({ x, y, width, height }, margin = 3) {
+      const clip = { x: x - margin, y: y - margin, width: width + 2 * margin, height: height + 2 * margin, scale: 1 }
       return (await send("Page.captureScreenshot", { clip })).data
     },
   }
