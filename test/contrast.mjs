@@ -54,6 +54,37 @@ async function checkPaintedLine(page, scheme) {
   expectApart(await picturesOf(page, beat => `.candidates [data-beat=${beat}]`), `the ranking, in ${scheme}`)
 }
 
+// Gives one element each beat in turn, so that nothing else can tell them apart.
+async function checkPlace(page, selector, scheme) {
+  const setBeat = beat => page.on(selector, (element, it) => element.dataset.beat = it, beat)
+  const own = await page.read(selector, element => element.dataset.beat)
+  expectApart(await picturesOf(page, beat => setBeat(beat).then(() => selector)), `${selector}, in ${scheme}`)
+  await setBeat(own)
+}
+
+async function checkEveryPlace(page, scheme) {
+  await page.type("#draft", "The cold stone\nCold ^ as stone, ^ the hidden mountain stream")
+  for (const selector of [
+    ".line .cell",
+    ".candidates .clash",
+    ".candidates .gap",
+    ".candidates .spare",
+    ".candidates .cell:has(.extra)",
+    ".tool[aria-pressed=true] .swatch",
+  ]) {
+    await checkPlace(page, selector, scheme)
+  }
+
+  for (const [opener, selectors] of [
+    ["[aria-label='How it works']", [".legend .swatch"]],
+    [".word", [".stress[aria-pressed=true] .swatch", ".stress[aria-pressed=false] .swatch"]],
+  ]) {
+    await page.click(opener)
+    for (const selector of selectors) await checkPlace(page, selector, scheme)
+    await page.click(".help [aria-label=Close], .word-editor footer button")
+  }
+}
+
 await withPage(process.env.SITE, async page => {
   await page.beginPoem("")
   for (const [at, beat] of beats.entries()) {
@@ -64,5 +95,6 @@ await withPage(process.env.SITE, async page => {
   for (const scheme of ["light", "dark"]) {
     await page.setScheme(scheme, "active")
     await checkPaintedLine(page, scheme)
+    await checkEveryPlace(page, scheme)
   }
 })

@@ -1,6 +1,6 @@
 #!/usr/bin/env node
 // A page test can read a class, but not what the style sheets make of it. This checks that the
-// marks which the rules depend on can be seen, in both color schemes.
+// marks which the rules depend on can be seen, in both color schemes, and with forced colors.
 import assert from "node:assert/strict"
 import { withPage } from "./support/chromium.mjs"
 
@@ -80,8 +80,8 @@ await withPage(process.env.SITE, async page => {
   await page.on("[aria-label='Correct “cold”']", button => button.click())
   await page.on(".word-editor .primary", button => button.click())
   await page.on(".word.confirmed", () => document.activeElement.blur())
-  for (const scheme of ["light", "dark"]) {
-    await page.setScheme(scheme)
+  for (const theme of [["light"], ["dark"], ["light", "active"], ["dark", "active"]]) {
+    await page.setScheme(...theme)
     await page.type("#draft", draft)
     await checkGuesses(page)
     await checkFits(page)
