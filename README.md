@@ -102,8 +102,9 @@ The rest is only tested.
   steps. The compiler does make every screen get its fits from desk.stet, which has your corrections
   (package.stet).
 - **What the styles draw,** such as the dotted line under a guess or a red pause. test/marks.mjs compares
-  the built page's pixels with and without each one, in light and dark. It can't tell whether one is
-  easy to see.
+  the built page's pixels with and without each one, in light and dark, and with forced colors. It can't
+  tell whether one is easy to see. test/contrast.mjs checks that the four beats differ with forced colors,
+  and that each brush has its cell's shape. Those colors were emulated, and not tried on Windows.
 - **Which cells are painted.** test/painting.mjs clicks and drags a real mouse at five window sizes, and
   expects just the cells that the browser finds under its path.
 - **The controls and your saved work:** the word editor, the Keep button, holding alternatives, the tools,
@@ -169,6 +170,8 @@ often wrong on others, such as "asunder". The drum's timing is tested, but nobod
   own. Dismissing it deletes that text, and Undo doesn't bring it back.
 - Tracing gives a cell to each block of Hangul and each Chinese character, apart from a gloss such as
   the one in "청산(靑山)". Digits and Latin letters get none.
+- In a high-contrast theme, a strong cell is full, an either cell half full, a weak one empty and an
+  optional one dashed, and so are their brushes.
 - A device with no Korean font is shown the original in Latin letters.
 
 ## The code

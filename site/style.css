@@ -6,6 +6,7 @@
 @import "./styles/words.css";
 @import "./styles/reading.css";
 @import "./styles/help.css";
+@import "./styles/contrast.css";
 
 @palette { color: #2f4a7c; gray: warm }
 

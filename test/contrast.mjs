@@ -63,7 +63,7 @@ async function checkPlace(page, selector, scheme) {
 }
 
 async function checkEveryPlace(page, scheme) {
-  await page.type("#draft", "The cold stone\nCold ^ as stone, ^ the hidden mountain stream")
+  await page.type("#draft", "Cold white stone, deep in the hills\nCold\nCold ^ as stone, ^ the hidden mountain stream")
   for (const selector of [
     ".line .cell",
     ".candidates .clash",
