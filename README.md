@@ -49,11 +49,9 @@ Here a pause is one that's painted between two cells. One after the last cell ta
 A hyphenated word is worked out from its parts, one after another. It's still one word.
 
 - **A part** is all that lies between two hyphens, or between a hyphen and an end of the word. It takes
-  the syllables and stress of the word that's spelled just as it is, if you've corrected or confirmed
-  that. Any other part is guessed. So "fire" reaches "fire-lit" and "camp-fire", but not "fires",
-  "fire's" or "firelight".
-- **The spelling is exact,** apart from capitals. "O" doesn't reach the "o'" of "will-o'-the-wisp", and
-  "U.S.", which the page reads as "u.s", doesn't reach the "u.s." of "U.S.-born". Correct those whole.
+  the syllables and stress of the word that's spelled just as it is, apart from capitals, if you've
+  corrected or confirmed that. Any other part is guessed. So "fire" reaches "fire-lit" and "camp-fire",
+  but not "fires", "fire's" or "firelight".
 - **An "&" that touches two words,** directly or through a hyphen, is read as "-and-". So "R&B" and
   "black-&-white" are hyphenated words, and are listed as "r-and-b" and "black-and-white". A mark that
   can be inside a word doesn't part it either, as in "rockin'&rollin'". Any other "&" is the word "and".
@@ -64,6 +62,25 @@ A hyphenated word is worked out from its parts, one after another. It's still on
   confirming it while it's dotted, alone or with "confirm all". That keeps the syllables that you were
   shown, and a backup can bring one too. Forget it, or "Go back to the guess", and the word follows its
   parts again. A correction to the whole never reaches its parts, or a longer word.
+
+## Limits
+
+- **A restore or "confirm all" can fix a hyphenated word as a whole,** without telling you, and it then
+  stops following its parts. Forget it in Your words, and it follows them again.
+- **A part with an apostrophe or a full stop beside its hyphen stays a guess,** as in "flowerin'-plum",
+  "will-o'-the-wisp" and "U.S.-born". Correct the whole word.
+- **"O" and "o'" are one spelling,** so they share a correction. Set it to go either way, or write "Oh".
+- **Commas outside brackets stay when a phrase is left out.** Put the phrase's own comma inside, as in
+  `Cold stream, [so cold, / ] runs on`.
+- **"wait.Then" is one word,** as "a.m." is. Put a space after the full stop.
+- **Undo takes back a whole run of typing,** which lasts until you leave the field. For less, press
+  Ctrl+Z in the field, before you use the button.
+- **In the editor's typed field, stresses stay by position,** so deleting a hyphen can move one. Use the
+  join button, which keeps it, or set the stresses afterward.
+- **A restored poem keeps its title,** so two may have the same one. It's added at the end of the Poems
+  menu, and you can rename it.
+- **Tracing counts a gloss after a space,** as in "청산 (靑山)", **and skips private-use characters.** Take
+  out the space before you trace, and give such a character its cell with the Add tool.
 
 ## The rules it keeps
 
@@ -84,15 +101,11 @@ kept one, and the one that stands in the poem. It isn't proved that the page alw
 | The ranking is fair. | Of the layouts that keep the first two rules, none costs less than the one that's shown, or costs the same and runs over fewer stops. The wordings are in that order too. A clash or an awkward pause costs 1, and an extra syllable, a missing one or a spare break costs 2. | search, ranking, tiles |
 | What you keep stands. | The wording in the poem is the kept one, or if there's none, one that no other beats. Restoring a backup or adding a poem leaves your poems as they were, and deleting a poem removes no other. | sifting, notebook |
 
-**A restore can still change how a hyphenated word is said, without telling you.** If you've corrected
-only its parts, and the backup has the whole word, the backup's reading is taken in and comes first.
-
 The rest is only tested.
 
 - **Reading what you type.** The proofs start from the words that the page finds, and "word" in the
   table means one of those. So it isn't proved that the page reads your brackets rightly, or finds each
   word, said symbol, mark and stop, or looks a word up by the spelling that you corrected.
-  A correction to "flowerin'" is saved without its apostrophe, so it doesn't reach "flowerin'-plum".
   How a wording reads without its marks, and which wordings count as alike, aren't proved either. The
   code is `read_rows`, `spell`, `split_words` and `identity_of`.
 - **The guess.** That includes giving each said symbol a syllable, guessing a part alone just as it's
@@ -165,6 +178,7 @@ often wrong on others, such as "asunder". The drum's timing is tested, but nobod
 - If another tab corrects, confirms or forgets a word while its editor is open, or a part that the word
   follows, the editor says that it's out of date. Save, Confirm and "Go back to the guess" are then
   refused, until you open it again or the change is undone. A change to anything else doesn't matter.
+  Forgetting a word, or taking a backup's reading, is refused too if this tab hasn't yet shown the change.
 - If saved work can't be read, the page opens the example, warns you, and offers the text as a file,
   exactly as it was saved. The warning stays through changes and reloads, and each such text has its
   own. Dismissing it deletes that text, and Undo doesn't bring it back.

@@ -112,3 +112,8 @@ Each is in a part that README.md calls only tested.
 5. **Should tracing know two more ways of printing a sijo?** `청산리 (靑山裏) 벽계수야`, with a space before its gloss, is
    3 + 3 + 4, and not 3 + 4. An old-spelling block that's a private-use character, as in older Korean documents, gets
    no cell: `말` + U+E982 + ` 없다` is 1 + 2, and not 2 + 2. Neither gives a warning.
+
+## Since then
+
+Nothing above is open. The owner chose to keep the first review's first bug and the subjects of all nine questions,
+and README.md gives them under "Limits". The other five bugs are fixed.
