@@ -136,3 +136,14 @@ test "Undo and Redo bring back what she saw before and after a change, wherever 
     expect scene(tab) == expected
   }
 }
+
+test "work that can't be saved stays on the page, and can be undone a step at a time" {
+  set_time_limit(2m)
+  tab = open_two_poems()
+  tab.set_storage_full(true)
+  for number in 1..=3 { tab.click("Line 2, cell {number}") }
+  for (button, painted) in [("Undo", 2), ("Undo", 1), ("Redo", 2), ("Redo", 3)] {
+    tab.click(button)
+    expect tab.count(css(".line [data-beat=strong]")) == painted
+  }
+}
