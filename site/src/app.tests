@@ -1,5 +1,5 @@
 import test_tabs { becomes_true, css, open_tab, role }
-import ./pages { cells_in, line, pattern_in }
+import ./pages { cells_in, choose_for_line, line, pattern_in }
 
 with test_tabs
 
@@ -15,8 +15,7 @@ test "a first visit shows a sijo, with the closest wording in each line's cells"
 
 test "the largest draft is ranked whole, on a sijo's full line" {
   tab = open_tab("/")
-  tab.click("More for this line")
-  tab.click("Start from a rhythm")
+  choose_for_line(tab, "Start from a rhythm")
   tab.click("Sijo, an opening line")
   tab.type("Your English", "")
   tab.paste("Your English", largest_draft)
@@ -57,8 +56,7 @@ test "every screen fits a phone, even with a long line" {
   set_time_limit(2m)
   tab = open_tab("/")
   tab.resize(360, 740)
-  tab.click("More for this line")
-  tab.click("Start from a rhythm")
+  choose_for_line(tab, "Start from a rhythm")
   tab.click("Iambic pentameter")
   tab.type("Your English", "[Incomprehensibilities / streams]")
   tab.click("confirm all 2")

@@ -1,18 +1,15 @@
 import json
 import test_tabs { BrowserTab, css, open_tab }
+import ./pages { choose_from_poems, save_elsewhere, saved }
 
 with test_tabs
-
-fn saved(tab: BrowserTab) -> Notebook {
-  json.decode<Notebook>(tab.stored(:unsent, "notebook") else panic("nothing is saved"))
-}
 
 // Opens the page at the second line of the second poem.
 fn open_two_poems() -> BrowserTab {
   var poems = example.first_notebook()
   poems.add_poem("Azaleas", "나 보기가\n가실 때에는")
   tab = open_tab("/")
-  tab.store(:unsent, "notebook", json.encode(poems))
+  save_elsewhere(tab, poems)
   tab.store(:local, "place", json.encode(Place { poem: 2, line: 2 }))
   tab.reload()
   tab
@@ -44,7 +41,7 @@ fn Meanwhile.apply(self, edit theirs: Notebook) {
 fn change_elsewhere(tab: BrowserTab, meanwhile: Meanwhile) -> Notebook {
   var theirs = saved(tab)
   meanwhile.apply(edit theirs)
-  tab.store(:unsent, "notebook", json.encode(theirs))
+  save_elsewhere(tab, theirs)
   theirs
 }
 
@@ -74,8 +71,7 @@ test "a poem is deleted only as it was when she was asked" {
   set_time_limit(2m)
   tab = open_two_poems()
   seen = saved(tab).poems[1]
-  tab.click("Poems")
-  tab.click("Delete this poem")
+  choose_from_poems(tab, "Delete this poem")
   theirs = change_elsewhere(tab, each(Meanwhile.all))
   tab.click("Delete")
   expect saved(tab).poems == theirs.poems.filter(other => other != seen)
@@ -103,20 +99,15 @@ fn scene(tab: BrowserTab) -> (Text, List<Text>, Notebook) {
   (tab.value("Title"), tab.texts(css(".workbench h2")), saved(tab))
 }
 
-fn open_first_line(tab: BrowserTab, title: Str) {
-  tab.click("Poems")
-  tab.click(title)
-}
-
 test "Undo and Redo bring back what she saw before and after a change, wherever she has gone" {
   set_time_limit(3m)
   tab = open_two_poems()
-  open_first_line(tab, "Green Stream, by Hwang Jini")
+  choose_from_poems(tab, "Green Stream, by Hwang Jini")
   tab.click("Work on line 2")
   before_first = scene(tab)
   make_edit(tab, each(Edit.all))
   after_first = scene(tab)
-  open_first_line(tab, "Azaleas")
+  choose_from_poems(tab, "Azaleas")
   tab.click("Work on line 2")
   before_second = scene(tab)
   tab.click("Line 2, cell 1")
@@ -131,7 +122,7 @@ test "Undo and Redo bring back what she saw before and after a change, wherever 
     ("Redo", after_second),
     ("Undo", before_second),
   ] {
-    open_first_line(tab, "Azaleas")
+    choose_from_poems(tab, "Azaleas")
     tab.click(button)
     expect scene(tab) == expected
   }

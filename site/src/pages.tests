@@ -1,5 +1,7 @@
 // What the page tests share.
+import json
 import test_tabs { BrowserTab, css, open_tab }
+import ./rules/notebook { Notebook }
 
 // Reads a row of cells back as a pattern, such as "Sw|So".
 pub fn pattern_in(tab: BrowserTab, row: Str) -> Text {
@@ -31,6 +33,10 @@ pub fn line(number: Int) -> Text { ".line[data-line='{number}']" }
 
 pub fn candidate(rank: Int) -> Text { ".candidates > li:nth-child({rank})" }
 
+pub fn wordings(tab: BrowserTab) -> List<Text> { tab.texts(css(".candidates .wording")) }
+pub fn verdicts(tab: BrowserTab) -> List<Text> { tab.texts(css(".candidates .verdict")) }
+pub fn confirmed_words(tab: BrowserTab) -> List<Text> { tab.texts(css(".word.confirmed")) }
+
 // Gives the first line, whose rhythm is "SeS|SwwS", another draft.
 pub fn open_with_draft(draft: Str) -> BrowserTab {
   tab = open_tab("/")
@@ -46,15 +52,76 @@ pub fn open_new_poem(draft: Str) -> BrowserTab {
   tab
 }
 
-pub fn choose(tab: BrowserTab, item: Str) {
+pub fn choose_from_poems(tab: BrowserTab, item: Str) {
   tab.click("Poems")
   tab.click(item)
 }
 
-pub fn restore(tab: BrowserTab, contents: [u8]) {
-  tab.add_file("backup.json", "application/json", contents)
+pub fn choose_for_line(tab: BrowserTab, item: Str) {
+  tab.click("More for this line")
+  tab.click(item)
+}
+
+pub fn titles(tab: BrowserTab) -> List<Text> {
+  tab.click("Poems")
+  found = tab.texts(css("[role=menuitemradio]"))
+  tab.press("escape")
+  found
+}
+
+pub fn begin_azaleas(tab: BrowserTab) {
+  choose_from_poems(tab, "New poem…")
+  tab.type("Its title", "Azaleas")
+  tab.type("The original, if you have it", "나 보기가 / 역겨워\n\n가실 때에는")
+  tab.click("Begin")
+}
+
+pub const syllables_field = "Or type its syllables, with hyphens"
+
+// The word has to be in the selected line. Its stresses stay where they were.
+pub fn correct(tab: BrowserTab, word: Str, syllables: Str) {
+  tab.click("Correct “{word}”")
+  tab.type(syllables_field, syllables)
+  tab.click("Save")
+}
+
+// Reads back Your words, and returns to the grid.
+pub fn her_words(tab: BrowserTab) -> List<Text> {
+  tab.click("Your words")
+  found = tab.texts(css("tbody tr > :first-child"))
+  tab.click("Grid")
+  found
+}
+
+pub fn saved(tab: BrowserTab) -> Notebook {
+  json.decode<Notebook>(tab.stored(:unsent, "notebook") else panic("nothing is saved"))
+}
+
+// Saves a notebook as another tab would. A tab that's frozen doesn't hear of it.
+pub fn save_elsewhere(tab: BrowserTab, notebook: Notebook, is_heard: Bool = true) {
+  tab.store(:unsent, "notebook", json.encode(notebook), is_heard: is_heard)
+}
+
+// This and `restore` leave the dialog open.
+pub fn download_backup(tab: BrowserTab) -> List<u8> {
+  choose_from_poems(tab, "Back up or restore…")
+  tab.click("Download a backup")
+  tab.downloads().last()?.body else panic("nothing was downloaded")
+}
+
+// Opens the dialog, unless it's open already.
+pub fn restore(tab: BrowserTab, backup: [u8]) {
+  if not tab.is_visible("Download a backup") { choose_from_poems(tab, "Back up or restore…") }
+  tab.add_file("backup.json", "application/json", backup)
   tab.type(css("input[type=file]"), "backup.json")
 }
 
-pub fn wordings(tab: BrowserTab) -> List<Text> { tab.texts(css(".candidates .wording")) }
-pub fn verdicts(tab: BrowserTab) -> List<Text> { tab.texts(css(".candidates .verdict")) }
+// Restores a backup in a browser that has never seen the page, and opens one of its poems there.
+pub fn carry_to_laptop(home: BrowserTab, title: Str) -> BrowserTab {
+  backup = download_backup(home)
+  laptop = open_tab("/", browser: "laptop")
+  restore(laptop, backup)
+  laptop.click("Close")
+  choose_from_poems(laptop, title)
+  laptop
+}

@@ -1,7 +1,7 @@
 // No claim says what a view draws, so this reads the screens back and compares them with the rules.
 import random
 import test_tabs { BrowserTab, css, open_tab }
-import ./pages { candidate, cells_in, line, pattern_in, verdicts, wordings }
+import ./pages { candidate, choose_from_poems, line, pattern_in, syllables_field, wordings }
 import ./rules/draft { Problem }
 import ./rules/lexicon { Lexicon }
 import ./rules/notebook { Line }
@@ -69,7 +69,7 @@ fn take_step(tab: BrowserTab, edit model: Model, step: Step, pick: Int) {
       typed = "{word.spelling[..1]}-{word.spelling[1..].replace("-", "")}"
       model.lexicon.correct(word.spelling, from_notation(typed[..2] + typed[2..].upper_ascii()))
       tab.click("Correct “{word.spelling}”")
-      tab.type("Or type its syllables, with hyphens", typed)
+      tab.type(syllables_field, typed)
       tab.click("Syllable 1: Unstressed")
       tab.click("Syllable 2: Stressed")
       tab.click(css(".word-editor .primary"))
@@ -145,8 +145,7 @@ fn expect_screens(tab: BrowserTab, model: Model) {
 test "every screen shows what the rules make of her work, whatever she has done" {
   set_time_limit(12m)
   tab = open_tab("/")
-  tab.click("Poems")
-  tab.click("New poem…")
+  choose_from_poems(tab, "New poem…")
   tab.type("The original, if you have it", "청산리 / 벽계수야\n일도 / 창해")
   tab.click("Begin")
   var model = Model {

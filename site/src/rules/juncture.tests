@@ -1,13 +1,7 @@
 import ./lexicon { Lexicon }
-import ./ranking { Candidate, rank }
-import ./draft { read_draft }
-import ./rhythm { Rhythm }
+import ./ranking { Candidate, ranked }
 import ./sounds { from_notation }
 import ./tiles { verdict }
-
-fn ranked(draft: Str, pattern: Str = "eee|eeee", lexicon: Lexicon = Lexicon()) -> List<Candidate> {
-  rank(read_draft(draft).wordings, Rhythm(pattern), lexicon)
-}
 
 // The words of each phrase, and then the verdict.
 fn phrased(candidate: Candidate) -> Text {

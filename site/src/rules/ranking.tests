@@ -1,7 +1,11 @@
 import ./draft { read_draft }
 import ./sounds
 
-fn ranked(pattern: Str, draft: Str, lexicon: Lexicon = Lexicon()) -> List<Candidate> {
+pub fn ranked(
+  draft: Str,
+  pattern: Str = "eee|eeee",
+  lexicon: Lexicon = Lexicon(),
+) -> List<Candidate> {
   rank(read_draft(draft).wordings, Rhythm(pattern), lexicon)
 }
 
@@ -15,20 +19,20 @@ fn id_of(draft: Str, text: Str) -> Int {
 }
 
 test "the closest comes first, and ties stay as they were typed" {
-  expect listed(ranked("wSw", "the [sea / ocean / blue sea / river]"))
+  expect listed(ranked("the [sea / ocean / blue sea / river]", "wSw"))
     == "the ocean 0, the river 0, the blue sea 1, the sea 2"
 }
 
 test "a correction changes the ranking" {
   var lexicon = Lexicon()
-  expect listed(ranked("Sw", "[fire / red sun]", lexicon: lexicon)) == "red sun 1, fire 2"
+  expect listed(ranked("[fire / red sun]", "Sw", lexicon: lexicon)) == "red sun 1, fire 2"
   lexicon.correct("fire", sounds.from_notation("FI-re"))
-  expect listed(ranked("Sw", "[fire / red sun]", lexicon: lexicon)) == "fire 0, red sun 1"
+  expect listed(ranked("[fire / red sun]", "Sw", lexicon: lexicon)) == "fire 0, red sun 1"
 }
 
 test "holding an alternative sifts the ranking, and lets go of its rival" {
   draft = "[cold / silver] [stream / water]"
-  candidates = ranked("SwS", draft)
+  candidates = ranked(draft, "SwS")
   (cold, silver, water) = (id_of(draft, "cold"), id_of(draft, "silver"), id_of(draft, "water"))
   expect listed(sift(candidates, [water])) == "cold water 2, silver water 2"
   expect with_held(candidates, [cold, water], silver) == [water, silver]
@@ -54,8 +58,8 @@ test "a pause only ever has whole words before it" (rhythm: Rhythm, words: List<
 }
 
 test "a pause doesn't part a word at an apostrophe and a hyphen" {
-  expect listed(ranked("eeee", "will-o'-the-wisp")) == "will-o'-the-wisp 0"
-  expect listed(ranked("ee|ee", "will-o'-the-wisp")) == "will-o'-the-wisp 8"
+  expect listed(ranked("will-o'-the-wisp", "eeee")) == "will-o'-the-wisp 0"
+  expect listed(ranked("will-o'-the-wisp", "ee|ee")) == "will-o'-the-wisp 8"
 }
 
 test "a wording that can be picked in two ways isn't held by half of each" {

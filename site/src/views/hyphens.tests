@@ -1,32 +1,33 @@
 // Hyphenated words, and her corrections to their parts.
 import test_tabs { BrowserTab, css, open_tab }
 import ../pages {
-  candidate, cells_in, choose, line, open_new_poem, pattern_in, restore, verdicts, wordings,
+  candidate, carry_to_laptop, cells_in, choose_from_poems, confirmed_words, her_words, line,
+  open_new_poem, pattern_in, restore, syllables_field, verdicts, wordings,
 }
 import ../rules/respelling { hyphenated }
 import ../rules/sounds { from_notation }
 
 with test_tabs
 
-const field = "Or type its syllables, with hyphens"
 const emerald_line = "Emerald-green, deep in the hills"
 const fire_line = "Fire-lit, the hills are still"
 
 // Gives the word that's open in the editor these syllables and stresses.
 fn save_as(tab: BrowserTab, notation: Str) {
   sounds = from_notation(notation)
-  tab.type(field, hyphenated(sounds))
+  tab.type(syllables_field, hyphenated(sounds))
   for at, sound in sounds { tab.click("Syllable {at + 1}: {sound.stress.label}") }
   tab.click("Save")
 }
 
-fn correct(tab: BrowserTab, word: Str, notation: Str) {
+// This and `confirm_alone` first type the word in place of the line's draft.
+fn correct_alone(tab: BrowserTab, word: Str, notation: Str) {
   tab.type("Your English", word)
   tab.click("Correct “{word}”")
   save_as(tab, notation)
 }
 
-fn confirm(tab: BrowserTab, word: Str) {
+fn confirm_alone(tab: BrowserTab, word: Str) {
   tab.type("Your English", word)
   tab.click("Correct “{word}”")
   tab.click("Confirm")
@@ -35,17 +36,10 @@ fn confirm(tab: BrowserTab, word: Str) {
 fn judgment(tab: BrowserTab) -> Text { tab.texts(css("{line(1)} .judgment")).join("") }
 fn dotted(tab: BrowserTab) -> Text { tab.texts(css("{line(1)} .guess")).join(" ") }
 
-fn her_words(tab: BrowserTab) -> List<Text> {
-  tab.click("Your words")
-  found = tab.texts(css("tbody tr > :first-child"))
-  tab.click("Grid")
-  found
-}
-
 fn open_emerald_green() -> BrowserTab {
   tab = open_tab("/")
-  correct(tab, "emerald", "EM-~erald")
-  confirm(tab, "green")
+  correct_alone(tab, "emerald", "EM-~erald")
+  confirm_alone(tab, "green")
   tab.type("Your English", emerald_line)
   tab
 }
@@ -54,10 +48,10 @@ fn open_emerald_green() -> BrowserTab {
 fn open_fire_lit() -> BrowserTab {
   tab = open_new_poem(fire_line)
   expect verdicts(tab) == ["1 missing"]
-  choose(tab, "Green Stream, by Hwang Jini")
-  correct(tab, "fire", "FI-er")
-  confirm(tab, "lit")
-  choose(tab, "Untitled")
+  choose_from_poems(tab, "Green Stream, by Hwang Jini")
+  correct_alone(tab, "fire", "FI-er")
+  confirm_alone(tab, "lit")
+  choose_from_poems(tab, "Untitled")
   tab
 }
 
@@ -74,7 +68,7 @@ test "a word whose parts she has corrected is no guess, and has no row of its ow
     expect cells_in(tab, row) == "[em-][erald-][green,]|[deep][in][the][hills]"
   }
 
-  expect tab.texts(css(".word.confirmed")) == ["em·erald·green"]
+  expect confirmed_words(tab) == ["em·erald·green"]
   expect her_words(tab) == ["emerald", "green"]
   tab.click("confirm all 4")
   expect her_words(tab) == ["deep", "emerald", "green", "hills", "in", "the"]
@@ -110,7 +104,7 @@ test "a part's correction holds in another poem, in capitals too, and the editor
   tab.type("Your English", "FIRE-LIT, the hills are still")
   expect_fire_lit(tab)
   tab.click("Correct “fire-lit”")
-  expect tab.value(field) == "fi-er-lit"
+  expect tab.value(syllables_field) == "fi-er-lit"
   expect tab.texts(css(".stress[aria-pressed=true]")) == ["Stressed", "Unstressed", "Stressed"]
   expect tab.has_text(
     css(".word-editor"),
@@ -132,14 +126,7 @@ test "it outlasts a reload, comes with a backup, and goes when the parts are for
   home = open_fire_lit()
   home.reload()
   expect_fire_lit(home)
-  choose(home, "Back up or restore…")
-  home.click("Download a backup")
-
-  away = open_tab("/", browser: "laptop")
-  choose(away, "Back up or restore…")
-  restore(away, home.downloads()[0].body)
-  away.click("Close")
-  choose(away, "Untitled")
+  away = carry_to_laptop(home, "Untitled")
   expect_fire_lit(away)
   for button in ["Your words", "Forget “fire”", "Forget “lit”", "Grid"] { away.click(button) }
   expect judgment(away) == "5 guesses 1 missing"
@@ -152,9 +139,9 @@ test "each of three parts has the stress that she gave it" {
   tab.click("Line 1, cell 1")
   for key in ["delete", "delete", "delete", "w", "s", "s", "w"] { tab.press(key) }
   expect pattern_in(tab, line(1)) == "wSSw" and judgment(tab) == "1 guess Perfect fit"
-  confirm(tab, "forget")
-  correct(tab, "me", "me")
-  correct(tab, "not", "NOT")
+  confirm_alone(tab, "forget")
+  correct_alone(tab, "me", "me")
+  correct_alone(tab, "not", "NOT")
   tab.type("Your English", "Forget-me-not")
   expect judgment(tab) == "2 clashes" and dotted(tab) == ""
   expect cells_in(tab, line(1)) == "[for-][get-][me- too weak][not too strong]"
@@ -177,7 +164,7 @@ test "with no corrections, the example is as it was" {
 test "a word with a part that's still guessed is dotted, and is confirmed as it was shown" {
   set_time_limit(2m)
   tab = open_tab("/")
-  correct(tab, "fire", "FI-er")
+  correct_alone(tab, "fire", "FI-er")
   tab.type("Your English", "camp-fire")
   expect dotted(tab) == "camp- fi- er" and tab.texts(css("{line(1)} .guesses")) == ["1 guess"]
   if each(true, false) {
@@ -188,7 +175,7 @@ test "a word with a part that's still guessed is dotted, and is confirmed as it 
     tab.click("Confirm")
   }
 
-  expect tab.texts(css(".word.confirmed")) == ["camp·fi·er"] and dotted(tab) == ""
+  expect confirmed_words(tab) == ["camp·fi·er"] and dotted(tab) == ""
   expect her_words(tab) == ["camp-fire", "fire"]
 }
 
@@ -200,11 +187,11 @@ test "a word that she saves whole stops following its parts, until she gives tha
   for button in ["Save", "Your words", "Correct “green”"] { tab.click(button) }
   save_as(tab, "GRE-en")
   tab.click("Grid")
-  expect tab.texts(css(".word.confirmed")) == ["em·erald·green"]
+  expect confirmed_words(tab) == ["em·erald·green"]
   tab.click("Correct “emerald-green”")
   expect tab.has_text(css(".word-editor"), "This is how you've set it.")
   tab.click("Go back to the guess")
-  expect tab.texts(css(".word.confirmed")) == ["em·erald·gre·en"]
+  expect confirmed_words(tab) == ["em·erald·gre·en"]
 }
 
 test "a backup's reading isn't called taken just because the parts agree with it" {
@@ -214,7 +201,6 @@ test "a backup's reading isn't called taken just because the parts agree with it
   backup = tab.stored(:unsent, "notebook") else panic("it has been saved")
   tab.click("Correct “emerald-green”")
   save_as(tab, "emerald-GREEN")
-  choose(tab, "Back up or restore…")
   restore(tab, backup)
   other = open_tab("/")
   for button in ["Correct “emerald-green”", "Go back to the guess"] { other.click(button) }

@@ -1,12 +1,7 @@
 import test_tabs { BrowserTab, css, open_tab }
-import ../pages { line, pattern_in }
+import ../pages { choose_for_line, line, pattern_in, syllables_field }
 
 with test_tabs
-
-fn choose(tab: BrowserTab, item: Str) {
-  tab.click("More for this line")
-  tab.click(item)
-}
 
 fn first_syllables(tab: BrowserTab) -> Text {
   tab.texts(css(".line .phrase:first-child .cell:first-child")).join(" ")
@@ -24,12 +19,12 @@ test "a new line has the last line's rhythm, and is ready to be typed" {
 test "a deleted line comes back with Undo, and the last one can't be deleted" {
   tab = open_tab("/")
   tab.click("Work on line 3")
-  choose(tab, "Delete this line")
+  choose_for_line(tab, "Delete this line")
   expect first_syllables(tab) == "jade- why turn- bright why"
   expect tab.value("Your English").starts_with("[turning")
   tab.click("Undo")
   expect tab.value("Your English").starts_with("Once you")
-  for _ in 0..5 { choose(tab, "Delete this line") }
+  for _ in 0..5 { choose_for_line(tab, "Delete this line") }
   tab.click("More for this line")
   expect tab.count(css(".line")) == 1 and tab.is_disabled("Delete this line")
 }
@@ -50,9 +45,9 @@ test "the original is traced only when that's asked for" {
   tab.type("This line in Korean", "나 보기가 / 역겨워")
   tab.click("Save")
   expect pattern_in(tab, line(1)) == "SeS|SwwS"
-  choose(tab, "Trace the original's phrases")
+  choose_for_line(tab, "Trace the original's phrases")
   expect pattern_in(tab, line(1)) == "eeee|eee"
-  choose(tab, "Edit the original…")
+  choose_for_line(tab, "Edit the original…")
   tab.type("This line in Korean", "가실 때에는")
   tab.click("Save and trace")
   expect pattern_in(tab, line(1)) == "ee|eee"
@@ -60,17 +55,17 @@ test "the original is traced only when that's asked for" {
 
 test "a preset goes in one line, and can then be given to them all" {
   tab = open_tab("/")
-  choose(tab, "Start from a rhythm")
+  choose_for_line(tab, "Start from a rhythm")
   tab.click("Iambic pentameter")
   expect tab.texts(css(".line .balance"))[..2] == ["4 + 7", "4 + 4"]
-  choose(tab, "Give every line this rhythm")
+  choose_for_line(tab, "Give every line this rhythm")
   expect pattern_in(tab, line(6)) == "wSwS|wSwSwSo"
 }
 
 test "a click outside a dialog doesn't throw away what's typed in it" {
   (buttons, field) = each(
     ("Edit the original", "This line in Korean"),
-    ("Correct “stream”", "Or type its syllables, with hyphens"),
+    ("Correct “stream”", syllables_field),
     ("Poems > New poem…", "The original, if you have it"),
   )
 

@@ -1,6 +1,6 @@
 // Breaks, joins, stops and awkward pauses, as the page shows them.
 import test_tabs { css, open_tab }
-import ../pages { candidate, cells_in, line, open_new_poem, verdicts, wordings }
+import ../pages { candidate, carry_to_laptop, cells_in, line, open_new_poem, verdicts, wordings }
 
 with test_tabs
 
@@ -97,13 +97,7 @@ test "a kept wording keeps its marks through a reload, an undo and a backup" {
   expect_standing(home, "1 spare break")
   home.click("Undo")
   expect_standing(home, "Perfect fit")
-  for button in ["Poems", "Back up or restore…", "Download a backup"] { home.click(button) }
-
-  away = open_tab("/", browser: "laptop")
-  for button in ["Poems", "Back up or restore…"] { away.click(button) }
-  away.add_file("backup.json", "application/json", home.downloads().last()?.body else [])
-  away.type(css("input[type=file]"), "backup.json")
-  for button in ["Close", "Poems", "Untitled"] { away.click(button) }
+  away = carry_to_laptop(home, "Untitled")
   expect_standing(away, "Perfect fit")
 }
 

@@ -1,25 +1,14 @@
 import json
 import test_tabs { BrowserTab, css, open_tab }
-import ../pages { choose, line, pattern_in, restore }
+import ../pages {
+  begin_azaleas, choose_from_poems, confirmed_words, download_backup, line, pattern_in, restore,
+  save_elsewhere, saved, titles,
+}
 import ../rules/example
 import ../rules/notebook { Notebook }
 import ../rules/sounds { from_notation }
 
 with test_tabs
-
-fn titles(tab: BrowserTab) -> List<Text> {
-  tab.click("Poems")
-  found = tab.texts(css("[role=menuitemradio]"))
-  tab.press("escape")
-  found
-}
-
-fn begin_azaleas(tab: BrowserTab) {
-  choose(tab, "New poem…")
-  tab.type("Its title", "Azaleas")
-  tab.type("The original, if you have it", "나 보기가 / 역겨워\n\n가실 때에는")
-  tab.click("Begin")
-}
 
 test "a new poem is traced from its original, and is still open after a reload" {
   tab = open_tab("/")
@@ -28,7 +17,7 @@ test "a new poem is traced from its original, and is still open after a reload" 
   expect tab.value("Title") == "Azaleas" and tab.count(css(".line")) == 2
   expect (pattern_in(tab, line(1)), pattern_in(tab, line(2))) == ("eeee|eee", "ee|eee")
   tab.type("Your English", "When you go")
-  choose(tab, "Green Stream, by Hwang Jini")
+  choose_from_poems(tab, "Green Stream, by Hwang Jini")
   expect tab.value("Your English").starts_with("[Emerald")
   tab.click("Undo")
   expect tab.value("Title") == "Azaleas" and tab.value("Your English") == ""
@@ -36,7 +25,7 @@ test "a new poem is traced from its original, and is still open after a reload" 
 
 test "a poem can be begun with nothing filled in, and named later" {
   tab = open_tab("/")
-  choose(tab, "New poem…")
+  choose_from_poems(tab, "New poem…")
   tab.click("Begin")
   expect pattern_in(tab, line(1)) == "eee|eeee"
   expect titles(tab) == ["Green Stream, by Hwang Jini", "Untitled"]
@@ -47,10 +36,10 @@ test "a poem can be begun with nothing filled in, and named later" {
 test "deleting the only poem leaves a blank one, and keeps the corrections" {
   tab = open_tab("/")
   tab.click("confirm all 12")
-  choose(tab, "Delete this poem")
+  choose_from_poems(tab, "Delete this poem")
   tab.click("Cancel")
   expect tab.count(css(".line")) == 6
-  choose(tab, "Delete this poem")
+  choose_from_poems(tab, "Delete this poem")
   tab.click("Delete")
   expect titles(tab) == ["Untitled"]
   tab.type("Your English", "deep water")
@@ -71,15 +60,12 @@ test "a backup adds what another browser lacks, once, and leaves its corrections
   home = open_tab("/")
   home.click("confirm all 12")
   begin_azaleas(home)
-  choose(home, "Back up or restore…")
-  home.click("Download a backup")
-  backup = home.downloads()[0].body
+  backup = download_backup(home)
 
   away = open_tab("/", browser: "laptop")
   away.click("Correct “emerald”")
   away.click("Join er and ald")
   away.click("Save")
-  choose(away, "Back up or restore…")
   restore(away, backup)
   expect away.is_visible("Added 1 poem and 11 words.")
   restore(away, backup)
@@ -98,7 +84,7 @@ test "an original that's saved after another tab has deleted its poem goes into 
   second = open_tab("/")
   first.click("Edit the original")
   first.type("This line in Korean", "고친 줄")
-  choose(second, "Delete this poem")
+  choose_from_poems(second, "Delete this poem")
   second.click("Delete")
   first.click("Save and trace")
   expect pattern_in(second, line(1)) == "SeS|SwwS"
@@ -111,10 +97,10 @@ test "a question about one poem never deletes another" {
   first = open_tab("/")
   begin_azaleas(first)
   second = open_tab("/")
-  choose(first, "Delete this poem")
-  choose(second, "Delete this poem")
+  choose_from_poems(first, "Delete this poem")
+  choose_from_poems(second, "Delete this poem")
   second.click("Delete")
-  choose(second, "New poem…")
+  choose_from_poems(second, "New poem…")
   second.type("Its title", "Snow")
   second.click("Begin")
   first.click("Delete")
@@ -132,13 +118,10 @@ fn restore_on_laptop() -> (BrowserTab, List<u8>) {
   }
 
   for button in ["Correct “deep”", "Syllable 1: Unstressed", "Save"] { home.click(button) }
-  choose(home, "Back up or restore…")
-  home.click("Download a backup")
-  backup = home.downloads()[0].body
+  backup = download_backup(home)
 
   laptop = open_tab("/", browser: "laptop")
   laptop.click("confirm all 12")
-  choose(laptop, "Back up or restore…")
   restore(laptop, backup)
   (laptop, backup)
 }
@@ -165,7 +148,7 @@ test "a reading that has been taken isn't listed by the next restore" {
   (tab, backup) = restore_on_laptop()
   tab.click("Take the backup's “emerald”")
   tab.click("Close")
-  choose(tab, "Back up or restore…")
+  choose_from_poems(tab, "Back up or restore…")
   expect listed(tab).is_empty()
   restore(tab, backup)
   expect listed(tab) == ["deep"]
@@ -182,7 +165,7 @@ test "the list shows her reading as it is now, if another tab changes it" {
   expect tab.texts(css(".differences .stresses"))[..2] == ["either way", "unstressed"]
   expect tab.texts(css(".differences .guess")) == ["em·er·ald"]
   tab.click("Take the backup's “emerald”")
-  expect other.texts(css(".word.confirmed"))[0] == "em·erald"
+  expect confirmed_words(other)[0] == "em·erald"
   expect other.texts(css(".word [data-stress=either]")).has("deep")
 }
 
@@ -207,16 +190,14 @@ test "a restore lists just the words that differ, and changes just those that sh
     .filter(((_, here, there)) => here is not none and there is not none and here != there)
     .map(((word, _, _)) => word)
   tab = open_tab("/")
-  tab.store(:unsent, "notebook", json.encode(saying(words.map(((word, here, _)) => (word, here)))))
-  choose(tab, "Back up or restore…")
+  save_elsewhere(tab, saying(words.map(((word, here, _)) => (word, here))))
   restore(tab, json.encode(saying(words.map(((word, _, there)) => (word, there)))))
   expect differing.size == 20 and listed(tab) == differing
 
   taken = differing[..each(0, 7)]
   for word in taken { tab.double_click("Take the backup's “{word}”") }
   tab.click("Close")
-  expect json.decode<Notebook>(tab.stored(:unsent, "notebook") else "")
-    == saying(words.map(((word, here, there)) => {
-      (word, if here is none or taken.has(word) { there } else { here })
-    }))
+  expect saved(tab) == saying(words.map(((word, here, there)) => {
+    (word, if here is none or taken.has(word) { there } else { here })
+  }))
 }

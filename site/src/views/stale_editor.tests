@@ -1,26 +1,19 @@
 // What the word editor does when another tab changes her words while it's open.
 import json
 import test_tabs { BrowserTab, css, open_tab }
-import ../pages { choose, open_new_poem, restore }
+import ../pages {
+  confirmed_words, correct, her_words, open_new_poem, restore, save_elsewhere, saved,
+  syllables_field,
+}
 import ../rules/lexicon { Lexicon }
 import ../rules/notebook { Notebook }
 import ../rules/sounds { from_notation }
 
 with test_tabs
 
-const field = "Or type its syllables, with hyphens"
-
-fn correct(tab: BrowserTab, word: Str, syllables: Str) {
-  tab.click("Correct “{word}”")
-  tab.type(field, syllables)
-  tab.click("Save")
-}
-
 fn is_refused(tab: BrowserTab) -> Bool {
   tab.texts(css(".word-editor [role=alert]")).any(text => text.starts_with("Another tab"))
 }
-
-fn confirmed(tab: BrowserTab) -> List<Text> { tab.texts(css(".word.confirmed")) }
 
 test "a guess isn't called hers, or saved over another tab's correction" {
   set_time_limit(2m)
@@ -28,22 +21,22 @@ test "a guess isn't called hers, or saved over another tab's correction" {
   first.click("Correct “sapphire”")
   second = open_tab("/")
   correct(second, "sapphire", "sap-phi-er")
-  expect first.value(field) == "sap-phire"
+  expect first.value(syllables_field) == "sap-phire"
   expect not first.has_text(css(".word-editor"), "This is how you've set it.")
   first.click("Confirm")
   expect is_refused(first)
-  first.type(field, "sapph-ire")
+  first.type(syllables_field, "sapph-ire")
   first.click("Save")
   expect is_refused(first)
   first.click("Cancel")
-  expect confirmed(first) == ["sap·phi·er"] and confirmed(second) == ["sap·phi·er"]
+  expect confirmed_words(first) == ["sap·phi·er"] and confirmed_words(second) == ["sap·phi·er"]
 
   first.click("Correct “sapphire”")
-  expect first.value(field) == "sap-phi-er" and not is_refused(first)
+  expect first.value(syllables_field) == "sap-phi-er" and not is_refused(first)
   expect first.has_text(css(".word-editor"), "This is how you've set it.")
-  first.type(field, "saf-fi-er")
+  first.type(syllables_field, "saf-fi-er")
   first.click("Save")
-  expect confirmed(second) == ["saf·fi·er"]
+  expect confirmed_words(second) == ["saf·fi·er"]
 }
 
 test "another tab's correction to another word doesn't get in the way" {
@@ -51,12 +44,8 @@ test "another tab's correction to another word doesn't get in the way" {
   first = open_new_poem("sapphire moon")
   first.click("Correct “sapphire”")
   correct(open_tab("/"), "moon", "moo-n")
-  for button in ["Confirm", "Your words"] { first.click(button) }
-  expect first.texts(css("tbody tr > :first-child")) == ["moon", "sapphire"]
-}
-
-fn saved(tab: BrowserTab) -> Notebook {
-  json.decode<Notebook>(tab.stored(:unsent, "notebook") else panic("nothing is saved"))
+  first.click("Confirm")
+  expect her_words(first) == ["moon", "sapphire"]
 }
 
 const compound = "old-fire-lit"
@@ -67,13 +56,12 @@ fn open_with_hers(words: Str) -> BrowserTab {
   tab.type("Your English", compound)
   var notebook = saved(tab)
   for word in words.words() { notebook.lexicon.correct(word, from_notation("a-FORE")) }
-  tab.store(:unsent, "notebook", json.encode(notebook))
+  save_elsewhere(tab, notebook)
   tab
 }
 
 type Change = correct | confirm | forget
 
-// A tab that's frozen doesn't hear of it.
 fn change_elsewhere(tab: BrowserTab, change: Change, word: Str, is_heard: Bool) -> Lexicon {
   var theirs = saved(tab)
   match change {
@@ -82,7 +70,7 @@ fn change_elsewhere(tab: BrowserTab, change: Change, word: Str, is_heard: Bool) 
     :forget => theirs.lexicon.forget(word)
   }
 
-  tab.store(:unsent, "notebook", json.encode(theirs), is_heard: is_heard)
+  save_elsewhere(tab, theirs, is_heard: is_heard)
   theirs.lexicon
 }
 
@@ -132,7 +120,6 @@ test "nor does Your words or a restore replace a correction that this tab hasn't
   if is_restore {
     var backup = saved(tab)
     backup.lexicon.correct("fire", from_notation("FIRE"))
-    choose(tab, "Back up or restore…")
     restore(tab, json.encode(backup))
   } else {
     tab.click("Your words")

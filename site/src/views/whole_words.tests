@@ -1,6 +1,6 @@
 // Words with a sign in them, which no pause may part.
 import test_tabs { BrowserTab, css }
-import ../pages { cells_in, line, open_new_poem, verdicts, wordings }
+import ../pages { cells_in, confirmed_words, correct, line, open_new_poem, verdicts, wordings }
 
 with test_tabs
 
@@ -26,13 +26,7 @@ test "a word that has “&” in it follows its parts" {
   tab.click("confirm all 3")
   tab.type("Your English", "black-&-white")
   expect tab.texts(css("{line(1)} .syllable")) == ["black-", "and-", "white"]
-  expect tab.texts(css(".word.confirmed")) == ["black·and·white"] and tab.count(css(".guess")) == 0
-}
-
-fn correct(tab: BrowserTab, word: Str, syllables: Str) {
-  tab.click("Correct “{word}”")
-  tab.type("Or type its syllables, with hyphens", syllables)
-  tab.click("Save")
+  expect confirmed_words(tab) == ["black·and·white"] and tab.count(css(".guess")) == 0
 }
 
 test "a fraction is one word, which can be corrected" {
@@ -56,6 +50,6 @@ test "a whole number with a fraction is corrected apart from any other number" {
   expect tab.texts(css("{line(1)} .phrase:first-child .syllable"))
     == ["walked", "one-", "and-", "a-", "half"]
   tab.type("Your English", "11 ½")
-  expect tab.texts(css(".word.confirmed")) == ["e·lev·en"]
+  expect confirmed_words(tab) == ["e·lev·en"]
   expect tab.texts(css(".word .guess")) == ["½"]
 }

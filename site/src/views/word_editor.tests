@@ -1,9 +1,10 @@
 import test_tabs { BrowserTab, css, open_tab }
-import ../pages { candidate, cells_in, line, open_new_poem, open_with_draft, verdicts }
+import ../pages {
+  candidate, cells_in, confirmed_words, line, open_new_poem, open_with_draft, syllables_field,
+  verdicts,
+}
 
 with test_tabs
-
-const field = "Or type its syllables, with hyphens"
 
 fn open_fire() -> BrowserTab {
   tab = open_with_draft("Cold white stream, fire and smoke")
@@ -18,7 +19,7 @@ test "a correction overrides the guess in every line, and outlasts a reload" {
   tab = open_fire()
   expect verdicts(tab) == ["1 missing"]
   tab.click("Cut syllable 1 after letter 2")
-  expect tab.value(field) == "fi-re"
+  expect tab.value(syllables_field) == "fi-re"
   tab.click("Save")
   tab.reload()
   expect verdicts(tab) == ["Perfect fit"]
@@ -45,9 +46,9 @@ test "a guess stays marked until its own word is confirmed" {
 
 test "confirming the rest leaves a correction alone, and it can be given up" {
   tab = open_fire()
-  tab.type(field, "fi er")
+  tab.type(syllables_field, "fi er")
   tab.click("Syllable 1: Unstressed")
-  tab.press_in(field, "enter")
+  tab.press_in(syllables_field, "enter")
   tab.click("confirm all 5")
   expect cells_in(tab, candidate(1)) == "[cold][white][stream,]|[fi- too weak][er][and][smoke]"
   tab.click("Correct “fire”")
@@ -57,18 +58,18 @@ test "confirming the rest leaves a correction alone, and it can be given up" {
 
 test "a correction that's abandoned changes nothing" {
   tab = open_fire()
-  tab.type(field, "f-i-r-e")
+  tab.type(syllables_field, "f-i-r-e")
   if each(true, false) { tab.press("escape") } else { tab.click("Cancel") }
   expect guessed(tab) == "cold white stream, fire and smoke"
   tab.click("Correct “fire”")
-  expect tab.value(field) == "fire"
+  expect tab.value(syllables_field) == "fire"
 }
 
 test "a word can't be saved with no syllables" {
   tab = open_fire()
-  tab.type(field, "-")
+  tab.type(syllables_field, "-")
   expect tab.is_disabled("Save") and tab.is_visible("A word needs at least one syllable.")
-  tab.type(field, "fi-er")
+  tab.type(syllables_field, "fi-er")
   expect tab.attribute("Syllable 1: Stressed", "aria-pressed") == "true"
 }
 
@@ -102,7 +103,7 @@ test "a guess is marked in words too, and no longer once it's confirmed" {
   expect tab.name_of(css("{candidate(1)} .cell", text: "smoke")).ends_with(": smoke (a guess)")
   expect tab.attribute("Correct “fire”", "aria-description") == "Confirmed"
   expect tab.attribute("Correct “smoke”", "aria-description") == "A guess"
-  expect tab.texts(css(".word.confirmed")) == ["fire"] and tab.count(css(".word svg")) == 1
+  expect confirmed_words(tab) == ["fire"] and tab.count(css(".word svg")) == 1
   tab.click("Correct “fire”")
   expect tab.has_text(css(".word-editor"), "This is how you've set it.")
 }
@@ -110,7 +111,7 @@ test "a guess is marked in words too, and no longer once it's confirmed" {
 test "Undo takes back a correction in its turn, and not with a later change" {
   set_time_limit(2m)
   tab = open_fire()
-  tab.type(field, "fi-re")
+  tab.type(syllables_field, "fi-re")
   tab.click("Save")
   tab.click("Add a cell to line 2")
   tab.click("confirm all 10")
@@ -128,15 +129,15 @@ test "two tabs that correct words at once lose neither's" {
   set_time_limit(2m)
   first = open_fire()
   second = open_tab("/")
-  first.type(field, "fi-re")
+  first.type(syllables_field, "fi-re")
   second.click("Correct “smoke”")
-  second.type(field, "smo-ke")
+  second.type(syllables_field, "smo-ke")
   second.click("Save")
   first.click("Save")
   second.click("confirm all 4")
   first.reload()
   for tab in [first, second] {
-    expect tab.texts(css(".word.confirmed")).join(" ") == "cold white stream fi·re and smo·ke"
+    expect confirmed_words(tab).join(" ") == "cold white stream fi·re and smo·ke"
   }
 }
 
@@ -144,16 +145,16 @@ test "a word that JavaScript's objects all have is guessed and corrected like an
   tab = open_with_draft("constructor")
   expect tab.count(css(".word .guess")) == 1
   tab.click("Correct “constructor”")
-  tab.type(field, "construc-tor")
+  tab.type(syllables_field, "construc-tor")
   tab.click("Save")
   tab.reload()
-  expect tab.texts(css(".word.confirmed")) == ["construc·tor"]
+  expect confirmed_words(tab) == ["construc·tor"]
 }
 
 test "“I'll” is shown with the syllables that she gave it" {
   tab = open_with_draft("I'll go")
   tab.click("Correct “i'll”")
-  tab.type(field, "i-ill")
+  tab.type(syllables_field, "i-ill")
   tab.click("Save")
   expect tab.texts(css("{candidate(1)} .syllable")) == ["I-", "ill", "go"]
 }
@@ -161,7 +162,7 @@ test "“I'll” is shown with the syllables that she gave it" {
 test "a word with a symbol is corrected whole, and apart from the word without it" {
   tab = open_new_poem("$5 for a cold drink")
   tab.click("Correct “$5”")
-  tab.type(field, "five-dol-lars")
+  tab.type(syllables_field, "five-dol-lars")
   tab.click("Save")
   expect verdicts(tab) == ["Perfect fit"]
   expect cells_in(tab, candidate(1)) == "[five-][dol-][lars]|[for][a][cold][drink]"
