@@ -1,5 +1,5 @@
 import test_tabs { becomes_true, css, open_tab, role }
-import ./pages { cells_in, choose_for_line, line, pattern_in }
+import ./pages { cells_in, choose_for_line, line, pattern_in, syllables_field }
 
 with test_tabs
 
@@ -12,22 +12,6 @@ test "a first visit shows a sijo, with the closest wording in each line's cells"
   expect cells_in(tab, line(4)) == "[turn-][ing][home-][ward]|[is nev-][er][ea-][sy]"
   expect tab.texts(css("{line(4)} .verdict")) == ["1 extra"]
 }
-
-test "the largest draft is ranked whole, on a sijo's full line" {
-  tab = open_tab("/")
-  choose_for_line(tab, "Start from a rhythm")
-  tab.click("Sijo, an opening line")
-  tab.type("Your English", "")
-  tab.paste("Your English", largest_draft)
-  expect tab.texts(css(".tally"))[0].starts_with("2,000 wordings")
-  tab.paste("Your English", " [on / away]")
-  expect tab.has_text(css(".problem"), "That makes more than 2,000 wordings.")
-}
-
-const largest_draft = "[Emerald / Jade-green / Clear blue / Silver / Cold] "
-  + "[water / stream / river / brook / torrent] [among / deep in / down from / high in] "
-  + "the [mountains / hills / valleys / peaks], "
-  + "[do not boast / never brag / why be proud / say no more / sing no more] of running"
 
 test "the welcome stays away once it's hidden, and the help is still there" {
   tab = open_tab("/")
@@ -44,12 +28,20 @@ test "J and K go from line to line" {
   expect tab.is_visible("Line 3")
 }
 
-test "saved work that can't be read is reported" {
+test "a click outside a dialog doesn't throw away what's typed in it" {
+  (buttons, field) = each(
+    ("Edit the original", "This line in Korean"),
+    ("Correct “stream”", syllables_field),
+    ("Poems > New poem…", "The original, if you have it"),
+  )
+
   tab = open_tab("/")
-  expect tab.count(role(:alert)) == 0
-  tab.store(:unsent, "notebook", `{"poems":[]}`)
-  tab.reload()
-  expect tab.has_text(role(:alert), "couldn't be read") and tab.count(css(".line")) == 6
+  for button in buttons.split_text(" > ") { tab.click(button) }
+  tab.type(field, "새-줄")
+  tab.point_at(css("dialog"), -20.0, -20.0)
+  tab.pointer_down()
+  tab.pointer_up()
+  expect tab.is_visible(field) and tab.value(field) == "새-줄"
 }
 
 test "every screen fits a phone, even with a long line" {

@@ -35,6 +35,12 @@ pub fn candidate(rank: Int) -> Text { ".candidates > li:nth-child({rank})" }
 
 pub fn wordings(tab: BrowserTab) -> List<Text> { tab.texts(css(".candidates .wording")) }
 pub fn verdicts(tab: BrowserTab) -> List<Text> { tab.texts(css(".candidates .verdict")) }
+
+// The dotted syllables of the closest wording.
+pub fn guessed(tab: BrowserTab) -> Text {
+  tab.texts(css("{candidate(1)} .syllable.guess")).join(" ")
+}
+
 pub fn confirmed_words(tab: BrowserTab) -> List<Text> { tab.texts(css(".word.confirmed")) }
 
 // Gives the first line, whose rhythm is "SeS|SwwS", another draft.

@@ -1,5 +1,5 @@
 import test_tabs { BrowserTab, css, open_tab }
-import ../pages { choose_for_line, line, pattern_in, syllables_field }
+import ../pages { choose_for_line, line, pattern_in }
 
 with test_tabs
 
@@ -60,20 +60,4 @@ test "a preset goes in one line, and can then be given to them all" {
   expect tab.texts(css(".line .balance"))[..2] == ["4 + 7", "4 + 4"]
   choose_for_line(tab, "Give every line this rhythm")
   expect pattern_in(tab, line(6)) == "wSwS|wSwSwSo"
-}
-
-test "a click outside a dialog doesn't throw away what's typed in it" {
-  (buttons, field) = each(
-    ("Edit the original", "This line in Korean"),
-    ("Correct “stream”", syllables_field),
-    ("Poems > New poem…", "The original, if you have it"),
-  )
-
-  tab = open_tab("/")
-  for button in buttons.split_text(" > ") { tab.click(button) }
-  tab.type(field, "새-줄")
-  tab.point_at(css("dialog"), -20.0, -20.0)
-  tab.pointer_down()
-  tab.pointer_up()
-  expect tab.is_visible(field) and tab.value(field) == "새-줄"
 }

@@ -143,3 +143,16 @@ test "the hint and the help explain the marks, and a long verdict fits a phone" 
   tab.click("How it works")
   expect tab.is_visible("Where your English pauses")
 }
+
+test "a kept wording is known by where it breaks, however the break is typed" {
+  set_time_limit(2m)
+  tab = open_new_poem("Deep in the [^ / ] mountains I wait")
+  tab.click("Keep “Deep in the ^ mountains I wait”")
+  expect tab.texts(css(".kept .wording")) == ["Deep in the ^ mountains I wait"]
+  tab.type("Your English", "Deep in the mountains I wait")
+  expect tab.texts(css(".kept-apart .wording")) == ["Deep in the ^ mountains I wait"]
+  tab.type("Your English", "Deep in the^mountains I wait ~")
+  expect tab.texts(css(".kept .wording")) == ["Deep in the^mountains I wait ~"]
+  tab.click("Keep “Deep in the^mountains I wait ~”")
+  expect tab.count(css(".kept, .kept-mark")) == 0
+}

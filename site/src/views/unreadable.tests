@@ -12,6 +12,14 @@ fn open_with_saved(key: Str, text: Str) -> BrowserTab {
   tab
 }
 
+test "saved work that can't be read is reported" {
+  tab = open_tab("/")
+  expect tab.count(role(:alert)) == 0
+  tab.store(:unsent, "notebook", `{"poems":[]}`)
+  tab.reload()
+  expect tab.has_text(role(:alert), "couldn't be read") and tab.count(css(".line")) == 6
+}
+
 test "unreadable work is offered as a file, through changes and reloads, until it's dismissed" {
   set_time_limit(2m)
   tab = open_with_saved("notebook", cut_off)

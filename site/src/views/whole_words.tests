@@ -1,6 +1,9 @@
-// Words with a sign in them, which no pause may part.
+// Words with an “&”, a fraction, a symbol or punctuation in them, which no pause may part.
 import test_tabs { BrowserTab, css }
-import ../pages { cells_in, confirmed_words, correct, line, open_new_poem, verdicts, wordings }
+import ../pages {
+  candidate, cells_in, confirmed_words, correct, guessed, line, open_new_poem, open_with_draft,
+  syllables_field, verdicts, wordings,
+}
 
 with test_tabs
 
@@ -52,4 +55,50 @@ test "a whole number with a fraction is corrected apart from any other number" {
   tab.type("Your English", "11 ½")
   expect confirmed_words(tab) == ["e·lev·en"]
   expect tab.texts(css(".word .guess")) == ["½"]
+}
+
+test "a word with brackets or a stop inside it isn't parted by a pause, and gains no syllable" {
+  tab = open_with_draft("Cold white {each("stream(s)", "Jr.'s")} in the hills")
+  expect verdicts(tab) == ["1 missing"]
+  tab.type("Your English", "Cold white (un)seen in the hills")
+  expect verdicts(tab) == ["1 extra, 1 missing"]
+  expect tab.texts(css(".word")) == ["cold", "white", "un·seen", "in", "the", "hills"]
+}
+
+test "“9%” has three syllables, which are marked as guesses" {
+  tab = open_new_poem("Cold green stream, 9% of the moon")
+  expect verdicts(tab) == ["2 extra"]
+  tab.type("Your English", "Cold green stream, 9% moon")
+  expect verdicts(tab) == ["Perfect fit"]
+  expect guessed(tab) == "cold green stream, 9- per- cent moon"
+}
+
+test "a pause doesn't part a symbol from its word" {
+  tab = open_new_poem("We lost 9% of it")
+  expect verdicts(tab) == ["1 extra, 1 missing"]
+  expect tab.texts(css("{candidate(1)} .phrase:nth-child(2) .syllable")).join(" ")
+    == "9- per- cent of it"
+}
+
+test "a symbol that stands alone is a guessed word, unless it's a silent one" {
+  tab = open_new_poem("Cold green stream, moon + in the hills")
+  expect verdicts(tab) == ["1 extra"]
+  expect tab.texts(css(".word .guess")).join(" ") == "cold green stream moon + in the hills"
+  tab.type("Your English", "Cold green stream, moon * in the hills")
+  expect verdicts(tab) == ["Perfect fit"]
+}
+
+test "a word with a symbol is corrected whole, and apart from the word without it" {
+  tab = open_new_poem("$5 for a cold drink")
+  tab.click("Correct “$5”")
+  tab.type(syllables_field, "five-dol-lars")
+  tab.click("Save")
+  expect verdicts(tab) == ["Perfect fit"]
+  expect cells_in(tab, candidate(1)) == "[five-][dol-][lars]|[for][a][cold][drink]"
+  expect guessed(tab) == "for a cold drink"
+  tab.type("Your English", "5")
+  expect guessed(tab) == "5"
+  tab.click("confirm it")
+  tab.type("Your English", "5 5%")
+  expect guessed(tab) == "5- per- cent"
 }

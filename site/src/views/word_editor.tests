@@ -1,7 +1,6 @@
 import test_tabs { BrowserTab, css, open_tab }
 import ../pages {
-  candidate, cells_in, confirmed_words, line, open_new_poem, open_with_draft, syllables_field,
-  verdicts,
+  candidate, cells_in, confirmed_words, guessed, line, open_with_draft, syllables_field, verdicts,
 }
 
 with test_tabs
@@ -11,8 +10,6 @@ fn open_fire() -> BrowserTab {
   tab.click("Correct “fire”")
   tab
 }
-
-fn guessed(tab: BrowserTab) -> Text { tab.texts(css("{candidate(1)} .syllable.guess")).join(" ") }
 
 test "a correction overrides the guess in every line, and outlasts a reload" {
   set_time_limit(2m)
@@ -157,19 +154,4 @@ test "“I'll” is shown with the syllables that she gave it" {
   tab.type(syllables_field, "i-ill")
   tab.click("Save")
   expect tab.texts(css("{candidate(1)} .syllable")) == ["I-", "ill", "go"]
-}
-
-test "a word with a symbol is corrected whole, and apart from the word without it" {
-  tab = open_new_poem("$5 for a cold drink")
-  tab.click("Correct “$5”")
-  tab.type(syllables_field, "five-dol-lars")
-  tab.click("Save")
-  expect verdicts(tab) == ["Perfect fit"]
-  expect cells_in(tab, candidate(1)) == "[five-][dol-][lars]|[for][a][cold][drink]"
-  expect guessed(tab) == "for a cold drink"
-  tab.type("Your English", "5")
-  expect guessed(tab) == "5"
-  tab.click("confirm it")
-  tab.type("Your English", "5 5%")
-  expect guessed(tab) == "5- per- cent"
 }

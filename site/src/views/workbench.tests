@@ -1,6 +1,6 @@
 import test_tabs { css, open_tab }
 import ../pages {
-  candidate, cells_in, line, open_new_poem, open_with_draft, pattern_in, verdicts, wordings,
+  candidate, cells_in, choose_for_line, line, open_with_draft, pattern_in, verdicts, wordings,
 }
 
 with test_tabs
@@ -126,47 +126,18 @@ test "a screen reader is told each flaw in its cell" {
   expect tab.name_of(css(".candidates .gap")) == "Weak: missing"
 }
 
-test "a word with brackets or a stop inside it isn't parted by a pause, and gains no syllable" {
-  tab = open_with_draft("Cold white {each("stream(s)", "Jr.'s")} in the hills")
-  expect verdicts(tab) == ["1 missing"]
-  tab.type("Your English", "Cold white (un)seen in the hills")
-  expect verdicts(tab) == ["1 extra, 1 missing"]
-  expect tab.texts(css(".word")) == ["cold", "white", "un·seen", "in", "the", "hills"]
+test "the largest draft is ranked whole, on a sijo's full line" {
+  tab = open_tab("/")
+  choose_for_line(tab, "Start from a rhythm")
+  tab.click("Sijo, an opening line")
+  tab.type("Your English", "")
+  tab.paste("Your English", largest_draft)
+  expect tab.texts(css(".tally"))[0].starts_with("2,000 wordings")
+  tab.paste("Your English", " [on / away]")
+  expect tab.has_text(css(".problem"), "That makes more than 2,000 wordings.")
 }
 
-test "“9%” has three syllables, which are marked as guesses" {
-  tab = open_new_poem("Cold green stream, 9% of the moon")
-  expect verdicts(tab) == ["2 extra"]
-  tab.type("Your English", "Cold green stream, 9% moon")
-  expect verdicts(tab) == ["Perfect fit"]
-  expect tab.texts(css("{candidate(1)} .syllable.guess")).join(" ")
-    == "cold green stream, 9- per- cent moon"
-}
-
-test "a pause doesn't part a symbol from its word" {
-  tab = open_new_poem("We lost 9% of it")
-  expect verdicts(tab) == ["1 extra, 1 missing"]
-  expect tab.texts(css("{candidate(1)} .phrase:nth-child(2) .syllable")).join(" ")
-    == "9- per- cent of it"
-}
-
-test "a symbol that stands alone is a guessed word, unless it's a silent one" {
-  tab = open_new_poem("Cold green stream, moon + in the hills")
-  expect verdicts(tab) == ["1 extra"]
-  expect tab.texts(css(".word .guess")).join(" ") == "cold green stream moon + in the hills"
-  tab.type("Your English", "Cold green stream, moon * in the hills")
-  expect verdicts(tab) == ["Perfect fit"]
-}
-
-test "a kept wording is known by where it breaks, however the break is typed" {
-  set_time_limit(2m)
-  tab = open_new_poem("Deep in the [^ / ] mountains I wait")
-  tab.click("Keep “Deep in the ^ mountains I wait”")
-  expect tab.texts(css(".kept .wording")) == ["Deep in the ^ mountains I wait"]
-  tab.type("Your English", "Deep in the mountains I wait")
-  expect tab.texts(css(".kept-apart .wording")) == ["Deep in the ^ mountains I wait"]
-  tab.type("Your English", "Deep in the^mountains I wait ~")
-  expect tab.texts(css(".kept .wording")) == ["Deep in the^mountains I wait ~"]
-  tab.click("Keep “Deep in the^mountains I wait ~”")
-  expect tab.count(css(".kept, .kept-mark")) == 0
-}
+const largest_draft = "[Emerald / Jade-green / Clear blue / Silver / Cold] "
+  + "[water / stream / river / brook / torrent] [among / deep in / down from / high in] "
+  + "the [mountains / hills / valleys / peaks], "
+  + "[do not boast / never brag / why be proud / say no more / sing no more] of running"
