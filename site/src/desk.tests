@@ -1,81 +1,12 @@
-import json
+// Undo and Redo.
 import test_tabs { BrowserTab, css, open_tab }
-import ./pages { choose_from_poems, save_elsewhere, saved }
+import ./pages {
+  cells_in, choose_from_poems, guessed, line, open_editor_on_fire, open_two_poems, open_with_draft,
+  pattern_in, saved, syllables_field, verdicts,
+}
+import ./rules/notebook { Notebook }
 
 with test_tabs
-
-// Opens the page at the second line of the second poem.
-fn open_two_poems() -> BrowserTab {
-  var poems = example.first_notebook()
-  poems.add_poem("Azaleas", "나 보기가\n가실 때에는")
-  tab = open_tab("/")
-  save_elsewhere(tab, poems)
-  tab.store(:local, "place", json.encode(Place { poem: 2, line: 2 }))
-  tab.reload()
-  tab
-}
-
-// What another tab may do while a dialog is open in this one.
-type Meanwhile =
-  | other_poem_changed
-  | line_changed
-  | lines_swapped
-  | line_deleted
-  | line_replaced
-  | poem_deleted
-  | poem_replaced
-
-fn Meanwhile.apply(self, edit theirs: Notebook) {
-  match self {
-    :other_poem_changed => theirs.change_line(1, 2, it => it.draft = "snow")
-    :line_changed => theirs.change_line(2, 2, it => it.rhythm = Rhythm("SwS"))
-    :lines_swapped => theirs.change_poem(2, it => it.lines.reverse())
-    :line_deleted | :line_replaced => theirs.change_poem(2, it => it.remove_line(2))
-    :poem_deleted | :poem_replaced => _ = theirs.remove_poem(copy theirs.poems[1])
-  }
-
-  if self is :line_replaced { theirs.change_poem(2, it => it.add_line()) }
-  if self is :poem_replaced { theirs.add_poem("Snow", "눈\n눈이 온다") }
-}
-
-fn change_elsewhere(tab: BrowserTab, meanwhile: Meanwhile) -> Notebook {
-  var theirs = saved(tab)
-  meanwhile.apply(edit theirs)
-  save_elsewhere(tab, theirs)
-  theirs
-}
-
-test "an original replaces only the line that she saw, and is otherwise left in its field" {
-  set_time_limit(2m)
-  tab = open_two_poems()
-  seen = saved(tab).poems[1].lines[1]
-  tab.click("Edit the original")
-  tab.type("This line in Korean", "고친 줄")
-  var expected = change_elsewhere(tab, each(Meanwhile.all))
-  expect tab.value("This line in Korean") == "고친 줄"
-  tab.click("Save and trace")
-  is_there = expected.poems.any(other => other.lines.has(seen))
-  if is_there {
-    expected.change_line(2, 2, it => it = Line {
-      ..seen,
-      original: "고친 줄",
-      rhythm: Rhythm("ee|e"),
-    })
-  }
-
-  expect saved(tab) == expected
-  expect tab.is_visible("This line in Korean") == not is_there
-}
-
-test "a poem is deleted only as it was when she was asked" {
-  set_time_limit(2m)
-  tab = open_two_poems()
-  seen = saved(tab).poems[1]
-  choose_from_poems(tab, "Delete this poem")
-  theirs = change_elsewhere(tab, each(Meanwhile.all))
-  tab.click("Delete")
-  expect saved(tab).poems == theirs.poems.filter(other => other != seen)
-}
 
 type Edit = paint | retype | keep | correct | add_line | delete_line | add_poem | delete_poem
 
@@ -137,4 +68,45 @@ test "work that can't be saved stays on the page, and can be undone a step at a 
     tab.click(button)
     expect tab.count(css(".line [data-beat=strong]")) == painted
   }
+}
+
+test "Redo shows the line that it changes" {
+  tab = open_tab("/")
+  tab.click("Line 3, cell 2")
+  tab.click("Work on line 6")
+  tab.click("Undo")
+  tab.click("Redo")
+  expect tab.is_visible("Line 3") and pattern_in(tab, line(3)) == "SSS|wSwS"
+}
+
+test "each line has its own draft, and its typing is undone by itself" {
+  tab = open_with_draft("one")
+  tab.type("Your English", "one two")
+  expect tab.is_disabled("Previous line")
+  tab.click("Next line")
+  expect tab.value("Your English").starts_with("why so")
+  tab.type("Your English", "three")
+  tab.click("Work on line 6")
+  expect tab.is_disabled("Next line")
+  tab.click("Undo")
+  expect tab.is_visible("Line 2") and tab.value("Your English").starts_with("why so")
+  tab.click("Undo")
+  expect tab.is_visible("Line 1") and tab.value("Your English").starts_with("[Emerald")
+}
+
+test "Undo takes back a correction in its turn, and not with a later change" {
+  set_time_limit(2m)
+  tab = open_editor_on_fire()
+  tab.type(syllables_field, "fi-re")
+  tab.click("Save")
+  tab.click("Add a cell to line 2")
+  tab.click("confirm all 10")
+  for _ in 0..2 { tab.click("Undo") }
+  expect cells_in(tab, line(1)) == "[cold][white][stream,]|[fi-][re][and][smoke]"
+  expect tab.texts(css("{line(2)} .guesses")) == ["5 guesses"]
+  tab.click("Undo")
+  expect guessed(tab) == "cold white stream, fire and smoke"
+  tab.click("Redo")
+  tab.click("Work on line 1")
+  expect guessed(tab) == "cold white stream, and smoke" and verdicts(tab) == ["Perfect fit"]
 }

@@ -1,7 +1,8 @@
 // What the page tests share.
 import json
 import test_tabs { BrowserTab, css, open_tab }
-import ./rules/notebook { Notebook }
+import ./rules/example
+import ./rules/notebook { Notebook, Place }
 
 // Reads a row of cells back as a pattern, such as "Sw|So".
 pub fn pattern_in(tab: BrowserTab, row: Str) -> Text {
@@ -55,6 +56,24 @@ pub fn open_new_poem(draft: Str) -> BrowserTab {
   tab = open_tab("/")
   for button in ["Poems", "New poem…", "Begin"] { tab.click(button) }
   tab.type("Your English", draft)
+  tab
+}
+
+// Opens the word editor on a guess that leaves the first line a syllable short.
+pub fn open_editor_on_fire() -> BrowserTab {
+  tab = open_with_draft("Cold white stream, fire and smoke")
+  tab.click("Correct “fire”")
+  tab
+}
+
+// Opens the page at the second line of the second poem.
+pub fn open_two_poems() -> BrowserTab {
+  var poems = example.first_notebook()
+  poems.add_poem("Azaleas", "나 보기가\n가실 때에는")
+  tab = open_tab("/")
+  save_elsewhere(tab, poems)
+  tab.store(:local, "place", json.encode(Place { poem: 2, line: 2 }))
+  tab.reload()
   tab
 }
 

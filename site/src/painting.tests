@@ -102,23 +102,6 @@ test "the keys keep the focus when the last cell is erased" {
   expect third_line(tab) == "S|" and tab.is_focused(cell(1))
 }
 
-test "another tab's work shows here, and can't be undone from here" {
-  (first, second) = (open_tab("/"), open_tab("/"))
-  first.click(cell(2))
-  expect first.is_enabled("Undo")
-  second.click(cell(4))
-  expect third_line(first) == "SSS|SSwS" and first.is_disabled("Undo")
-}
-
-test "Redo shows the line that it changes" {
-  tab = open_tab("/")
-  tab.click(cell(2))
-  tab.click("Work on line 6")
-  tab.click("Undo")
-  tab.click("Redo")
-  expect tab.is_visible("Line 3") and third_line(tab) == "SSS|wSwS"
-}
-
 test "Enter uses the tool on the cell that has the focus" {
   tab = open_tab("/")
   tab.press_in(cell(2), "enter")

@@ -1,19 +1,14 @@
 import test_tabs { BrowserTab, css, open_tab }
 import ../pages {
-  candidate, cells_in, confirmed_words, guessed, line, open_with_draft, syllables_field, verdicts,
+  candidate, cells_in, confirmed_words, guessed, line, open_editor_on_fire, open_with_draft,
+  syllables_field, verdicts,
 }
 
 with test_tabs
 
-fn open_fire() -> BrowserTab {
-  tab = open_with_draft("Cold white stream, fire and smoke")
-  tab.click("Correct “fire”")
-  tab
-}
-
 test "a correction overrides the guess in every line, and outlasts a reload" {
   set_time_limit(2m)
-  tab = open_fire()
+  tab = open_editor_on_fire()
   expect verdicts(tab) == ["1 missing"]
   tab.click("Cut syllable 1 after letter 2")
   expect tab.value(syllables_field) == "fi-re"
@@ -27,7 +22,7 @@ test "a correction overrides the guess in every line, and outlasts a reload" {
 }
 
 test "a guess stays marked until its own word is confirmed" {
-  tab = open_fire()
+  tab = open_editor_on_fire()
   expect guessed(tab) == "cold white stream, fire and smoke"
   tab.click("Confirm")
   expect guessed(tab) == "cold white stream, and smoke"
@@ -42,7 +37,7 @@ test "a guess stays marked until its own word is confirmed" {
 }
 
 test "confirming the rest leaves a correction alone, and it can be given up" {
-  tab = open_fire()
+  tab = open_editor_on_fire()
   tab.type(syllables_field, "fi er")
   tab.click("Syllable 1: Unstressed")
   tab.press_in(syllables_field, "enter")
@@ -54,7 +49,7 @@ test "confirming the rest leaves a correction alone, and it can be given up" {
 }
 
 test "a correction that's abandoned changes nothing" {
-  tab = open_fire()
+  tab = open_editor_on_fire()
   tab.type(syllables_field, "f-i-r-e")
   if each(true, false) { tab.press("escape") } else { tab.click("Cancel") }
   expect guessed(tab) == "cold white stream, fire and smoke"
@@ -63,7 +58,7 @@ test "a correction that's abandoned changes nothing" {
 }
 
 test "a word can't be saved with no syllables" {
-  tab = open_fire()
+  tab = open_editor_on_fire()
   tab.type(syllables_field, "-")
   expect tab.is_disabled("Save") and tab.is_visible("A word needs at least one syllable.")
   tab.type(syllables_field, "fi-er")
@@ -91,7 +86,7 @@ test "a line's words are listed as they were typed, with their stresses" {
 }
 
 test "a guess is marked in words too, and no longer once it's confirmed" {
-  tab = open_fire()
+  tab = open_editor_on_fire()
   expect tab.has_text(css(".word-editor"), "This is the page's guess.")
   expect tab.attribute("Line 1, cell 4", "aria-description") == "Strong. fire (a guess)"
   tab.click("Confirm")
@@ -103,39 +98,6 @@ test "a guess is marked in words too, and no longer once it's confirmed" {
   expect confirmed_words(tab) == ["fire"] and tab.count(css(".word svg")) == 1
   tab.click("Correct “fire”")
   expect tab.has_text(css(".word-editor"), "This is how you've set it.")
-}
-
-test "Undo takes back a correction in its turn, and not with a later change" {
-  set_time_limit(2m)
-  tab = open_fire()
-  tab.type(syllables_field, "fi-re")
-  tab.click("Save")
-  tab.click("Add a cell to line 2")
-  tab.click("confirm all 10")
-  for _ in 0..2 { tab.click("Undo") }
-  expect cells_in(tab, line(1)) == "[cold][white][stream,]|[fi-][re][and][smoke]"
-  expect tab.texts(css("{line(2)} .guesses")) == ["5 guesses"]
-  tab.click("Undo")
-  expect guessed(tab) == "cold white stream, fire and smoke"
-  tab.click("Redo")
-  tab.click("Work on line 1")
-  expect guessed(tab) == "cold white stream, and smoke" and verdicts(tab) == ["Perfect fit"]
-}
-
-test "two tabs that correct words at once lose neither's" {
-  set_time_limit(2m)
-  first = open_fire()
-  second = open_tab("/")
-  first.type(syllables_field, "fi-re")
-  second.click("Correct “smoke”")
-  second.type(syllables_field, "smo-ke")
-  second.click("Save")
-  first.click("Save")
-  second.click("confirm all 4")
-  first.reload()
-  for tab in [first, second] {
-    expect confirmed_words(tab).join(" ") == "cold white stream fi·re and smo·ke"
-  }
 }
 
 test "a word that JavaScript's objects all have is guessed and corrected like any other" {

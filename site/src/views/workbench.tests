@@ -56,21 +56,6 @@ test "an empty line is never a perfect fit, even where every cell is optional" {
   expect tab.count(css("{line(1)} .verdict")) == 0 and tab.count(css(".blank")) == 1
 }
 
-test "each line has its own draft, and its typing is undone by itself" {
-  tab = open_with_draft("one")
-  tab.type("Your English", "one two")
-  expect tab.is_disabled("Previous line")
-  tab.click("Next line")
-  expect tab.value("Your English").starts_with("why so")
-  tab.type("Your English", "three")
-  tab.click("Work on line 6")
-  expect tab.is_disabled("Next line")
-  tab.click("Undo")
-  expect tab.is_visible("Line 2") and tab.value("Your English").starts_with("why so")
-  tab.click("Undo")
-  expect tab.is_visible("Line 1") and tab.value("Your English").starts_with("[Emerald")
-}
-
 test "holding an alternative sifts the ranking, and says what each of the others would cost" {
   set_time_limit(2m)
   tab = open_with_draft("Cold white [stream / water] [high / the] in the hills")
