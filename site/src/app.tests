@@ -1,5 +1,5 @@
 import test_tabs { becomes_true, css, open_tab, role }
-import ./pages { cells_in, choose_for_line, line, pattern_in, syllables_field }
+import ./pages { cells_in, choose_for_line, dotted, line, pattern_in, syllables_field }
 
 with test_tabs
 
@@ -11,6 +11,22 @@ test "a first visit shows a sijo, with the closest wording in each line's cells"
   expect tab.texts(css("{line(2)} .verdict")) == ["Perfect fit"]
   expect cells_in(tab, line(4)) == "[turn-][ing][home-][ward]|[is nev-][er][ea-][sy]"
   expect tab.texts(css("{line(4)} .verdict")) == ["1 extra"]
+}
+
+test "each line of the example has its closest wording, its guesses and its verdict" {
+  tab = open_tab("/")
+  expect dotted(tab) == "jade- green stream deep in the hills"
+  tab.click("Translation")
+  expect tab.texts(css(".english, .judgment")).chunks(2).map(verse => verse.join(" ")) == [
+    "Jade-green stream deep in the hills, 6 guesses Perfect fit",
+    "why so proudly rush away? 5 guesses Perfect fit",
+    "Once you reach the open sea, 6 guesses Perfect fit",
+    "turning homeward is never easy. 5 guesses 1 extra",
+    "Bright moonlight fills the empty hills; 6 guesses Perfect fit",
+    "why not linger here and rest? 6 guesses Perfect fit",
+  ]
+  expect tab.texts(css(".verdict"))
+    == ["Perfect fit", "Perfect fit", "Perfect fit", "1 extra", "Perfect fit", "Perfect fit"]
 }
 
 test "the welcome stays away once it's hidden, and the help is still there" {

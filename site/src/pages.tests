@@ -37,7 +37,9 @@ pub fn candidate(rank: Int) -> Text { ".candidates > li:nth-child({rank})" }
 pub fn wordings(tab: BrowserTab) -> List<Text> { tab.texts(css(".candidates .wording")) }
 pub fn verdicts(tab: BrowserTab) -> List<Text> { tab.texts(css(".candidates .verdict")) }
 
-// The dotted syllables of the closest wording.
+// The dotted syllables of the first line, and those of the closest wording.
+pub fn dotted(tab: BrowserTab) -> Text { tab.texts(css("{line(1)} .guess")).join(" ") }
+
 pub fn guessed(tab: BrowserTab) -> Text {
   tab.texts(css("{candidate(1)} .syllable.guess")).join(" ")
 }

@@ -241,7 +241,7 @@ test "the editor is refused just when another tab has changed the word, or a par
     == expected.corrections.get(meanwhile.word)
 }
 
-test "nor does Your words or a restore replace a correction that this tab hasn't shown" {
+test "neither Your words nor a restore replaces a correction that this tab hasn't shown" {
   set_time_limit(2m)
   tab = open_with_hers("fire")
   is_restore = each(true, false)
@@ -260,7 +260,7 @@ test "nor does Your words or a restore replace a correction that this tab hasn't
   expect tab.texts(css("tbody .sounded-out"))[0] == "else·where"
 }
 
-test "nor does Undo or Redo" {
+test "neither Undo nor Redo replaces a correction that this tab hasn't shown" {
   set_time_limit(2m)
   tab = open_with_hers("fire")
   for button in ["Line 2, cell 2", "Line 3, cell 2", "Undo"] { tab.click(button) }

@@ -78,7 +78,7 @@ test "a pause after the last cell takes no break" {
   expect judged("go ^ far", "ee|") == "go far |: 1 spare break"
 }
 
-test "a verdict lists the new flaws after the old ones" {
+test "a verdict lists spare breaks and awkward pauses after extra syllables" {
   expect judged("go ^ far ^ so far", "eee") == "go far so far: 1 extra, 2 spare breaks"
   expect judged("the moon~so ^ far", "e|e|e") == "the | moon so | far: 1 extra, 1 awkward pause"
 }

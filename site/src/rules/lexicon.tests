@@ -79,8 +79,7 @@ test "confirming keeps what her parts made of a word, and saves none that they s
   expect said(lexicon, "camp-fire") == ("CAMP-FI-er", false)
 }
 
-// What a word can be built from, and how each was guessed in a hyphenated word before corrections
-// reached there.
+// What a word can be built from, and how each is guessed in a hyphenated word.
 table Part | spelling: Str | guessed: Str {
   fire     | "fire"        | "FIRE"
   owned    | "fire's"      | "FIRE'S"

@@ -116,7 +116,7 @@ test "the layout that's shown is allowed, and no allowed layout beats it" (
 }
 
 // Optional cells let two pauses fall at one place, which generated lines seldom come to.
-test "so it is for every way to mark a short line, where phrases may be empty" {
+test "the layout is the best allowed, however a short line with optional cells is marked" {
   pattern = each("e|o|e", "o|o|o|o", "e|oo|o|e", "oe|eo|")
   for first in After.all {
     for second in After.all {

@@ -7,7 +7,7 @@ test "a hyphenated word is one word" {
   expect words_in("jade-green - sea & sky") == ["jade-green", "sea", "and", "sky"]
 }
 
-test "so is a number or an abbreviation, but an ellipsis parts two words" {
+test "a number or an abbreviation is one word, but an ellipsis parts two words" {
   expect words_in("10,000 at 4:30 a.m.…so,then") == ["10,000", "at", "4:30", "a.m", "so", "then"]
 }
 

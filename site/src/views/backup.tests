@@ -81,7 +81,7 @@ test "a reading that has been taken isn't listed by the next restore" {
   expect listed(tab).is_empty()
 }
 
-test "the list shows her reading as it is now, if another tab changes it" {
+test "a restore's list keeps up with her reading, if another tab changes it" {
   set_time_limit(2m)
   (tab, _) = restore_on_laptop()
   other = open_tab("/", browser: "laptop")

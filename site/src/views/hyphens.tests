@@ -1,7 +1,7 @@
 // Hyphenated words, and her corrections to their parts.
 import test_tabs { BrowserTab, css, open_tab }
 import ../pages {
-  candidate, carry_to_laptop, cells_in, choose_from_poems, confirmed_words, her_words, line,
+  candidate, carry_to_laptop, cells_in, choose_from_poems, confirmed_words, dotted, her_words, line,
   open_new_poem, pattern_in, restore, syllables_field, verdicts, wordings,
 }
 import ../rules/respelling { hyphenated }
@@ -34,7 +34,6 @@ fn confirm_alone(tab: BrowserTab, word: Str) {
 }
 
 fn judgment(tab: BrowserTab) -> Text { tab.texts(css("{line(1)} .judgment")).join("") }
-fn dotted(tab: BrowserTab) -> Text { tab.texts(css("{line(1)} .guess")).join(" ") }
 
 fn open_emerald_green() -> BrowserTab {
   tab = open_tab("/")
@@ -113,7 +112,7 @@ test "a part's correction holds in another poem, in capitals too, and the editor
   expect tab.texts(css(".word-editor footer button")) == ["Cancel", "Save"]
 }
 
-test "“fire” still doesn't reach “fires”, “fire's” or “firelight”" {
+test "“fire” doesn't reach “fires”, “fire's” or “firelight”" {
   set_time_limit(2m)
   tab = open_fire_lit()
   tab.type("Your English", "fires fire's firelight")
@@ -121,7 +120,7 @@ test "“fire” still doesn't reach “fires”, “fire's” or “firelight�
   expect dotted(tab) == "fires fire's fire- light"
 }
 
-test "it outlasts a reload, comes with a backup, and goes when the parts are forgotten" {
+test "a word follows its parts through a reload and a backup, until they're forgotten" {
   set_time_limit(3m)
   home = open_fire_lit()
   home.reload()
@@ -145,20 +144,6 @@ test "each of three parts has the stress that she gave it" {
   tab.type("Your English", "Forget-me-not")
   expect judgment(tab) == "2 clashes" and dotted(tab) == ""
   expect cells_in(tab, line(1)) == "[for-][get-][me- too weak][not too strong]"
-}
-
-test "with no corrections, the example is as it was" {
-  tab = open_tab("/")
-  expect dotted(tab) == "jade- green stream deep in the hills"
-  tab.click("Translation")
-  expect tab.texts(css(".english, .judgment")).chunks(2).map(verse => verse.join(" ")) == [
-    "Jade-green stream deep in the hills, 6 guesses Perfect fit",
-    "why so proudly rush away? 5 guesses Perfect fit",
-    "Once you reach the open sea, 6 guesses Perfect fit",
-    "turning homeward is never easy. 5 guesses 1 extra",
-    "Bright moonlight fills the empty hills; 6 guesses Perfect fit",
-    "why not linger here and rest? 6 guesses Perfect fit",
-  ]
 }
 
 test "a word with a part that's still guessed is dotted, and is confirmed as it was shown" {
@@ -208,7 +193,7 @@ test "a backup's reading isn't called taken just because the parts agree with it
   expect tab.texts(css(".differences tbody button")) == ["Take the backup's"]
 }
 
-test "the help explains it" {
+test "the help explains hyphenated words" {
   tab = open_tab("/")
   tab.click("How it works")
   expect tab.has_text(css(".help"), "A hyphenated word follows your corrections to its parts")

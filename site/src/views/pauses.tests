@@ -1,5 +1,5 @@
 // Breaks, joins, stops and awkward pauses, as the page shows them.
-import test_tabs { css, open_tab }
+import test_tabs { BrowserTab, css, open_tab }
 import ../pages { candidate, carry_to_laptop, cells_in, line, open_new_poem, verdicts, wordings }
 
 with test_tabs
@@ -101,7 +101,7 @@ test "a kept wording keeps its marks through a reload, an undo and a backup" {
   expect_standing(away, "Perfect fit")
 }
 
-fn expect_standing(tab: test_tabs.BrowserTab, verdict: Str) {
+fn expect_standing(tab: BrowserTab, verdict: Str) {
   english = "Deep in the mountains I wait"
   expect tab.texts(css(".kept-apart .wording")) == ["Deep in the ^ mountains~I wait"]
   expect tab.texts(css(".verdict")) == [verdict, verdict]
@@ -109,22 +109,6 @@ fn expect_standing(tab: test_tabs.BrowserTab, verdict: Str) {
   expect tab.texts(css(".english")) == [english] and tab.texts(css(".verdict")) == [verdict]
   expect tab.copied() == english and tab.downloads().last()?.text() == "Untitled\n\n{english}\n"
   tab.click("Grid")
-}
-
-test "the example's closest wordings and verdicts are as they were before there were breaks" {
-  set_time_limit(2m)
-  tab = open_tab("/")
-  tab.click("Translation")
-  expect tab.texts(css(".english")) == [
-    "Jade-green stream deep in the hills,",
-    "why so proudly rush away?",
-    "Once you reach the open sea,",
-    "turning homeward is never easy.",
-    "Bright moonlight fills the empty hills;",
-    "why not linger here and rest?",
-  ]
-  expect tab.texts(css(".verdict"))
-    == ["Perfect fit", "Perfect fit", "Perfect fit", "1 extra", "Perfect fit", "Perfect fit"]
 }
 
 test "the hint and the help explain the marks, and a long verdict fits a phone" {

@@ -33,7 +33,7 @@ test "unreadable work is offered as a file, through changes and reloads, until i
   expect tab.count(role(:alert)) == 0 and tab.value("Your English") == "Cold white stream"
 }
 
-test "work that an earlier version of the page set aside is offered too" {
+test "unreadable work that was set aside before the page opened is offered" {
   expect offered(open_with_saved("notebook.unread", cut_off)) == [cut_off]
 }
 
