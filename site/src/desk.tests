@@ -94,6 +94,17 @@ test "each line has its own draft, and its typing is undone by itself" {
   expect tab.is_visible("Line 1") and tab.value("Your English").starts_with("[Emerald")
 }
 
+test "typing a title and typing a draft are a step each" {
+  tab = open_tab("/")
+  example_draft = tab.value("Your English")
+  tab.type("Title", "Blue Stream")
+  tab.type("Your English", "Cold stream")
+  tab.click("Undo")
+  expect tab.value("Your English") == example_draft and tab.value("Title") == "Blue Stream"
+  tab.click("Undo")
+  expect tab.value("Title") == "Green Stream, by Hwang Jini" and tab.is_disabled("Undo")
+}
+
 test "Undo takes back a correction in its turn, and not with a later change" {
   set_time_limit(2m)
   tab = open_editor_on_fire()

@@ -105,6 +105,10 @@ pub fn begin_azaleas(tab: BrowserTab) {
 
 pub const syllables_field = "Or type its syllables, with hyphens"
 
+pub fn stresses_in_editor(tab: BrowserTab) -> List<Text> {
+  tab.texts(css(".stress[aria-pressed=true]"))
+}
+
 // The word has to be in the selected line. Its stresses stay where they were.
 pub fn correct(tab: BrowserTab, word: Str, syllables: Str) {
   tab.click("Correct “{word}”")

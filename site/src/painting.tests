@@ -1,5 +1,5 @@
 import test_tabs { BrowserTab, css, open_blank_tab, open_tab }
-import ./pages { cells_in, line, pattern_in }
+import ./pages { cells_in, line, open_new_poem, pattern_in }
 
 with test_tabs
 
@@ -85,6 +85,18 @@ test "cells can be added and erased" {
   tab.click(cell(1))
   expect third_line(tab) == "wSe|wSwSe"
   expect tab.texts(css("{line(3)} .balance")) == ["3 + 5"]
+}
+
+test "a line takes no more than 32 cells, and trying to add another is no step for Undo" {
+  set_time_limit(2m)
+  tab = open_new_poem("")
+  for _ in 0..25 { tab.click("Add a cell to line 1") }
+  expect tab.texts(css(".balance")) == ["3 + 29"] and tab.is_disabled("Add a cell to line 1")
+  tab.click("Add")
+  tab.click("Line 1, cell 2")
+  expect tab.texts(css(".balance")) == ["3 + 29"]
+  tab.click("Undo")
+  expect tab.texts(css(".balance")) == ["3 + 28"]
 }
 
 test "a rhythm can be typed" {

@@ -167,6 +167,22 @@ test "a guess isn't called hers, or saved over another tab's correction" {
   expect confirmed_words(second) == ["saf·fi·er"]
 }
 
+test "an editor that's out of date works again once the other tab undoes its change" {
+  set_time_limit(2m)
+  first = open_new_poem("sapphire moon")
+  first.click("Correct “sapphire”")
+  second = open_tab("/")
+  correct(second, "sapphire", "sap-phi-er")
+  expect first.has_text(css(".word-editor"), "This is out of date")
+  first.click("Confirm")
+  expect is_refused(first)
+  second.click("Undo")
+  expect first.has_text(css(".word-editor"), "This is the page's guess.")
+  first.click("Confirm")
+  expect first.count(css(".word-editor")) == 0
+  expect confirmed_words(first) == ["sap·phire"] and confirmed_words(second) == ["sap·phire"]
+}
+
 test "another tab's correction to another word doesn't get in the way" {
   set_time_limit(2m)
   first = open_new_poem("sapphire moon")

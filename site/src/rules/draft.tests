@@ -172,6 +172,16 @@ test "leaving out part of a word never joins the rest to its neighbor" {
   expect texts("“moon”[s / ] rise")[1] == "“moon” rise"
 }
 
+test "a left-out word closes up to a dash, unless that's a horizontal bar or a figure dash" {
+  for dash in ["—", "–", "--"] {
+    expect texts("far [so / ]{dash}on") == ["far so{dash}on", "far{dash}on"]
+  }
+
+  for dash in ["\u{2015}", "\u{2012}"] {
+    expect texts("far [so / ]{dash}on") == ["far so{dash}on", "far {dash}on"]
+  }
+}
+
 test "leaving a word out never hands its said symbol to a neighbor" {
   symbol = each("%", "％", "°", "+", "=", "@", "#", "$", "₩", "₨")
   expect texts("up [9 / ]{symbol} today")[1] == "up {symbol} today"

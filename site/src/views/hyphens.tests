@@ -2,7 +2,7 @@
 import test_tabs { BrowserTab, css, open_tab }
 import ../pages {
   candidate, carry_to_laptop, cells_in, choose_from_poems, confirmed_words, dotted, her_words, line,
-  open_new_poem, pattern_in, restore, syllables_field, verdicts, wordings,
+  open_new_poem, pattern_in, restore, stresses_in_editor, syllables_field, verdicts, wordings,
 }
 import ../rules/respelling { hyphenated }
 import ../rules/sounds { from_notation }
@@ -104,7 +104,7 @@ test "a part's correction holds in another poem, in capitals too, and the editor
   expect_fire_lit(tab)
   tab.click("Correct “fire-lit”")
   expect tab.value(syllables_field) == "fi-er-lit"
-  expect tab.texts(css(".stress[aria-pressed=true]")) == ["Stressed", "Unstressed", "Stressed"]
+  expect stresses_in_editor(tab) == ["Stressed", "Unstressed", "Stressed"]
   expect tab.has_text(
     css(".word-editor"),
     "These syllables come from your corrections to its parts.",
@@ -177,6 +177,19 @@ test "a word that she saves whole stops following its parts, until she gives tha
   expect tab.has_text(css(".word-editor"), "This is how you've set it.")
   tab.click("Go back to the guess")
   expect confirmed_words(tab) == ["em·erald·gre·en"]
+}
+
+test "“confirm all” fixes a hyphenated word as a whole, until it's forgotten" {
+  set_time_limit(2m)
+  tab = open_tab("/")
+  tab.click("confirm all 12")
+  correct_alone(tab, "jade", "jade")
+  correct_alone(tab, "green", "green")
+  tab.type("Your English", "Jade-green stream deep in the hills")
+  expect judgment(tab) == "Perfect fit"
+  for button in ["Your words", "Forget “jade-green”", "Grid"] { tab.click(button) }
+  expect judgment(tab) == "1 clash" and dotted(tab) == ""
+  expect cells_in(tab, line(1)) == "[jade- too weak][green][stream]|[deep][in][the][hills]"
 }
 
 test "a backup's reading isn't called taken just because the parts agree with it" {

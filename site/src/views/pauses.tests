@@ -85,6 +85,12 @@ test "the cells show no mark that counts for nothing, and several as one" {
   expect cells_in(tab, line(1)) == "[cold][green][moon^]|[light][on][the][hills]"
 }
 
+test "a horizontal bar is a stop, as any dash is" {
+  tab = open_new_poem("In the hills\u{2015}^I wait for you")
+  expect cells_in(tab, line(1)) == "[in][the][hills\u{2015}^]|[I][wait][for][you]"
+  expect verdicts(tab) == ["Perfect fit"]
+}
+
 test "a kept wording keeps its marks through a reload, an undo and a backup" {
   set_time_limit(2m)
   home = open_new_poem("Deep in the ^ mountains~I wait")

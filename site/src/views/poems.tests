@@ -16,6 +16,14 @@ test "a new poem is traced from its original, and is still open after a reload" 
   expect tab.value("Title") == "Azaleas" and tab.value("Your English") == ""
 }
 
+test "tracing counts a gloss after a space, and skips a private-use character" {
+  tab = open_tab("/")
+  choose_from_poems(tab, "New poem…")
+  tab.type("The original, if you have it", "청산리 (靑山裏) 벽계수야\n말\u{e982} 없다")
+  tab.click("Begin")
+  expect tab.texts(css(".balance")) == ["3 + 3 + 4", "1 + 2"]
+}
+
 test "a poem can be begun with nothing filled in, and named later" {
   tab = open_tab("/")
   choose_from_poems(tab, "New poem…")

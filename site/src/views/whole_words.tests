@@ -102,3 +102,10 @@ test "a word with a symbol is corrected whole, and apart from the word without i
   tab.type("Your English", "5 5%")
   expect guessed(tab) == "5- per- cent"
 }
+
+test "a full stop parts two words only if a space follows it" {
+  tab = open_new_poem("Here I wait.Then go to sea")
+  expect tab.count(css(".word")) == 6 and verdicts(tab) == ["1 extra, 1 missing"]
+  tab.type("Your English", "Here I wait. Then go to sea")
+  expect tab.count(css(".word")) == 7 and verdicts(tab) == ["Perfect fit"]
+}

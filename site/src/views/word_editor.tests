@@ -1,7 +1,7 @@
 import test_tabs { BrowserTab, css, open_tab }
 import ../pages {
   candidate, cells_in, confirmed_words, guessed, line, open_editor_on_fire, open_with_draft,
-  syllables_field, verdicts,
+  stresses_in_editor, syllables_field, verdicts,
 }
 
 with test_tabs
@@ -71,6 +71,17 @@ test "a click on a cell in the ranking opens its word, whose syllables can be jo
   tab.click("Join er and ald")
   tab.click("Save")
   expect cells_in(tab, candidate(1)) == "[em-][erald][stream,]|[deep][in][the][hills]"
+}
+
+test "typed syllables take their stresses by position, and joined ones keep their own" {
+  tab = open_with_draft("diabolic")
+  tab.click("Correct “diabolic”")
+  expect tab.value(syllables_field) == "di-a-bo-lic"
+  expect stresses_in_editor(tab) == ["Either way", "Unstressed", "Stressed", "Unstressed"]
+  tab.type(syllables_field, "dia-bo-lic")
+  expect stresses_in_editor(tab) == ["Either way", "Unstressed", "Stressed"]
+  for button in ["Cancel", "Correct “diabolic”", "Join di and a"] { tab.click(button) }
+  expect stresses_in_editor(tab) == ["Either way", "Stressed", "Unstressed"]
 }
 
 test "a click on an extra syllable opens its own word" {

@@ -1,6 +1,7 @@
 import test_tabs { css, open_tab }
 import ../pages {
-  candidate, cells_in, choose_for_line, line, open_with_draft, pattern_in, verdicts, wordings,
+  candidate, cells_in, choose_for_line, line, open_new_poem, open_with_draft, pattern_in, verdicts,
+  wordings,
 }
 
 with test_tabs
@@ -17,6 +18,13 @@ test "wordings are ranked, and each flaw shows in its cell" {
   expect tab.texts(css("{candidate(3)} .extra")) == ["the"]
   expect cells_in(tab, candidate(4)) == "[cold][white][stream]|[in][the][missing][hills]"
   expect cells_in(tab, line(1)) == cells_in(tab, candidate(1))
+}
+
+test "a comma outside the brackets stays when a phrase is left out, and one inside goes with it" {
+  tab = open_new_poem("Cold stream, [so cold / ], runs on to the sea")
+  expect (wordings(tab)[0], verdicts(tab)[0]) == ("Cold stream,, runs on to the sea", "Perfect fit")
+  tab.type("Your English", "Cold stream, [so cold, / ] runs on")
+  expect wordings(tab) == ["Cold stream, so cold, runs on", "Cold stream, runs on"]
 }
 
 test "a kept wording stands in the poem, even after the draft has changed" {
@@ -39,6 +47,13 @@ test "a long ranking is shown a piece at a time, and counted whole" {
   expect wordings(tab).size == 8
   tab.click("Show more")
   expect wordings(tab).size == 24 and not tab.is_visible("Show more")
+}
+
+test "the ranking says what each flaw counts" {
+  expect open_tab("/").texts(css(".candidates + footer .hint")) == [
+    "A clash or an awkward pause counts 1 against a wording. "
+      + "An extra or a missing syllable, or a spare break, counts 2.",
+  ]
 }
 
 test "a draft that can't be read gets advice, and no verdict" {
