@@ -99,7 +99,7 @@ fn expect_row(tab: BrowserTab, row: Str, shown: Candidate, given: Line, lexicon:
     tile = tile_at(shown.fit, at)
     var parts = List<Text>()
     for within, syllable in tile.syllables {
-      seam = syllable.seam.stop + (syllable.seam.mark?.sign else "")
+      seam = syllable.seam.stop + (syllable.seam.mark?.text else "")
       parts.push(syllable.text + if syllable.ends_word { seam } else { "-" })
       if not is_told(syllable.word, lexicon) { dotted.push(parts[parts.size - 1]) }
       if shown.fit.has_spare_break(shown.fit.cuts[at] + within + 1) { parts.push("spare break") }

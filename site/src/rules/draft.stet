@@ -2,13 +2,13 @@
 // Each row of the text is another way to write the whole line.
 import unicode
 import ./words {
-  Seam, ends_with_dash, has_said_symbol, is_sign, split_words, starts_with_dash, words_in,
+  Seam, ends_with_dash, has_said_symbol, is_mark, split_words, starts_with_dash, words_in,
 }
 
 // Every wording is fitted again at each keystroke. A draft that's over these limits is refused
 // whole, since a ranking of only some of its wordings could miss the best.
 pub const max_wordings = 2000
-pub const max_letters = 160
+pub const max_length = 160
 
 pub table Problem | advice: Str {
   nested          | "Close one bracket before you open the next."
@@ -25,16 +25,16 @@ pub data Alternative { key id: Int, text: Text }
 pub data Slot { alternatives: List<Alternative> }
 
 // Two texts are the same wording if they read alike, and break and join at the same places.
-// `marks` has the sign that follows each word, or else a space.
+// `marks` has the mark that follows each word, or else a space.
 pub data Identity { reading: Text, marks: Text }
 
 pub fn identity_of(text: Str) -> Identity { identity(text, split_words(text).seams) }
 
 fn identity(text: Str, seams: [Seam]) -> Identity {
   var marks = ""
-  for seam in seams { marks.add(seam.mark?.sign else " ") }
+  for seam in seams { marks.add(seam.mark?.text else " ") }
 
-  Identity { reading: without_signs(text), marks }
+  Identity { reading: without_marks(text), marks }
 }
 
 // Different picks can come to the same wording, so `ways` has the ids of the alternatives for each.
@@ -233,7 +233,7 @@ fn continued(starts: [List<Alternative>], slot: Slot) -> List<List<Alternative>>
 // Combinations that come to the same wording are listed once, as the first was typed. One with no
 // words isn't listed.
 fn spell_out(combinations: [List<Alternative>]) -> List<Wording> fails Problem {
-  claim fails == any picked in combinations { spell(picked).char_count() > max_letters }
+  claim fails == any picked in combinations { spell(picked).char_count() > max_length }
   claim if succeeds {
     every picked in combinations { is_listed(spell(picked), result) }
   }
@@ -253,7 +253,7 @@ fn spell_out(combinations: [List<Alternative>]) -> List<Wording> fails Problem {
   var wordings = Map<Identity, Wording>()
   for at, picked in combinations {
     invariant every done in combinations[..at] {
-      spell(done).char_count() <= max_letters and has_key_for(spell(done), wordings)
+      spell(done).char_count() <= max_length and has_key_for(spell(done), wordings)
     }
 
     invariant every key, wording in wordings {
@@ -263,7 +263,7 @@ fn spell_out(combinations: [List<Alternative>]) -> List<Wording> fails Problem {
     }
 
     wording = Wording(spell(picked))
-    if wording.text.char_count() > max_letters { fail Problem.too_long }
+    if wording.text.char_count() > max_length { fail Problem.too_long }
     if wording.words.is_empty() { continue }
     wordings.get_or_insert(wording.identity, wording).ways
       .push(picked.map(alternative => alternative.id))
@@ -300,18 +300,21 @@ fn spell(picked: [Alternative]) -> Text {
   tidy(close_gap(text, since_gap))
 }
 
-// Marks that touched a left-out word go to the next one, as in "“[O / ] moon" and "far [off / ]”".
-// The sign of a break or a join acts as it will be read: as a space, or as part of a dash it
+// Punctuation that touched a left-out word goes to the next one, as in "“[O / ] moon" and "far [off
+// / ]”".
+// A mark acts as it will be read: as a space, or as part of a dash it
 // touches.
 fn close_gap(before: Str, after: Str) -> Text {
-  is_dash_before = ends_with_dash(unicode.split_suffix_where(before, is_sign).0)
-  is_dash_after = starts_with_dash(unicode.split_prefix_where(after, is_sign).1)
-  (start, opening) = unicode.split_suffix_where(before, letter => is_mark(letter, is_dash_before))
-  (closing, end) = unicode.split_prefix_where(after, letter => is_mark(letter, is_dash_after))
-  if opening.is_empty() and are_loose(closing, end.chars.first()) {
+  is_dash_before = ends_with_dash(unicode.split_suffix_where(before, is_mark).0)
+  is_dash_after = starts_with_dash(unicode.split_prefix_where(after, is_mark).1)
+  (start, opening) =
+    unicode.split_suffix_where(before, character => is_punctuation(character, is_dash_before))
+  (closing, end) =
+    unicode.split_prefix_where(after, character => is_punctuation(character, is_dash_after))
+  if opening.is_empty() and is_loose(closing, end.chars.first()) {
     (rest, spacing) = unicode.split_suffix_where(before, is_spacing)
     rest + (absorb(closing, spacing) else closing + spacing) + end
-  } else if closing.is_empty() and are_loose(opening, start.chars.last()) {
+  } else if closing.is_empty() and is_loose(opening, start.chars.last()) {
     (spacing, rest) = unicode.split_prefix_where(after, is_spacing)
     start + (absorb(opening, spacing) else spacing + opening) + rest
   } else {
@@ -319,37 +322,38 @@ fn close_gap(before: Str, after: Str) -> Text {
   }
 }
 
-// The signs among the spaces that are closed up go beside a dash, where they leave no space.
-// Returns none if there are signs but no dash, and then the spacing has to go beyond the marks.
-fn absorb(marks: Str, spacing: Str) -> Text? {
-  signs = unicode.words(spacing).join("")
-  if signs.is_empty() { return marks }
-  dash = try dashes.first_where(dash => marks.contains(dash))
-  (before, after) = marks.cut_text(dash)
-  before + signs + dash + try after
+// The marks among the spaces that are closed up go beside a dash, where they leave no space.
+// Returns none if there are marks but no dash, and then the spacing has to go beyond the
+// punctuation.
+fn absorb(punctuation: Str, spacing: Str) -> Text? {
+  marks = unicode.words(spacing).join("")
+  if marks.is_empty() { return punctuation }
+  dash = try dashes.first_where(dash => punctuation.contains(dash))
+  (before, after) = punctuation.cut_text(dash)
+  before + marks + dash + try after
 }
 
 const dashes: List<Text> = ["—", "–", "--"]
 
-// Marks belong to a word that's just `beyond` them, unless there's a dash among them.
-fn are_loose(marks: Str, beyond: Char?) -> Bool {
-  is_by_word = beyond is some(letter) and not is_spacing(letter)
-  not marks.is_empty() and (not is_by_word or dashes.any(dash => marks.contains(dash)))
+// Punctuation belongs to a word that's just `beyond` it, unless it has a dash.
+fn is_loose(punctuation: Str, beyond: Char?) -> Bool {
+  is_by_word = beyond is some(character) and not is_spacing(character)
+  not punctuation.is_empty() and (not is_by_word or dashes.any(dash => punctuation.contains(dash)))
 }
 
-fn is_spacing(letter: Char) -> Bool { letter.is_space() or is_sign(letter) }
+fn is_spacing(character: Char) -> Bool { character.is_space() or is_mark(character) }
 
-fn is_mark(letter: Char, is_by_dash: Bool) -> Bool {
-  if is_sign(letter) { return is_by_dash }
-  unicode.is_punctuation_or_symbol(letter) and not has_said_symbol("{letter}")
+fn is_punctuation(character: Char, is_by_dash: Bool) -> Bool {
+  if is_mark(character) { return is_by_dash }
+  unicode.is_punctuation_or_symbol(character) and not has_said_symbol("{character}")
 }
 
 // How a wording reads in the translation. A break or a join becomes a space, unless it touches a
 // dash.
-fn without_signs(text: Str) -> Text {
-  if not text.chars.any(is_sign) { return text }
+fn without_marks(text: Str) -> Text {
+  if not text.chars.any(is_mark) { return text }
   var read = ""
-  for piece in unicode.split_where(text, is_sign) {
+  for piece in unicode.split_where(text, is_mark) {
     if piece.is_empty() { continue }
     if not ends_with_dash(read) and not starts_with_dash(piece) { read.add(" ") }
     read.add(piece)
@@ -358,12 +362,12 @@ fn without_signs(text: Str) -> Text {
   tidy(read)
 }
 
-// Leaves one space between words, and none before a closing mark.
+// Leaves one space between words, and none before closing punctuation.
 fn tidy(text: Str) -> Text {
   var tidied = ""
   for word in unicode.words(text) {
-    is_closing_mark = word.chars.all(mark => mark is ',' | '.' | ';' | ':' | '!' | '?')
-    if not tidied.is_empty() and not is_closing_mark { tidied.add(" ") }
+    is_closing = word.chars.all(character => character is ',' | '.' | ';' | ':' | '!' | '?')
+    if not tidied.is_empty() and not is_closing { tidied.add(" ") }
     tidied.add(word)
   }
 

@@ -10,9 +10,9 @@ test "an empty alternative leaves its words out, and leaves no stray space" {
     == "so very far away, then; so very far, then; so far away, then; so far, then"
 }
 
-test "no space is left before any closing mark" {
-  mark = each(",", ".", ";", ":", "!", "?", "?!")
-  expect texts("far [away / ]{mark}") == ["far away{mark}", "far{mark}"]
+test "no space is left before any closing punctuation" {
+  closing = each(",", ".", ";", ":", "!", "?", "?!")
+  expect texts("far [away / ]{closing}") == ["far away{closing}", "far{closing}"]
 }
 
 test "a spaced ellipsis is closed up, and a wide gap becomes one space" {
@@ -51,7 +51,7 @@ test "each row is another wording, and one that's repeated is listed once" {
 
 test "a wording with no words isn't one" { expect texts(each("", " \n ", "[ / ]", "…")).is_empty() }
 
-test "the words are those that are shown, even where a pasted mark turns into a space" {
+test "the words are those that are shown, even where a pasted character turns into a space" {
   wording = read_draft("moon\u{feff}light").wordings[0]
   expect wording.text == "moon light" and wording.words == ["moon", "light"]
 }
@@ -229,7 +229,7 @@ test "words are parted just where a space was typed, unless it's beside a slash"
   expect texts("moon" + pairs.map(pair => pair.typed()).join("")) == expected
 }
 
-test "a space is the same inside a bracket as outside it, whatever marks are there" {
+test "a space is the same inside a bracket as outside it, whatever punctuation is there" {
   (setting, next) = (each(Setting.all), each("", "far", "[so / ]"))
   (start, end) = ("far{setting.closing}{setting.opening}", "{next}{setting.closing}")
   expect texts("{start}[ so / ]{end}") == texts("{start} [so / ]{end}")
@@ -246,7 +246,7 @@ test "a break or a join is read as a space, or as nothing beside a dash" {
     ("far ^, so,^far^.", "far, so, far."),
     ("jade-^green sea^-^sky", "jade- green sea - sky"),
   ] {
-    expect without_signs(typed) == expected
+    expect without_marks(typed) == expected
   }
 }
 
@@ -275,8 +275,8 @@ table Marked   | typed: Str              | plain: Str {
 
 test "a left-out word closes up as it would with no mark there, and the mark stays between the words" {
   (marked, mark) = (each(Marked.all), each(words.Mark.all))
-  found = texts(marked.typed.replace("#", mark.sign))
-  expect found.map(text => without_signs(text)) == texts(marked.plain)
+  found = texts(marked.typed.replace("#", mark.text))
+  expect found.map(text => without_marks(text)) == texts(marked.plain)
   expect words.split_words(found[found.size - 1]).seams.map(seam => seam.mark) == [some(mark), none]
 }
 

@@ -20,7 +20,7 @@ const weak_prefixes = "be de re pre pro un dis mis ex em en con com for"
 // Endings that put the stress on the syllable just before them.
 const stress_before = "tion sion cian cious tious gious cial tial cient ic ics"
 
-const joining_marks = ascii_set("-.,:")
+const inner_punctuation = ascii_set("-.,:")
 
 // Expects a word in lower case, with plain apostrophes.
 pub fn guess(word: Str) -> Sounds {
@@ -31,15 +31,15 @@ pub fn guess(word: Str) -> Sounds {
 pub fn guess_within(word: Str) -> List<Sound> {
   // The ending of "Jr.'s" belongs to the part before its stop.
   closed_up = word.replace(".'", "'")
-  marked = set_off_symbols(closed_up)
-  parts = marked.split_in(joining_marks).filter(part => not part.is_empty())
+  set_off = set_off_symbols(closed_up)
+  parts = set_off.split_in(inner_punctuation).filter(part => not part.is_empty())
   parts.flat_map(guess_part)
 }
 
 // Makes each said symbol a part of its own, which gives it a syllable.
 fn set_off_symbols(word: Str) -> Text {
   word.char_list()
-    .map(letter => if is_said_symbol(letter) { "-{letter}-" } else { "{letter}" })
+    .map(character => if is_said_symbol(character) { "-{character}-" } else { "{character}" })
     .join("")
 }
 

@@ -57,7 +57,7 @@ test "every currency sign adds a syllable, before a word, after one or alone" {
   }
 }
 
-test "a sign that stands for a symbol and a letter is read as those" {
+test "a character that stands for a symbol and a letter is read as those" {
   expect fitted("9℃").map(it => it.text) == ["9", "°", "c"]
 }
 

@@ -83,11 +83,11 @@ table Inner   | text: Str {
 }
 
 // Two hyphens in a row would be a dash, and two stops an ellipsis, so those are typed once.
-fn with_marks(runs: [List<Inner>]) -> Text {
+fn with_punctuation(runs: [List<Inner>]) -> Text {
   var word = "a"
-  for marks in runs {
-    for mark in marks {
-      if not (mark is :hyphen | :stop and word.ends_with(mark.text)) { word.add(mark.text) }
+  for run in runs {
+    for inner in run {
+      if not (inner is :hyphen | :stop and word.ends_with(inner.text)) { word.add(inner.text) }
     }
 
     word.add("b")
@@ -96,16 +96,16 @@ fn with_marks(runs: [List<Inner>]) -> Text {
   word
 }
 
-test "a word is found whole, whatever marks are inside it" (
+test "a word is found whole, whatever punctuation is inside it" (
   line: List<(List<List<Inner>>, Between)>,
 ) {
-  found = words_in(line.map(((runs, between)) => with_marks(runs) + between.text).join(""))
-  expect found.map(word => unicode.split_where(word, mark => mark is not 'a' | 'b').join(""))
+  found = words_in(line.map(((runs, between)) => with_punctuation(runs) + between.text).join(""))
+  expect found.map(word => unicode.split_where(word, it => it is not 'a' | 'b').join(""))
     == line.map(((runs, _)) => "a{"b".repeat(runs.size)}")
 }
 
 fn seams_in(text: Str) -> List<Text> {
-  split_words(text).seams.map(seam => seam.stop + (seam.mark?.sign else ""))
+  split_words(text).seams.map(seam => seam.stop + (seam.mark?.text else ""))
 }
 
 test "several marks count as one, which is a break if any of them is" {
@@ -148,7 +148,7 @@ table Stop    | typed: Str | shown: Str {
   lone_hyphen | " - "      | "–"
 }
 
-table Signs  | typed: Str | mark: Mark? {
+table Marks  | typed: Str | mark: Mark? {
   unmarked   | ""         | none
   caret      | "^"        | :break
   tilde      | "~"        | :join
@@ -160,8 +160,8 @@ table Signs  | typed: Str | mark: Mark? {
 
 // The claims about breaks, joins and stops go by these seams.
 test "the marks and stops that are typed are found, each after its own word" (
-  start: Signs,
-  line: List<(Typed, Signs, Stop, Signs)>,
+  start: Marks,
+  line: List<(Typed, Marks, Stop, Marks)>,
 ) {
   var text = Text(start.typed), expected = List<Seam>()
   for at, (word, first, stop, second) in line {
@@ -204,8 +204,13 @@ test "an “&” makes one word of two that it touches, and is otherwise a word 
   expect words_in(text) == expected
 }
 
-test "an “&” parts no word, whatever marks are beside it" (left: List<Inner>, right: List<Inner>) {
-  expect words_in("{with_marks([left]).replace("b", "")}&{with_marks([right])[1..]}").size == 1
+test "an “&” parts no word, whatever punctuation is beside it" (
+  left: List<Inner>,
+  right: List<Inner>,
+) {
+  expect words_in(
+    "{with_punctuation([left]).replace("b", "")}&{with_punctuation([right])[1..]}"
+  ).size == 1
 }
 
 test "an “&” that has a word on only one side is a word of its own" {
@@ -261,7 +266,7 @@ test "a fraction is one word with its digits, and is spelled as no other number 
   for whole in Whole.all {
     for fraction in Fraction.all {
       found = words_in("a{between.text}{whole.text}{fraction.text}{between.text}b")
-      expect found.size == 3 and not found[1].chars.all(mark => mark.is_digit() or mark == ',')
+      expect found.size == 3 and not found[1].chars.all(it => it.is_digit() or it == ',')
       value = value_of(whole, fraction)
       expect values.get_or_insert(found[1], value) == value
     }

@@ -56,7 +56,7 @@ fn written(syllable: Syllable) -> Text {
 
 // Her stop and her mark, which follow a word's last syllable.
 fn seam_after(syllable: Syllable) -> Text {
-  if syllable.ends_word { syllable.seam.stop + (syllable.seam.mark?.sign else "") } else { "" }
+  if syllable.ends_word { syllable.seam.stop + (syllable.seam.mark?.text else "") } else { "" }
 }
 
 // Says in words what a cell shows, for a screen reader.
