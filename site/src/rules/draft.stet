@@ -1,9 +1,8 @@
 // Reads what's typed for a line, such as "the [bright / full] moon", and spells out its wordings.
 // Each row of the text is another way to write the whole line.
 import unicode
-import ./words {
-  Seam, ends_with_dash, has_said_symbol, is_mark, split_words, starts_with_dash, words_in,
-}
+import ./dashes { ends_with_dash, starts_with_dash, tight_dash_in }
+import ./words { Seam, has_said_symbol, is_mark, split_words, words_in }
 
 // Every wording is fitted again at each keystroke. A draft that's over these limits is refused
 // whole, since a ranking of only some of its wordings could miss the best.
@@ -328,17 +327,15 @@ fn close_gap(before: Str, after: Str) -> Text {
 fn absorb(punctuation: Str, spacing: Str) -> Text? {
   marks = unicode.words(spacing).join("")
   if marks.is_empty() { return punctuation }
-  dash = try dashes.first_where(dash => punctuation.contains(dash))
+  dash = try tight_dash_in(punctuation)
   (before, after) = punctuation.cut_text(dash)
   before + marks + dash + try after
 }
 
-const dashes: List<Text> = ["—", "–", "--"]
-
 // Punctuation belongs to a word that's just `beyond` it, unless it has a dash.
 fn is_loose(punctuation: Str, beyond: Char?) -> Bool {
   is_by_word = beyond is some(character) and not is_spacing(character)
-  not punctuation.is_empty() and (not is_by_word or dashes.any(dash => punctuation.contains(dash)))
+  not punctuation.is_empty() and (not is_by_word or tight_dash_in(punctuation) is not none)
 }
 
 fn is_spacing(character: Char) -> Bool { character.is_space() or is_mark(character) }

@@ -1,6 +1,7 @@
 // Finds the words in a piece of verse, and the marks and stops between them. A "mark" is always a
 // break or a join, and commas, quotation marks and the like are "punctuation".
 import unicode
+import ./dashes { has_hyphens_for_dash, is_long_dash, with_long_dashes }
 
 // She types ^ where her English breaks, and ~ between two words that no pause may part.
 pub table Mark | text: Str {
@@ -50,7 +51,7 @@ pub fn split_words(text: Str) -> Split {
 // Several marks count as one, which is a break if any of them is.
 fn seam_of(between: Str) -> Seam {
   if between == " " { return Seam {} }
-  dashed = unicode.split_where(between, is_mark).join(" ").replace("--", "—").replace(" - ", "–")
+  dashed = with_long_dashes(unicode.split_where(between, is_mark).join(" "))
   stops = unicode.split_where(dashed, character => not is_stop(character)).join("")
   Seam {
     mark: [Mark.break, Mark.join].first_where(mark => between.contains(mark.text)),
@@ -60,18 +61,7 @@ fn seam_of(between: Str) -> Seam {
 
 // By now "…" is three full stops.
 fn is_stop(character: Char) -> Bool {
-  character is ',' | ';' | ':' | '.' | '!' | '?' or is_dash(character)
-}
-
-// From the figure dash to the horizontal bar, with the en and em dashes between them.
-fn is_dash(character: Char) -> Bool { character is '‒'..='―' }
-
-pub fn starts_with_dash(text: Str) -> Bool {
-  text.starts_with("--") or (text.chars.first() is some(first) and is_dash(first))
-}
-
-pub fn ends_with_dash(text: Str) -> Bool {
-  text.ends_with("--") or (text.chars.last() is some(last) and is_dash(last))
+  character is ',' | ';' | ':' | '.' | '!' | '?' or is_long_dash(character)
 }
 
 // Punctuation can be part of a word, as in "o'er", "U.S.-born", "(un)seen" and "1,000". A pause
@@ -86,7 +76,7 @@ fn is_inside_word(before: Char, punctuation: Str, after: Char) -> Bool {
 fn is_figure(character: Char) -> Bool { unicode.is_digit(character) or is_small_digit(character) }
 
 fn can_be_inside_word(punctuation: Str) -> Bool {
-  if punctuation.contains("--") or punctuation.contains("..") { return false }
+  if has_hyphens_for_dash(punctuation) or punctuation.contains("..") { return false }
   punctuation.chars.all(character => character is '\'' | '-' | '.' or is_unspelled(character))
 }
 
