@@ -4,7 +4,7 @@
 @import "./styles/grid.css";
 @import "./styles/workbench.css";
 @import "./styles/words.css";
-@import "./styles/reading.css";
+@import "./styles/translation.css";
 @import "./styles/help.css";
 @import "./styles/contrast.css";
 

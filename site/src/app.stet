@@ -11,7 +11,7 @@ import ./views/glossary { Glossary }
 import ./views/grid { Grid }
 import ./views/help { Welcome }
 import ./views/masthead { Masthead, Screen }
-import ./views/reading { Reading }
+import ./views/translation { Translation }
 import ./views/unreadable { UnreadableWork }
 import ./views/word_editor { WordEditor }
 import ./views/workbench { Workbench }
@@ -27,7 +27,7 @@ view Page() {
       <tabs.Panel id="screens">
         match @screen {
           :grid => <div class="desk"><Welcome/><Grid/><Workbench line={desk.line}/></div>
-          :reading => <Reading on.revise={@screen = :grid}/>
+          :translation => <Translation on.revise={@screen = :grid}/>
           :glossary => <Glossary/>
         }
       </tabs.Panel>

@@ -134,10 +134,10 @@ fn expect_screens(tab: BrowserTab, model: Model) {
   }
 
   tab.click("Translation")
-  expect tab.texts(css(".english")) == standing.map(shown => shown.wording.identity.reading)
+  expect tab.texts(css(".english")) == standing.map(shown => shown.wording.identity.english)
   expect tab.texts(css(".judgment")) == standing.map(shown => judgment(shown, lexicon))
   tab.click("Copy the English")
-  expect tab.copied() == standing.map(shown => shown.wording.identity.reading).join("\n")
+  expect tab.copied() == standing.map(shown => shown.wording.identity.english).join("\n")
   tab.click("Grid")
 }
 

@@ -24,8 +24,8 @@ pub data Alternative { key id: Int, text: Text }
 pub data Slot { alternatives: List<Alternative> }
 
 // Two texts are the same wording if they read alike, and break and join at the same places.
-// `marks` has the mark that follows each word, or else a space.
-pub data Identity { reading: Text, marks: Text }
+// `english` is as the translation has it, and `marks` has the mark after each word, or a space.
+pub data Identity { english: Text, marks: Text }
 
 pub fn identity_of(text: Str) -> Identity { identity(text, split_words(text).seams) }
 
@@ -33,7 +33,7 @@ fn identity(text: Str, seams: [Seam]) -> Identity {
   var marks = ""
   for seam in seams { marks.add(seam.mark?.text else " ") }
 
-  Identity { reading: without_marks(text), marks }
+  Identity { english: without_marks(text), marks }
 }
 
 // Different picks can come to the same wording, so `ways` has the ids of the alternatives for each.

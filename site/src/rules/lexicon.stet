@@ -15,7 +15,8 @@ pub data Word { key spelling: Text, sounds: Sounds, is_guess: Bool, follows_part
 // Whether she has corrected or confirmed this very word, so that it's in her list.
 pub fn Word.is_hers(self) -> Bool { not @is_guess and not @follows_parts }
 
-// Her correction to the whole word comes first, then those to its parts, and then the guess.
+// A reading is how a word is said. Her correction to the whole word comes first, then those to its
+// parts, and then the guess.
 pub spec fn Lexicon.reading_of(self, spelling: Str) -> [Sound] {
   if @corrections.get(spelling) is some(hers) { return hers }
   if not @has_part_of(spelling) { return guess(spelling) }

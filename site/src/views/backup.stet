@@ -95,8 +95,8 @@ view DifferenceCell(word: Str, theirs: Sounds, field: Str) {
 
   match field {
     "word" => "{word}"
-    "here" => <Pronunciation sounds={@here.sounds} is_guess={@here.is_guess}/>
-    "backup" => <Pronunciation sounds={theirs}/>
+    "here" => <Reading sounds={@here.sounds} is_guess={@here.is_guess}/>
+    "backup" => <Reading sounds={theirs}/>
     else => <button
       class="small"
       aria-label={if @is_taken { "Taken: “{word}”" } else { "Take the backup's “{word}”" }}
@@ -116,7 +116,7 @@ fn take_reading(word: Str, theirs: Sounds) {
 }
 
 // Two readings may differ only in their stress, so that's given in words too.
-view Pronunciation(sounds: [Sound], is_guess: Bool = false) {
+view Reading(sounds: [Sound], is_guess: Bool = false) {
   <div>
     <SoundedOut class={if is_guess { "guess" } else { "" }} sounds={sounds}/>
     <small class="stresses">

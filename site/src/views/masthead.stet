@@ -8,7 +8,7 @@ import ./poems { PoemPicker }
 
 pub table Screen | label: Str {
   grid           | "Grid"
-  reading        | "Translation"
+  translation    | "Translation"
   glossary       | "Your words"
 }
 

@@ -82,7 +82,7 @@ test "a line with a stray bracket isn't passed off as untranslated" {
   tab = open_with_draft("Cold white stream [high / deep]] in the hills")
   tab.click("Translation")
   expect tab.texts(css(".english"))[0] == "Check the English"
-  expect tab.texts(css(".reading footer .problem"))
+  expect tab.texts(css(".translation footer .problem"))
     == ["A copy or a download will leave line 1 blank."]
 }
 

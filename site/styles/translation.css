@@ -1,7 +1,7 @@
 /* The translation facing its original, and the list of her words. */
-.reading, .glossary { max-width: 56rem; margin: .4rem auto 0; padding: 2rem clamp(.9rem, 4vw, 3rem); border: 1px solid var(--rule); border-radius: 14px; background: var(--sheet); box-shadow: 0 2px 14px #3b2f1412 }
-.reading h2, .glossary h2 { margin: 0; font: 1.7rem/1.25 var(--font-verse); overflow-wrap: anywhere }
-.reading h2 { text-align: center }
+.translation, .glossary { max-width: 56rem; margin: .4rem auto 0; padding: 2rem clamp(.9rem, 4vw, 3rem); border: 1px solid var(--rule); border-radius: 14px; background: var(--sheet); box-shadow: 0 2px 14px #3b2f1412 }
+.translation h2, .glossary h2 { margin: 0; font: 1.7rem/1.25 var(--font-verse); overflow-wrap: anywhere }
+.translation h2 { text-align: center }
 .glossary > .hint { margin-bottom: 1rem }
 .glossary { --background: var(--sheet) }
 
@@ -18,10 +18,10 @@
 .beads .swatch { width: 1.1rem; height: .55rem; border-radius: 3px }
 .beads .pause { width: 4px; height: .55rem; margin-inline: 4px 7px; border-inline-width: 1px }
 
-.reading footer { display: flex; flex-wrap: wrap; align-items: center; gap: .5rem; padding-top: 1rem; border-top: 1px solid var(--rule) }
-.reading footer .problem { flex-basis: 100% }
+.translation footer { display: flex; flex-wrap: wrap; align-items: center; gap: .5rem; padding-top: 1rem; border-top: 1px solid var(--rule) }
+.translation footer .problem { flex-basis: 100% }
 .verse .problem { margin: 0 0 .35rem }
-.reading footer .hint { flex: 1 1 16rem; margin: 0 }
+.translation footer .hint { flex: 1 1 16rem; margin: 0 }
 
 @media (min-width: 44rem) {
   .facing > li { display: grid; grid-template-columns: 2fr 3fr }
@@ -30,7 +30,7 @@
 }
 
 @media print {
-  .masthead, .unreadable, .reading footer, .tools, .add-cell, .add-line { display: none }
-  .reading { border: 0; box-shadow: none }
+  .masthead, .unreadable, .translation footer, .tools, .add-cell, .add-line { display: none }
+  .translation { border: 0; box-shadow: none }
   .cell, .swatch { print-color-adjust: exact }
 }

@@ -19,9 +19,9 @@ fn verse_of(line: Line) -> Verse {
   Verse { line, standing, problem: if standing is none { sifting.problem } else { none } }
 }
 
-fn Verse.english(self) -> Text? { @standing?.wording.identity.reading }
+fn Verse.english(self) -> Text? { @standing?.wording.identity.english }
 
-pub view Reading(on.revise) {
+pub view Translation(on.revise) {
   live verses = desk.poem.lines.map(line => verse_of(line))
   live english = @verses.map(verse => verse.english() else "").join("\n")
 
@@ -30,7 +30,7 @@ pub view Reading(on.revise) {
     on.revise()
   }
 
-  <article class="reading">
+  <article class="translation">
     <h2>{desk.poem.name()}</h2>
     <ol class="verses" class.facing={@verses.any(verse => not verse.line.original.is_empty())}>
       for verse in @verses key verse.line.id {
