@@ -2,9 +2,9 @@
 import random
 import test_tabs { BrowserTab, css, open_tab }
 import ./pages { candidate, choose_from_poems, line, pattern_in, syllables_field, wordings }
-import ./rules/draft { Problem }
 import ./rules/lexicon { Lexicon }
 import ./rules/notebook { Line }
+import ./rules/problems { Problem }
 import ./rules/ranking { Candidate }
 import ./rules/rhythm { Beat, Rhythm }
 import ./rules/sifting { Sifting, sift_line }

@@ -1,4 +1,4 @@
-fn texts(draft: Str) -> List<Text> { read_draft(draft).wordings.map(wording => wording.text) }
+pub fn texts(draft: Str) -> List<Text> { read_draft(draft).wordings.map(wording => wording.text) }
 
 test "every combination is spelled out, in the order it was typed" {
   expect texts("[the / a] [moon | sun] sets").join("; ")
@@ -23,27 +23,6 @@ test "a word that's left out beside a quotation mark leaves no stray space" {
   expect texts("“[O / ] moon, so far [away / ].”")[3] == "“moon, so far.”"
 }
 
-test "an alternative that's repeated is offered once" {
-  slots = read_draft("[cold / cold / still] [water / water]").choices
-  expect slots.map(slot => slot.alternatives.map(it => it.text).join(" ")) == ["cold still"]
-}
-
-test "brackets can be part of a word" {
-  expect read_draft("moon[light / beam]").wordings.map(wording => wording.words[0]).join(" ")
-    == "moonlight moonbeam"
-}
-
-test "a space just inside a bracket parts the words, whichever alternative is picked" {
-  expect texts("the moon[ is / ] rising") == ["the moon is rising", "the moon rising"]
-  expect texts(each("the[ full / pale] moon", "the [full / pale ]moon"))
-    == ["the full moon", "the pale moon"]
-}
-
-test "a space beside a slash counts for nothing, even if it's beside a bracket too" {
-  expect texts("[un / ]seen") == ["unseen", "seen"]
-  expect texts("moon[ / light] falls") == ["moon falls", "moonlight falls"]
-}
-
 test "each row is another wording, and one that's repeated is listed once" {
   expect texts("[cold / cold / still] water\n\nstill water\nice").join("; ")
     == "cold water; still water; ice"
@@ -54,16 +33,6 @@ test "a wording with no words isn't one" { expect texts(each("", " \n ", "[ / ]"
 test "the words are those that are shown, even where a pasted character turns into a space" {
   wording = read_draft("moon\u{feff}light").wordings[0]
   expect wording.text == "moon light" and wording.words == ["moon", "light"]
-}
-
-test "a bracket that's still being typed closes at the end of its row" {
-  expect texts("the [moon / su\nnight").join("; ") == "the moon; the su; night"
-}
-
-test "a misplaced bracket or slash is pointed out" {
-  expect texts("[a / [b / c]]") fails Problem.nested
-  expect texts(each("a / b]", "[a] b]")) fails Problem.unopened
-  expect texts("moon / sun") fails Problem.loose_slash
 }
 
 test "a draft is taken up to its limits, and refused past them" {
@@ -77,26 +46,15 @@ test "a draft is taken up to its limits, and refused past them" {
   expect texts("[a{" ".repeat(200)}b / {"c".repeat(161)}]") fails Problem.too_long
 }
 
-type Key = open | close | slash | space | row | letter
-
-test "any keystrokes give wordings or advice" (keys: List<Key>) {
-  typed = keys.map(key => Text(["[", "]", "/", " ", "\n", "a"][Int(key)])).join("")
-  draft = read_draft(typed) catch _ { return }
-  for wording in draft.wordings {
-    expect wording.text.chars.all(letter => letter is 'a' | ' ')
-    expect wording.words == words_in(wording.text)
-  }
-}
-
 // With so few texts, different picks often come to the same wording.
-table Part | text: Str {
-  nothing  | ""
-  so       | "so"
-  far      | "far"
-  so_far   | "so far"
+pub table Part | text: Str {
+  nothing      | ""
+  so           | "so"
+  far          | "far"
+  so_far       | "so far"
 }
 
-type Rivals = List<Part> where 1 <= it.size <= 3
+pub type Rivals = List<Part> where 1 <= it.size <= 3
 type Row = List<Rivals> where 1 <= it.size <= 4
 type Rows = List<Row> where it.size <= 3
 
@@ -186,47 +144,6 @@ test "leaving a word out never hands its said symbol to a neighbor" {
   symbol = each("%", "％", "°", "+", "=", "@", "#", "$", "₩", "₨")
   expect texts("up [9 / ]{symbol} today")[1] == "up {symbol} today"
   expect texts("up {symbol}[9 / ] today")[1] == "up {symbol} today"
-}
-
-table Spacing | text: Str {
-  tight       | ""
-  space       | " "
-  wide        | " \t "
-  hard        | "\u{a0}"
-}
-
-// A pair of brackets, with what's typed just inside them, beside each slash and after them.
-data Pair {
-  rivals: Rivals,
-  opening: Spacing,
-  by_slash: Spacing,
-  closing: Spacing,
-  after: Spacing,
-  then: Part,
-}
-
-type Pairs = List<Pair> where 1 <= it.size <= 3
-
-fn Pair.typed(self) -> Text {
-  inside = @rivals.map(part => part.text).join("{@by_slash.text}/{@by_slash.text}")
-  "[{@opening.text}{inside}{@closing.text}]{@after.text}{@then.text}"
-}
-
-// A space counts if it has a bracket on one side of it and text on the other.
-fn Pair.model(self, picked: Part) -> Text {
-  before = if @opening != :tight and @rivals[0] != :nothing { " " } else { "" }
-  is_spaced = @closing != :tight and @rivals[@rivals.size - 1] != :nothing
-  "{before}{picked.text}{if is_spaced or @after != :tight { " " } else { "" }}{@then.text}"
-}
-
-test "words are parted just where a space was typed, unless it's beside a slash" (pairs: Pairs) {
-  var lines: List<Text> = ["moon"]
-  for pair in pairs {
-    lines = lines.flat_map(start => pair.rivals.map(picked => start + pair.model(picked)))
-  }
-
-  expected = Set.of(lines.map(line => line.words().list().join(" "))).keys()
-  expect texts("moon" + pairs.map(pair => pair.typed()).join("")) == expected
 }
 
 test "a space is the same inside a bracket as outside it, whatever punctuation is there" {

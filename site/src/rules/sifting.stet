@@ -1,7 +1,9 @@
 // Everything that the page works out for one line.
-import ./draft { Draft, Problem, Slot, Wording, is_spelled_out, read_draft, read_rows }
+import ./brackets { Slot, read_rows }
+import ./draft { Draft, Wording, is_spelled_out, read_draft }
 import ./lexicon { Lexicon }
 import ./notebook { Line }
+import ./problems { Problem }
 import ./ranking { Candidate, is_closest_first, rank }
 import ./rhythm { Rhythm }
 import ./words { words_in }

@@ -1,6 +1,6 @@
 // The alternatives of each pair of brackets. Holding one sifts the ranking down to its wordings.
 import icons { Icon }
-import ../rules/draft { Alternative, Slot }
+import ../rules/brackets { Alternative, Slot }
 import ../rules/ranking { Candidate, best_cost_with, with_held }
 
 pub view Choices(slots: [Slot], ranked: [Candidate], edit held: List<Int>) {

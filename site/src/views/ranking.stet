@@ -3,7 +3,7 @@ import icons { Icon }
 import ../correcting
 import ../desk
 import ../drum
-import ../rules/draft { Slot }
+import ../rules/brackets { Slot }
 import ../rules/fit { Fit, clash_cost, extra_cost }
 import ../rules/notebook { Line }
 import ../rules/ranking { Candidate, sift }

@@ -3,8 +3,8 @@ import browser
 import icons { Icon }
 import widgets/toasts
 import ../desk
-import ../rules/draft { Problem }
 import ../rules/notebook { Line }
+import ../rules/problems { Problem }
 import ../rules/ranking { Candidate }
 import ../rules/rhythm { Rhythm }
 import ./cells { Phrases, VerdictBadge }

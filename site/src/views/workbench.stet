@@ -1,8 +1,8 @@
 // Where one line is worked on: its alternatives are typed, and its wordings are ranked.
 import icons
 import ../desk
-import ../rules/draft { Problem }
 import ../rules/notebook { Line, SeenLine }
+import ../rules/problems { Problem }
 import ./buttons { IconButton }
 import ./line_menu { LineMenu, OriginalEditor }
 import ./line_words { LineWords }
