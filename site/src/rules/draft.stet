@@ -1,10 +1,9 @@
-// Reads what's typed for a line, such as "the [bright / full] moon", and spells out its wordings.
-// Each row of the text is another way to write the whole line.
-import unicode
+// Lists a draft's wordings, which are the ways to pick from its brackets. The claims take what
+// brackets.stet and closing_up.stet return as given.
 import ./brackets { Alternative, Slot, read_rows }
-import ./dashes { ends_with_dash, starts_with_dash, tight_dash_in }
+import ./closing_up { text_of, without_marks }
 import ./problems { Problem, max_length, max_wordings }
-import ./words { Seam, has_said_symbol, is_mark, split_words, words_in }
+import ./words { Seam, split_words, words_in }
 
 // Two texts are the same wording if they read alike, and break and join at the same places.
 // `english` is as the translation has it, and `marks` has the mark after each word, or a space.
@@ -70,11 +69,11 @@ spec fn is_listed(text: Str, wordings: [Wording]) -> Bool {
 // Every combination that has a word is listed once, and nothing else is.
 pub spec fn is_spelled_out(rows: [List<Slot>], wordings: [Wording]) -> Bool {
   every picked: List<Alternative> {
-    if is_offered(picked, rows) { is_listed(spell(picked), wordings) }
+    if is_offered(picked, rows) { is_listed(text_of(picked), wordings) }
   }
     and every wording in wordings {
       not wording.words.is_empty() and any picked: List<Alternative> {
-        is_offered(picked, rows) and wording.text == spell(picked)
+        is_offered(picked, rows) and wording.text == text_of(picked)
       }
     }
     and every later, wording in wordings {
@@ -99,7 +98,7 @@ pub fn read_draft(text: Str) -> Draft fails Problem {
   claim if read_rows(text) returns rows {
     fails
       == (rows.sum(combinations_of) > 2000 or any picked: List<Alternative> {
-        is_offered(picked, rows) and spell(picked).char_count() > 160
+        is_offered(picked, rows) and text_of(picked).char_count() > 160
       })
   }
 
@@ -155,14 +154,15 @@ fn continued(starts: [List<Alternative>], slot: Slot) -> List<List<Alternative>>
 // Combinations that come to the same wording are listed once, as the first was typed. One with no
 // words isn't listed.
 fn spell_out(combinations: [List<Alternative>]) -> List<Wording> fails Problem {
-  claim fails == any picked in combinations { spell(picked).char_count() > max_length }
+  claim fails == any picked in combinations { text_of(picked).char_count() > max_length }
   claim if succeeds {
-    every picked in combinations { is_listed(spell(picked), result) }
+    every picked in combinations { is_listed(text_of(picked), result) }
   }
 
   claim if succeeds {
     every wording in result {
-      not wording.words.is_empty() and any picked in combinations { wording.text == spell(picked) }
+      not wording.words.is_empty()
+        and any picked in combinations { wording.text == text_of(picked) }
     }
   }
 
@@ -175,25 +175,25 @@ fn spell_out(combinations: [List<Alternative>]) -> List<Wording> fails Problem {
   var wordings = Map<Identity, Wording>()
   for at, picked in combinations {
     invariant every done in combinations[..at] {
-      spell(done).char_count() <= max_length and has_key_for(spell(done), wordings)
+      text_of(done).char_count() <= max_length and has_key_for(text_of(done), wordings)
     }
 
     invariant every key, wording in wordings {
       wording.identity == key
         and not wording.words.is_empty()
-        and any done in combinations { wording.text == spell(done) }
+        and any done in combinations { wording.text == text_of(done) }
     }
 
-    wording = Wording(spell(picked))
+    wording = Wording(text_of(picked))
     if wording.text.char_count() > max_length { fail Problem.too_long }
     if wording.words.is_empty() { continue }
     wordings.get_or_insert(wording.identity, wording).ways
       .push(picked.map(alternative => alternative.id))
   }
 
-  prove every picked in combinations { has_key_for(spell(picked), wordings) }
-  prove every picked in combinations { is_listed(spell(picked), wordings.values()) } by {
-    is_listed_by_key(spell(picked), wordings)
+  prove every picked in combinations { has_key_for(text_of(picked), wordings) }
+  prove every picked in combinations { is_listed(text_of(picked), wordings.values()) } by {
+    is_listed_by_key(text_of(picked), wordings)
   }
 
   wordings.values()
@@ -209,87 +209,4 @@ proof fn is_listed_by_key(text: Str, wordings: Map<Identity, Wording>) {
   require every key, wording in wordings { wording.identity == key }
   require has_key_for(text, wordings)
   claim is_listed(text, wordings.values())
-}
-
-fn spell(picked: [Alternative]) -> Text {
-  // `since_gap` has what has come since the last words that were left out.
-  var text = "", since_gap = ""
-  for alternative in picked {
-    since_gap.add(alternative.text)
-    if alternative.text.is_empty() { text = close_gap(text, replace(edit since_gap, "")) }
-  }
-
-  tidy(close_gap(text, since_gap))
-}
-
-// Punctuation that touched a left-out word goes to the next one, as in "“[O / ] moon" and "far [off
-// / ]”".
-// A mark acts as it will be read: as a space, or as part of a dash it
-// touches.
-fn close_gap(before: Str, after: Str) -> Text {
-  is_dash_before = ends_with_dash(unicode.split_suffix_where(before, is_mark).0)
-  is_dash_after = starts_with_dash(unicode.split_prefix_where(after, is_mark).1)
-  (start, opening) =
-    unicode.split_suffix_where(before, character => is_punctuation(character, is_dash_before))
-  (closing, end) =
-    unicode.split_prefix_where(after, character => is_punctuation(character, is_dash_after))
-  if opening.is_empty() and is_loose(closing, end.chars.first()) {
-    (rest, spacing) = unicode.split_suffix_where(before, is_spacing)
-    rest + (absorb(closing, spacing) else closing + spacing) + end
-  } else if closing.is_empty() and is_loose(opening, start.chars.last()) {
-    (spacing, rest) = unicode.split_prefix_where(after, is_spacing)
-    start + (absorb(opening, spacing) else spacing + opening) + rest
-  } else {
-    before + after
-  }
-}
-
-// The marks among the spaces that are closed up go beside a dash, where they leave no space.
-// Returns none if there are marks but no dash, and then the spacing has to go beyond the
-// punctuation.
-fn absorb(punctuation: Str, spacing: Str) -> Text? {
-  marks = unicode.words(spacing).join("")
-  if marks.is_empty() { return punctuation }
-  dash = try tight_dash_in(punctuation)
-  (before, after) = punctuation.cut_text(dash)
-  before + marks + dash + try after
-}
-
-// Punctuation belongs to a word that's just `beyond` it, unless it has a dash.
-fn is_loose(punctuation: Str, beyond: Char?) -> Bool {
-  is_by_word = beyond is some(character) and not is_spacing(character)
-  not punctuation.is_empty() and (not is_by_word or tight_dash_in(punctuation) is not none)
-}
-
-fn is_spacing(character: Char) -> Bool { character.is_space() or is_mark(character) }
-
-fn is_punctuation(character: Char, is_by_dash: Bool) -> Bool {
-  if is_mark(character) { return is_by_dash }
-  unicode.is_punctuation_or_symbol(character) and not has_said_symbol("{character}")
-}
-
-// How a wording reads in the translation. A break or a join becomes a space, unless it touches a
-// dash.
-fn without_marks(text: Str) -> Text {
-  if not text.chars.any(is_mark) { return text }
-  var read = ""
-  for piece in unicode.split_where(text, is_mark) {
-    if piece.is_empty() { continue }
-    if not ends_with_dash(read) and not starts_with_dash(piece) { read.add(" ") }
-    read.add(piece)
-  }
-
-  tidy(read)
-}
-
-// Leaves one space between words, and none before closing punctuation.
-fn tidy(text: Str) -> Text {
-  var tidied = ""
-  for word in unicode.words(text) {
-    is_closing = word.chars.all(character => character is ',' | '.' | ';' | ':' | '!' | '?')
-    if not tidied.is_empty() and not is_closing { tidied.add(" ") }
-    tidied.add(word)
-  }
-
-  tidied
 }
