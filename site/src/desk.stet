@@ -43,7 +43,7 @@ pub fn select_line(id: Int) { go_to(Place { poem: @poem.id, line: id }) }
 
 // Goes up or down the poem, and stops at its ends.
 pub fn step_line(steps: Int) {
-  at = @poem.lines.find_where(other => other.id == @line.id) else return
+  at = @poem.position_of(@line.id) else return
   select_line(@poem.lines[(at + steps).clamp(0, @poem.lines.size - 1)].id)
 }
 
@@ -124,7 +124,7 @@ pub fn add_line() {
 // The selection goes to the line that takes its place, or else to the last.
 pub fn remove_line() {
   id = @line.id
-  at = @poem.lines.find_where(other => other.id == id) else return
+  at = @poem.position_of(id) else return
   change_poem(it => it.remove_line(id))
   arrive_at(Place { poem: @poem.id, line: @poem.lines[min(at, @poem.lines.size - 1)].id })
 }

@@ -113,7 +113,7 @@ pub fn press_key(event: KeyEvent, line_id: Int, at: Int) {
 
 fn move_focus(key: Str, line_id: Int, at: Int) -> Bool {
   lines = desk.poem.lines
-  row = lines.find_where(line => line.id == line_id) else return false
+  row = desk.poem.position_of(line_id) else return false
   match key {
     "arrowleft" => focus_cell(line_id, at - 1)
     "arrowright" => focus_cell(line_id, at + 1)

@@ -39,6 +39,11 @@ pub fn Poem.line_or_first(self, id: Int) -> Line {
   @lines.first_where(line => line.id == id) else @lines[0]
 }
 
+// Counts from 0, and is none if the line has gone.
+pub fn Poem.position_of(self, line_id: Int) -> Size? {
+  @lines.find_where(line => line.id == line_id)
+}
+
 // Does nothing if the poem has gone.
 pub fn Notebook.change_poem(edit self, id: Int, make_change: fn(edit Poem)) {
   claim identical(@lexicon, old @lexicon)
@@ -71,7 +76,7 @@ pub fn Poem.add_line(edit self) {
 
 // A poem's only line stays.
 pub fn Poem.remove_line(edit self, id: Int) {
-  at = @lines.find_where(line => line.id == id) else return
+  at = @position_of(id) else return
   if @lines.size > 1 { @lines.remove(at) }
 }
 

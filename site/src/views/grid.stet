@@ -45,9 +45,7 @@ fn add_line() {
   Window.focus("draft")
 }
 
-fn number_of(line: Line) -> Int {
-  (desk.poem.lines.find_where(other => other.id == line.id) else 0) + 1
-}
+fn number_of(line: Line) -> Int { (desk.poem.position_of(line.id) else 0) + 1 }
 
 view LineRow(line: Line, number: Int) {
   live is_selected = desk.line.id == line.id

@@ -25,8 +25,7 @@ view Heading(line: Line) {
 
   fn edit_original() { @editing = SeenLine { poem_id: desk.poem.id, line } }
 
-  lines = desk.poem.lines
-  at = lines.find_where(other => other.id == line.id) else return
+  at = desk.poem.position_of(line.id) else return
 
   <header class="workbench-head">
     <h2>"Line {at + 1}"</h2>
@@ -47,7 +46,7 @@ view Heading(line: Line) {
       <IconButton
         label="Next line"
         icon={icons.chevron_down}
-        disabled={at == lines.size - 1}
+        disabled={at == desk.poem.lines.size - 1}
         on.click={desk.step_line(1)}
       />
       <LineMenu line={line} on.edit_original={edit_original()}/>
