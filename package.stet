@@ -12,4 +12,7 @@ limits site
   // A screen can replace or forget a correction only by saying what it showed her.
   only site/src/rules/ may use site/src/rules/lexicon.Lexicon.correct, site/src/rules/lexicon.Lexicon.forget
 
+  // No change is saved without going into the history.
+  only site/src/desk may use site/src/saving.save
+
 ui site/

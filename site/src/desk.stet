@@ -2,28 +2,20 @@
 import storage
 import extra/sortable
 import extra/undo
-import ./rules/example
+import ./saving
 import ./rules/lexicon { SeenWord }
 import ./rules/notebook { Line, Notebook, Place, Poem, SeenLine }
 import ./rules/rhythm { Rhythm }
 import ./rules/sifting { Sifting, sift_line }
 import ./rules/sounds { Sounds }
 
-// Undo would erase another tab's work, so the history ends when that tab saves.
-live store = storage.slot(
-  "notebook",
-  example.first_notebook(),
-  area: :unsent,
-  on.outside_change: forget_history(),
-)
-
 // Each tab has its own place, and starts from the last that any tab had.
 live last_place = storage.slot("place", Place {}, shows_notice: false)
 var place = @last_place.value
 
-pub live notebook = @store.value
-pub live lexicon = @store.value.lexicon
-pub live poem = @store.value.poem_or_first(@place.poem)
+pub live notebook = saving.notebook
+pub live lexicon = saving.notebook.lexicon
+pub live poem = saving.notebook.poem_or_first(@place.poem)
 pub live line = @poem.line_or_first(@place.line)
 pub live sifting = sift(@line)
 
@@ -62,17 +54,16 @@ pub live can_undo = @history.can_undo()
 pub live can_redo = @history.can_redo()
 
 fn snapshot() -> Snapshot {
-  Snapshot { notebook: @store.value, arrival: @arrival, departure: @departure }
+  Snapshot { notebook: saving.notebook, arrival: @arrival, departure: @departure }
 }
 
 fn here() -> Place { Place { poem: @poem.id, line: @line.id } }
 
 fn change<R: Owned>(make_change: pure fn(edit Notebook) -> R, step: Text? = none) -> R {
-  catch_up()
+  saving.catch_up()
   before = Snapshot { ..snapshot(), departure: here() }
-  outcome = @store.change(it => make_change(edit it))
-  @unreadable = find_unreadable()
-  if @store.value == before.notebook { return outcome }
+  outcome = saving.save(make_change)
+  if saving.notebook == before.notebook { return outcome }
   if step is none or step != @open_step { @history.record(before) }
   @open_step = step
   @arrival = here()
@@ -170,64 +161,26 @@ pub fn forget(seen: SeenWord) -> Bool { change(it => it.lexicon.revise(seen, non
 pub fn confirm(spellings: List<Text>) { change(it => it.lexicon.confirm(spellings)) }
 
 pub fn go_back() {
-  catch_up()
+  saving.catch_up()
   var now = snapshot()
   if @history.undo(edit now) { restore(now, now.departure) }
 }
 
 pub fn go_forward() {
-  catch_up()
+  saving.catch_up()
   var now = snapshot()
   if @history.redo(edit now) { restore(now, now.arrival) }
 }
 
 fn restore(snapshot: Snapshot, shown: Place) {
-  @store.set(snapshot.notebook)
-  @unreadable = find_unreadable()
+  saving.save(it => it = snapshot.notebook)
   @arrival = snapshot.arrival
   @departure = snapshot.departure
   go_to(shown)
   end_step()
 }
 
-// A tab that was frozen hasn't heard what others saved, so its history would erase that.
-fn catch_up() { @store.read_again() }
-
-fn forget_history() {
+pub fn forget_history() {
   @history.clear()
   end_step()
-}
-
-// The saved texts that can't be read. It's renewed after each save, which may come upon another.
-pub var unreadable = find_unreadable()
-live other_tabs = storage.watch("notebook", on.outside_change: hear_other_tab())
-
-fn hear_other_tab() {
-  @store.read_again()
-  @unreadable = find_unreadable()
-}
-
-fn find_unreadable() -> List<Text> {
-  Set.of(unreadable_keys().filter_map(key => Storage.get(:unsent, key))).keys()
-}
-
-// Before the slot saves over such a text, it copies it to "notebook.unread", or if that's taken to
-// "notebook.unread.2" and so on.
-fn unreadable_keys() -> List<Text> {
-  Storage.keys(:unsent).filter(
-    key => key.starts_with("notebook.unread") or (key == "notebook" and @store.is_unreadable)
-  )
-}
-
-// Deletes just the text that she saw. If it held the notebook's place, what's on the page takes
-// that.
-pub fn dismiss_unreadable(seen: Str) {
-  shown = @store.value
-  for key in unreadable_keys() {
-    if Storage.get(:unsent, key) != seen { continue }
-    _ = Storage.set(:unsent, key, none)
-    if key == "notebook" { @store.set(shown) }
-  }
-
-  @unreadable = find_unreadable()
 }

@@ -1,9 +1,9 @@
 // Warns of saved work that can't be read, and offers it as a file until it's dismissed.
 import browser
-import ../desk
+import ../saving
 
 pub view UnreadableWork() {
-  for text in desk.unreadable key text {
+  for text in saving.unreadable key text {
     <div class="unreadable alert danger" role="alert">
       <p>
         "Some work that was saved in this browser couldn't be read "
@@ -15,7 +15,7 @@ pub view UnreadableWork() {
         <button on.click={Files.download(File([text], "verse-rhythm-grid-unreadable.txt"))}>
           "Download it"
         </button>
-        <button class="ghost" on.click={desk.dismiss_unreadable(text)}>"Dismiss"</button>
+        <button class="ghost" on.click={saving.dismiss_unreadable(text)}>"Dismiss"</button>
       </div>
     </div>
   }
