@@ -14,5 +14,6 @@ limits site
 
   // No change is saved without going into the history.
   only site/src/desk may use site/src/saving.save
+  only site/src/edits may use site/src/desk.change
 
 ui site/

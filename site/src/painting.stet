@@ -1,6 +1,7 @@
 // The tool that's in hand, and what the pointer and the keys do to a line's cells.
 import page { Rect }
 import ./desk
+import ./edits
 import ./rules/pointing { Point, crosses }
 import ./rules/rhythm { Beat, Tool, max_cells }
 
@@ -10,7 +11,7 @@ pub fn pick_up(picked: Tool) { @tool = picked }
 
 pub fn use_tool(used: Tool, line_id: Int, at: Int) {
   desk.select_line(line_id)
-  desk.change_line(line => line.rhythm.apply(used, at))
+  edits.change_line(line => line.rhythm.apply(used, at))
 }
 
 // A cell follows the mouse that pressed it, so it's sent a click even if she slid off to give up.
@@ -80,7 +81,7 @@ task end_stroke {
   wet = @stroke.take() else return
   desk.select_line(wet.line_id)
   if desk.line.id != wet.line_id { return }
-  desk.change_line(line => for at in wet.cells { line.rhythm.apply(:brush(wet.beat), at) })
+  edits.change_line(line => for at in wet.cells { line.rhythm.apply(:brush(wet.beat), at) })
 }
 
 pub fn cell_id(line_id: Int, at: Int) -> HtmlName { "cell-{line_id}-{at}" }

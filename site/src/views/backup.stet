@@ -7,6 +7,7 @@ import extra/data_table
 import widgets/dialog
 import widgets/toasts
 import ../desk
+import ../edits
 import ../rules/notebook { Notebook }
 import ../rules/sounds { Sound, Sounds }
 import ./line_words { SoundedOut }
@@ -31,7 +32,7 @@ pub view BackupDialog(on.close) {
     }
 
     (poems, words) = sizes()
-    @left_out = desk.take_in(backup)
+    @left_out = edits.take_in(backup)
     (poems_now, words_now) = sizes()
     added = (poems_now - poems).with_noun("poem", "poems")
     @outcome = "Added {added} and {(words_now - words).with_noun("word", "words")}."
@@ -110,7 +111,7 @@ view DifferenceCell(word: Str, theirs: Sounds, field: Str) {
 
 // A tab that was frozen may be showing an older correction than the one that's saved.
 fn take_reading(word: Str, theirs: Sounds) {
-  if not desk.correct(desk.see(word), theirs) {
+  if not edits.correct(desk.see(word), theirs) {
     toasts.show("Another tab has changed “{word}”, so nothing was replaced.", kind: :warning)
   }
 }

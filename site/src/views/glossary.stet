@@ -5,6 +5,7 @@ import extra/data_table { DataTable }
 import widgets/toasts
 import ../correcting
 import ../desk
+import ../edits
 import ../rules/guess { guess }
 import ../rules/sounds { notation }
 import ./buttons { IconButton }
@@ -68,7 +69,7 @@ view EntryCell(entry: Entry, field: Str) {
 
 // A tab that was frozen may be showing an older correction than the one that's saved.
 fn forget(word: Str) {
-  if not desk.forget(desk.see(word)) {
+  if not edits.forget(desk.see(word)) {
     toasts.show("Another tab has changed “{word}”, so it wasn't forgotten.", kind: :warning)
   }
 }

@@ -3,6 +3,7 @@ import icons { Icon }
 import extra/sortable { Sortable }
 import ../desk
 import ../drum
+import ../edits
 import ../painting
 import ../rules/fit { Fit }
 import ../rules/notebook { Line }
@@ -24,7 +25,7 @@ pub view Grid() {
       name={line => "Line {number_of(line)}"}
       label="Lines"
       by_handle_only={true}
-      on.move={desk.move_line(value)}
+      on.move={edits.move_line(value)}
     >
       view row(line) { <LineRow line={line} number={number_of(line)}/> }
     </Sortable>
@@ -41,7 +42,7 @@ fn work_on(line: Line) {
 }
 
 fn add_line() {
-  desk.add_line()
+  edits.add_line()
   Window.focus("draft")
 }
 

@@ -3,6 +3,7 @@ import icons { Icon }
 import widgets/dialog
 import widgets/menus { Menu, MenuItem, Submenu }
 import ../desk
+import ../edits
 import ../rules/notebook { Line, SeenLine }
 import ../rules/rhythm { Rhythm, max_cells }
 import ../rules/tracing { Preset, trace_rhythm }
@@ -14,22 +15,22 @@ pub view LineMenu(line: Line, on.edit_original) {
   <Menu class="ghost icon" aria-label="More for this line" data-tip="More for this line">
     view label() { <Icon name={icons.ellipsis}/> }
     <MenuItem on.click={on.edit_original()}>"Edit the original…"</MenuItem>
-    <MenuItem disabled={traced is none} on.click={desk.set_rhythm(traced else return)}>
+    <MenuItem disabled={traced is none} on.click={edits.set_rhythm(traced else return)}>
       "Trace the original's phrases"
     </MenuItem>
     <Submenu>
       view label() { "Start from a rhythm" }
       for preset in Preset.all {
-        <MenuItem aria-label={preset.label} on.click={desk.set_rhythm(Rhythm(preset.pattern))}>
+        <MenuItem aria-label={preset.label} on.click={edits.set_rhythm(Rhythm(preset.pattern))}>
           {preset.label}
           <small class="end balance">{Rhythm(preset.pattern).balance()}</small>
         </MenuItem>
       }
     </Submenu>
-    <MenuItem disabled={is_alone} on.click={desk.share_rhythm()}>
+    <MenuItem disabled={is_alone} on.click={edits.share_rhythm()}>
       "Give every line this rhythm"
     </MenuItem>
-    <MenuItem class="danger" disabled={is_alone} on.click={desk.remove_line()}>
+    <MenuItem class="danger" disabled={is_alone} on.click={edits.remove_line()}>
       "Delete this line"
     </MenuItem>
   </Menu>
@@ -41,7 +42,7 @@ pub view OriginalEditor(seen: SeenLine, on.close) {
   live traced = trace_rhythm(@text)
 
   fn save(rhythm: Rhythm?) {
-    if desk.set_original(seen, @text.trim(), rhythm) { on.close() } else { @is_refused = true }
+    if edits.set_original(seen, @text.trim(), rhythm) { on.close() } else { @is_refused = true }
   }
 
   <dialog.AlertDialog aria-label="The original" on.close={on.close()}>

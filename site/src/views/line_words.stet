@@ -2,6 +2,7 @@
 import icons { Icon }
 import ../correcting
 import ../desk
+import ../edits
 import ../rules/lexicon { Word }
 import ../rules/sounds { Sound }
 
@@ -18,7 +19,7 @@ pub view LineWords(spellings: [Text]) {
       } else {
         <p class="aside">
           <span class="guess">"Dotted"</span> " words are guesses. Click to correct one, or "
-          <button class="link" on.click={desk.confirm(@guesses)}>
+          <button class="link" on.click={edits.confirm(@guesses)}>
             "confirm {if @guesses.size == 1 { "it" } else { "all {@guesses.size}" }}"
           </button>
         </p>

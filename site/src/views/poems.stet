@@ -4,6 +4,7 @@ import widgets/dialog
 import widgets/menus { Menu, MenuItem, RadioItem }
 import widgets/toasts
 import ../desk
+import ../edits
 import ../rules/rhythm { max_cells }
 import ./backup { BackupDialog }
 
@@ -31,7 +32,7 @@ pub view PoemPicker() {
       aria-label="Title"
       placeholder="Untitled"
       value={desk.poem.title}
-      on.input={desk.type_title(value)}
+      on.input={edits.type_title(value)}
       on.blur={desk.end_step()}
     />
   </div>
@@ -54,7 +55,7 @@ action delete_poem() {
     is_destructive: true,
   )
 
-  if is_accepted and not desk.remove_poem(seen) {
+  if is_accepted and not edits.remove_poem(seen) {
     toasts.show("Another tab has changed “{seen.name()}”, so nothing was deleted.", kind: :warning)
   }
 }
@@ -64,7 +65,7 @@ view NewPoemDialog(on.close) {
   var original = ""
 
   fn begin() {
-    desk.add_poem(@title, @original)
+    edits.add_poem(@title, @original)
     on.close()
   }
 

@@ -3,6 +3,7 @@ import icons { Icon }
 import ../correcting
 import ../desk
 import ../drum
+import ../edits
 import ../rules/brackets { Slot }
 import ../rules/fit { Fit, clash_cost, extra_cost }
 import ../rules/notebook { Line }
@@ -93,7 +94,7 @@ view CandidateRow(candidate: Candidate, line: Line) {
           class="small keep"
           aria-label="Keep “{text}”"
           aria-pressed={is_kept}
-          on.click={desk.toggle_kept(text)}
+          on.click={edits.toggle_kept(text)}
         >
           <Icon name={icons.bookmark}/>
           if is_kept { "Kept" } else { "Keep" }

@@ -4,6 +4,7 @@ import unicode
 import widgets/dialog
 import ../correcting
 import ../desk
+import ../edits
 import ../rules/lexicon { SeenWord }
 import ../rules/respelling { hyphenated, join_sounds, respell, split_sound }
 import ../rules/sounds { Sound, Sounds, Stress }
@@ -32,7 +33,7 @@ pub view WordEditor(seen: SeenWord) {
     @typed = hyphenated(@draft)
   }
 
-  fn save() { finish(desk.correct(seen, Sounds.of(@draft) else return)) }
+  fn save() { finish(edits.correct(seen, Sounds.of(@draft) else return)) }
 
   fn finish(is_done: Bool) {
     if is_done { correcting.close() } else { @is_refused = true }
@@ -90,7 +91,7 @@ pub view WordEditor(seen: SeenWord) {
       }
       <footer>
         if @word.is_hers() {
-          <button type="button" class="ghost forget" on.click={finish(desk.forget(seen))}>
+          <button type="button" class="ghost forget" on.click={finish(edits.forget(seen))}>
             "Go back to the guess"
           </button>
         }

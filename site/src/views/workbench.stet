@@ -1,6 +1,7 @@
 // Where one line is worked on: its alternatives are typed, and its wordings are ranked.
 import icons
 import ../desk
+import ../edits
 import ../rules/notebook { Line, SeenLine }
 import ../rules/problems { Problem }
 import ./buttons { IconButton }
@@ -67,7 +68,7 @@ view DraftField(text: Str, problem: Problem?) {
     aria-describedby="draft-hint"
     aria-invalid={problem is not none}
     value={text}
-    on.input={desk.type_draft(value)}
+    on.input={edits.type_draft(value)}
     on.blur={desk.end_step()}
   ></textarea>
   if problem is some(found) {
