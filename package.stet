@@ -13,7 +13,7 @@ limits site
   only site/src/rules/ may use site/src/rules/lexicon.Lexicon.correct, site/src/rules/lexicon.Lexicon.forget
 
   // No change is saved without going into the history.
-  only site/src/desk may use site/src/saving.save
-  only site/src/edits may use site/src/desk.change
+  only site/src/history may use site/src/saving.save
+  only site/src/edits may use site/src/history.change
 
 ui site/

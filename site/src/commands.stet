@@ -1,6 +1,7 @@
 // The keys that work anywhere on the page.
 import widgets/shortcuts { Command }
 import ./desk
+import ./history
 
 pub type Order = undo | redo | next_line | previous_line
 
@@ -13,8 +14,8 @@ pub const commands: List<Command<Order>> = [
 
 pub fn obey(order: Order) {
   match order {
-    :undo => desk.go_back()
-    :redo => desk.go_forward()
+    :undo => history.go_back()
+    :redo => history.go_forward()
     :next_line => desk.step_line(1)
     :previous_line => desk.step_line(-1)
   }

@@ -1,10 +1,12 @@
 // Every change that she can make to her poems and her words.
 import extra/sortable
-import ./desk { arrive_at, change }
+import ./desk
+import ./history { arrive_at, change }
 import ./rules/lexicon { SeenWord }
 import ./rules/notebook { Line, Notebook, Place, Poem, SeenLine }
 import ./rules/rhythm { Rhythm }
 import ./rules/sounds { Sounds }
+import ./saving
 
 // Changes the poem that's open.
 fn change_poem(make_change: pure fn(edit Poem), step: Text? = none) {
@@ -20,7 +22,8 @@ pub fn change_line(make_change: pure fn(edit Line), step: Text? = none) {
 
 pub fn add_poem(title: Str, original: Str) {
   change(it => it.add_poem(title, original))
-  arrive_at(Place { poem: desk.notebook.poems[desk.notebook.poems.size - 1].id })
+  poems = saving.notebook.poems
+  arrive_at(Place { poem: poems[poems.size - 1].id })
 }
 
 // Returns false, and does nothing, if another tab has changed the poem since she saw it.
@@ -37,7 +40,8 @@ pub fn type_title(title: Str) { change_poem(step: "title", it => it.title = titl
 
 pub fn add_line() {
   change_poem(it => it.add_line())
-  arrive_at(Place { poem: desk.poem.id, line: desk.poem.lines[desk.poem.lines.size - 1].id })
+  lines = desk.poem.lines
+  arrive_at(Place { poem: desk.poem.id, line: lines[lines.size - 1].id })
 }
 
 // The selection goes to the line that takes its place, or else to the last.
@@ -45,10 +49,8 @@ pub fn remove_line() {
   id = desk.line.id
   at = desk.poem.position_of(id) else return
   change_poem(it => it.remove_line(id))
-  arrive_at(Place {
-    poem: desk.poem.id,
-    line: desk.poem.lines[min(at, desk.poem.lines.size - 1)].id,
-  })
+  lines = desk.poem.lines
+  arrive_at(Place { poem: desk.poem.id, line: lines[min(at, lines.size - 1)].id })
 }
 
 pub fn move_line(move: sortable.Move<Int>) {

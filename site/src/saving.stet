@@ -1,6 +1,6 @@
 // What's saved in this browser: the notebook, and any text in its place that couldn't be read.
 import storage
-import ./desk
+import ./history
 import ./rules/example
 import ./rules/notebook { Notebook }
 
@@ -9,7 +9,7 @@ live slot = storage.slot(
   "notebook",
   example.first_notebook(),
   area: :unsent,
-  on.outside_change: desk.forget_history(),
+  on.outside_change: history.forget(),
 )
 
 pub live notebook = @slot.value

@@ -10,6 +10,7 @@ import ../desk
 import ../edits
 import ../rules/notebook { Notebook }
 import ../rules/sounds { Sound, Sounds }
+import ../saving
 import ./line_words { SoundedOut }
 
 pub view BackupDialog(on.close) {
@@ -126,8 +127,8 @@ view Reading(sounds: [Sound], is_guess: Bool = false) {
   </div>
 }
 
-fn sizes() -> (Int, Int) { (desk.notebook.poems.size, desk.lexicon.corrections.size) }
+fn sizes() -> (Int, Int) { (saving.notebook.poems.size, desk.lexicon.corrections.size) }
 
 fn download() {
-  Files.download(File([json.encode(desk.notebook)], "verse-rhythm-grid.json"))
+  Files.download(File([json.encode(saving.notebook)], "verse-rhythm-grid.json"))
 }

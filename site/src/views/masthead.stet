@@ -2,6 +2,7 @@
 import icons
 import widgets/tabs
 import ../desk
+import ../history
 import ./buttons { IconButton }
 import ./help { Help }
 import ./poems { PoemPicker }
@@ -32,14 +33,14 @@ pub view Masthead(edit screen: Screen) {
       <IconButton
         label="Undo"
         icon={icons.undo_2}
-        disabled={not desk.can_undo}
-        on.click={desk.go_back()}
+        disabled={not history.can_undo}
+        on.click={history.go_back()}
       />
       <IconButton
         label="Redo"
         icon={icons.redo_2}
-        disabled={not desk.can_redo}
-        on.click={desk.go_forward()}
+        disabled={not history.can_redo}
+        on.click={history.go_forward()}
       />
       <IconButton
         label="How it works"

@@ -5,7 +5,9 @@ import widgets/menus { Menu, MenuItem, RadioItem }
 import widgets/toasts
 import ../desk
 import ../edits
+import ../history
 import ../rules/rhythm { max_cells }
+import ../saving
 import ./backup { BackupDialog }
 
 type Sheet = new_poem | backup
@@ -16,7 +18,7 @@ pub view PoemPicker() {
   <div class="poem-picker">
     <Menu aria-label="Poems">
       view label() { "Poems" <Icon name={icons.chevron_down}/> }
-      for poem in desk.notebook.poems key poem.id {
+      for poem in saving.notebook.poems key poem.id {
         <RadioItem checked={poem.id == desk.poem.id} on.click={desk.open_poem(poem.id)}>
           {poem.name()}
         </RadioItem>
@@ -33,7 +35,7 @@ pub view PoemPicker() {
       placeholder="Untitled"
       value={desk.poem.title}
       on.input={edits.type_title(value)}
-      on.blur={desk.end_step()}
+      on.blur={history.end_step()}
     />
   </div>
   match @sheet {

@@ -2,6 +2,7 @@
 import icons
 import ../desk
 import ../edits
+import ../history
 import ../rules/notebook { Line, SeenLine }
 import ../rules/problems { Problem }
 import ./buttons { IconButton }
@@ -69,7 +70,7 @@ view DraftField(text: Str, problem: Problem?) {
     aria-invalid={problem is not none}
     value={text}
     on.input={edits.type_draft(value)}
-    on.blur={desk.end_step()}
+    on.blur={history.end_step()}
   ></textarea>
   if problem is some(found) {
     <p id="draft-hint" class="problem" role="alert">{found.advice}</p>

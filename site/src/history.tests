@@ -1,4 +1,3 @@
-// Undo and Redo.
 import test_tabs { BrowserTab, css, open_tab }
 import ./pages {
   cells_in, choose_from_poems, guessed, line, open_editor_on_fire, open_two_poems, open_with_draft,
