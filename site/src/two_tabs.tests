@@ -2,9 +2,9 @@
 import json
 import test_tabs { BrowserTab, css, open_tab }
 import ./pages {
-  begin_azaleas, choose_from_poems, confirmed_words, correct, her_words, line, open_editor_on_fire,
-  open_new_poem, open_two_poems, pattern_in, restore, save_elsewhere, saved, syllables_field,
-  titles,
+  begin_azaleas, candidate, choose_from_poems, confirmed_words, correct, her_words, line,
+  open_editor_on_fire, open_new_poem, open_two_poems, open_with_draft, pattern_in, restore,
+  save_elsewhere, saved, syllables_field, titles,
 }
 import ./rules/lexicon { Lexicon }
 import ./rules/notebook { Line, Notebook }
@@ -28,6 +28,22 @@ test "another tab's work shows here, and can't be undone from here" {
   expect first.is_enabled("Undo")
   second.click("Line 3, cell 4")
   expect pattern_in(first, line(3)) == "SSS|SSwS" and first.is_disabled("Undo")
+}
+
+test "a line that another tab shortens or lengthens is drawn whole, even while it's being moved" {
+  set_time_limit(2m)
+  (pattern, is_moving) = (each("S|w", "SwSw|SwSw|SwS"), each(true, false))
+  tab = open_with_draft("Cold white stream")
+  if is_moving { tab.press_in("Move Line 1", "space") } else { tab.click("Translation") }
+  var theirs = saved(tab)
+  theirs.change_line(1, 1, it => it.rhythm = Rhythm(pattern))
+  save_elsewhere(tab, theirs)
+  if not is_moving {
+    expect tab.count(css(".verses > li:first-child .swatch")) == Rhythm(pattern).cells.size
+    tab.click("Grid")
+  }
+
+  expect pattern_in(tab, line(1)) == pattern and pattern_in(tab, candidate(1)) == pattern
 }
 
 test "an original that's saved after another tab has deleted its poem goes into no other poem" {

@@ -7,15 +7,14 @@ import ../rules/tiles { Tile, count_guesses, verdict }
 import ../rules/words { Seam }
 
 // A row wraps at its pauses first, so a phrase stays together where there's room. `fit` says
-// which of the pauses are awkward.
+// which of the pauses are awkward. It's always this rhythm's own, and `sift_line` is proved to give
+// it just the rhythm's cells, so neither this nor `cell` has to allow for a shorter one.
 pub view Phrases(rhythm: Rhythm, cell: view(Size), fit: read Fit? = none, ...div) {
   <div class="phrases" ...>
     for phrase in rhythm.phrases() {
       <div class="phrase">
         for at in phrase.from..phrase.to { cell(at) }
-        if fit is some(found)
-            and phrase.to <= found.cells.size
-            and found.has_awkward_pause(phrase.to - 1) {
+        if fit is some(found) and found.has_awkward_pause(phrase.to - 1) {
           <span class="pause awkward" role="img" aria-label="Awkward pause">"awkward pause"</span>
         } else if rhythm.cells[phrase.to - 1].has_pause {
           <span class="pause" role="img" aria-label="Pause"></span>
@@ -25,8 +24,22 @@ pub view Phrases(rhythm: Rhythm, cell: view(Size), fit: read Fit? = none, ...div
   </div>
 }
 
-// What a wording puts in one cell. `on.pick` is given the word of a syllable that's clicked.
-pub view Filling(tile: Tile, on.pick: Text) {
+// One cell, with its flaws. It has no tile if the line has no wording. `on.pick` is given the word
+// of a syllable that's clicked.
+pub view CellButton(tile: read Tile?, is_sounding: Bool, on.pick: Text, ...button) {
+  <button
+    class="plain cell"
+    class.clash={tile?.has_clash() else false}
+    class.gap={tile?.has_gap() else false}
+    class.spare={tile?.has_spare_break() else false}
+    class.sounding={is_sounding}
+    ...
+  >
+    if tile is some(filled) { <Filling tile={filled} on.pick={on.pick(value)}/> }
+  </button>
+}
+
+view Filling(tile: Tile, on.pick: Text) {
   for at, syllable in tile.syllables key at {
     seam = seam_after(syllable)
     <span

@@ -9,9 +9,9 @@ import ../rules/fit { Fit }
 import ../rules/notebook { Line }
 import ../rules/rhythm { max_cells }
 import ../rules/score { rhythm_score }
-import ../rules/tiles { Tile, tile_at }
+import ../rules/tiles { tile_at }
 import ./buttons { IconButton, PlayButton }
-import ./cells { Filling, Phrases, VerdictBadge, describe }
+import ./cells { CellButton, Phrases, VerdictBadge, describe }
 import ./original { Original }
 import ./palette { Palette }
 
@@ -104,16 +104,13 @@ view LineHead(line: Line, number: Int, fit: Fit?, has_problem: Bool) {
 
 // Only a line's first cell is a stop for the Tab key, and the arrows reach the others.
 view PaintedCell(line: Line, number: Int, at: Size, fit: Fit?) {
-  cell = line.rhythm.cells.get(at) else return
-  tile = find_tile(fit, at)
+  cell = line.rhythm.cells[at]
+  tile = fit.map(found => tile_at(found, at))
 
-  <button
+  <CellButton
+    tile={tile}
+    is_sounding={drum.is_sounding(drum_name(line), at)}
     id={painting.cell_id(line.id, at)}
-    class="plain cell"
-    class.clash={tile?.has_clash() else false}
-    class.gap={tile?.has_gap() else false}
-    class.spare={tile?.has_spare_break() else false}
-    class.sounding={drum.is_sounding(drum_name(line), at)}
     data-beat={painting.wet_paint(line.id, at) else cell.beat}
     tabindex={if at == 0 { 0 } else { -1 }}
     aria-label="Line {number}, cell {at + 1}"
@@ -122,13 +119,7 @@ view PaintedCell(line: Line, number: Int, at: Size, fit: Fit?) {
     on.pointermove={painting.drag(event)}
     on.click={painting.click(event, line.id, at)}
     on.keydown={painting.press_key(event, line.id, at)}
-  >
-    if tile is some(filled) { <Filling tile={filled}/> }
-  </button>
+  />
 }
 
 fn drum_name(line: Line) -> Text { "rhythm {desk.poem.id} {line.id}" }
-
-fn find_tile(fit: Fit?, at: Size) -> Tile? {
-  if fit is some(found) and at < found.cells.size { tile_at(found, at) } else { none }
-}

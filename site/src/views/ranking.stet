@@ -12,7 +12,7 @@ import ../rules/score { fit_score }
 import ../rules/sifting { Sifting }
 import ../rules/tiles { tile_at }
 import ./buttons { PlayButton }
-import ./cells { Filling, Phrases, VerdictBadge, describe }
+import ./cells { CellButton, Phrases, VerdictBadge, describe }
 import ./choices { Choices }
 
 const page_size = 8
@@ -111,24 +111,18 @@ view CandidateRow(candidate: Candidate, line: Line) {
 
 // A click opens the cell's word. The keyboard reaches each word in the list above instead.
 view FittedCell(fit: Fit, at: Size, is_sounding: Bool) {
-  if at >= fit.cells.size { return }
-
   tile = tile_at(fit, at)
   seated = tile.syllables.get(tile.seated)
 
-  <button
-    class="plain cell"
-    class.clash={tile.has_clash()}
-    class.gap={tile.has_gap()}
-    class.spare={tile.has_spare_break()}
-    class.sounding={is_sounding}
+  <CellButton
+    tile={tile}
+    is_sounding={is_sounding}
     data-beat={tile.beat}
     tabindex="-1"
     aria-label="{tile.beat.label}: {describe(tile)}"
     on.click={
       if event.target_is_self and seated is some(syllable) { correcting.open(syllable.word) }
     }
-  >
-    <Filling tile={tile} on.pick={correcting.open(value)}/>
-  </button>
+    on.pick={correcting.open(value)}
+  />
 }

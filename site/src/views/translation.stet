@@ -77,7 +77,7 @@ view VerseRow(verse: Verse, on.revise) {
 view Beads(rhythm: Rhythm) {
   <Phrases class="beads" rhythm={rhythm} aria-hidden="true">
     view cell(at) {
-      <span class="swatch" data-beat={rhythm.cells.get(at)?.beat}></span>
+      <span class="swatch" data-beat={rhythm.cells[at].beat}></span>
     }
   </Phrases>
 }
