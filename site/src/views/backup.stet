@@ -11,7 +11,7 @@ import ../edits
 import ../rules/notebook { Notebook }
 import ../rules/sounds { Sound, Sounds }
 import ../saving
-import ./line_words { SoundedOut }
+import ./sounded_out { SoundedOut }
 
 pub view BackupDialog(on.close) {
   var outcome = ""
@@ -120,7 +120,7 @@ fn take_reading(word: Str, theirs: Sounds) {
 // Two readings may differ only in their stress, so that's given in words too.
 view Reading(sounds: [Sound], is_guess: Bool = false) {
   <div>
-    <SoundedOut class={if is_guess { "guess" } else { "" }} sounds={sounds}/>
+    <SoundedOut sounds={sounds} is_guess={is_guess}/>
     <small class="stresses">
       {sounds.map(sound => sound.stress.label.lower_ascii()).join(", ")}
     </small>

@@ -9,7 +9,7 @@ import ../edits
 import ../rules/guess { guess }
 import ../rules/sounds { notation }
 import ./buttons { IconButton }
-import ./line_words { SoundedOut }
+import ./sounded_out { SoundedOut }
 
 data Entry { word: Text, said: Text, syllables: Int, guessed: Text }
 Entry is fields.Fields
@@ -49,11 +49,11 @@ pub view Glossary() {
 view EntryCell(entry: Entry, field: Str) {
   match field {
     "word" => "{entry.word}"
-    "said" => <SoundedOut sounds={desk.lexicon.look_up(entry.word).sounds}/>
+    "said" => <SoundedOut sounds={desk.lexicon.look_up(entry.word).sounds} is_guess={false}/>
     "guessed" => if entry.guessed.is_empty() {
       <span class="muted">"The same"</span>
     } else {
-      <SoundedOut class="guess" sounds={guess(entry.word)}/>
+      <SoundedOut sounds={guess(entry.word)} is_guess={true}/>
     }
     "syllables" => "{entry.syllables}"
     else => <div class="head-buttons">

@@ -4,7 +4,7 @@ import ../correcting
 import ../desk
 import ../edits
 import ../rules/lexicon { Word }
-import ../rules/sounds { Sound }
+import ./sounded_out { SoundedOut }
 
 pub view LineWords(spellings: [Text]) {
   live words = spellings.map(spelling => desk.lexicon.look_up(spelling))
@@ -39,16 +39,7 @@ view WordButton(word: Word) {
     aria-description={if word.is_guess { "A guess" } else { "Confirmed" }}
     on.click={correcting.open(word.spelling)}
   >
-    <SoundedOut class={if word.is_guess { "guess" } else { "" }} sounds={word.sounds}/>
+    <SoundedOut sounds={word.sounds} is_guess={word.is_guess}/>
     if not word.is_guess { <Icon name={icons.check}/> }
   </button>
-}
-
-pub view SoundedOut(sounds: [Sound], ...span) {
-  <span class="sounded-out" ...>
-    for at, sound in sounds key at {
-      if at > 0 { "·" }
-      <span data-stress={sound.stress}>{sound.text}</span>
-    }
-  </span>
 }

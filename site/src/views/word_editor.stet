@@ -12,7 +12,7 @@ import ./buttons { IconButton }
 
 pub view WordEditor(seen: SeenWord) {
   live word = seen.word()
-  var draft: List<Sound> = @word.sounds
+  var sounds: List<Sound> = @word.sounds
   var typed = hyphenated(@word.sounds)
   var is_refused = false
 
@@ -20,20 +20,20 @@ pub view WordEditor(seen: SeenWord) {
     @typed = text
 
     // The old stresses come back if the field is emptied and typed again.
-    @draft = respell(text, @draft + @word.sounds[min(@draft.size, @word.sounds.size)..])
+    @sounds = respell(text, @sounds + @word.sounds[min(@sounds.size, @word.sounds.size)..])
   }
 
   fn split(at: Size, letter: Size) {
-    split_sound(edit @draft, at, letter)
-    @typed = hyphenated(@draft)
+    split_sound(edit @sounds, at, letter)
+    @typed = hyphenated(@sounds)
   }
 
   fn join(at: Size) {
-    join_sounds(edit @draft, at)
-    @typed = hyphenated(@draft)
+    join_sounds(edit @sounds, at)
+    @typed = hyphenated(@sounds)
   }
 
-  fn save() { finish(edits.correct(seen, Sounds.of(@draft) else return)) }
+  fn save() { finish(edits.correct(seen, Sounds.of(@sounds) else return)) }
 
   fn finish(is_done: Bool) {
     if is_done { correcting.close() } else { @is_refused = true }
@@ -51,11 +51,11 @@ pub view WordEditor(seen: SeenWord) {
         "Click between two letters to cut a syllable there."
       </p>
       <div class="sounds" tabindex="-1">
-        for at, sound in @draft key at {
+        for at, sound in @sounds key at {
           if at > 0 {
             <IconButton
               class="join"
-              label="Join {@draft[at - 1].text} and {sound.text}"
+              label="Join {@sounds[at - 1].text} and {sound.text}"
               icon={icons.link}
               on.click={join(at - 1)}
             />
@@ -64,10 +64,10 @@ pub view WordEditor(seen: SeenWord) {
             sound={sound}
             number={at + 1}
             on.split={split(at, value)}
-            on.stress={@draft[at].stress = value}
+            on.stress={@sounds[at].stress = value}
           />
         }
-        if @draft.is_empty() { <p class="problem">"A word needs at least one syllable."</p> }
+        if @sounds.is_empty() { <p class="problem">"A word needs at least one syllable."</p> }
       </div>
       <label>
         "Or type its syllables, with hyphens"
@@ -96,8 +96,8 @@ pub view WordEditor(seen: SeenWord) {
           </button>
         }
         <button type="button" on.click={correcting.close()}>"Cancel"</button>
-        <button class="primary" autofocus disabled={@draft.is_empty()}>
-          if @word.is_guess and @draft == @word.sounds { "Confirm" } else { "Save" }
+        <button class="primary" autofocus disabled={@sounds.is_empty()}>
+          if @word.is_guess and @sounds == @word.sounds { "Confirm" } else { "Save" }
         </button>
       </footer>
     </form>
