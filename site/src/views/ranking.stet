@@ -5,7 +5,7 @@ import ../desk
 import ../drum
 import ../edits
 import ../rules/brackets { Slot }
-import ../rules/fit { Fit, clash_cost, extra_cost }
+import ../rules/fit { Fit, awkward_cost, clash_cost, extra_cost, gap_cost, spare_cost }
 import ../rules/notebook { Line }
 import ../rules/ranking { Candidate, sift }
 import ../rules/score { fit_score }
@@ -16,6 +16,16 @@ import ./cells { CellButton, Phrases, VerdictBadge, describe }
 import ./choices { Choices }
 
 const page_size = 8
+
+// The footer gives one number for each of these groups, so the build fails if a group's costs part.
+const lesser_cost = shared_cost([clash_cost, awkward_cost])
+const greater_cost = shared_cost([extra_cost, gap_cost, spare_cost])
+
+fn shared_cost(costs: [Int]) -> Int {
+  require costs.all(cost => cost == costs[0])
+
+  costs[0]
+}
 
 pub view Ranking(line: Line, sifting: Sifting) {
   if sifting.kept_apart() is some(kept) {
@@ -65,8 +75,8 @@ view Candidates(line: Line, ranked: [Candidate], slots: [Slot]) {
     </ol>
     <footer>
       <p class="hint">
-        "A clash or an awkward pause counts {clash_cost} against a wording. An extra or a missing "
-        "syllable, or a spare break, counts {extra_cost}."
+        "A clash or an awkward pause counts {lesser_cost} against a wording. An extra or a missing "
+        "syllable, or a spare break, counts {greater_cost}."
       </p>
       if @sifted.size > @limit {
         <button on.click={@limit += 2 * page_size}>"Show more"</button>
