@@ -1,5 +1,8 @@
 import test_tabs { becomes_true, css, open_tab, role }
-import ./pages { cells_in, choose_for_line, dotted, line, pattern_in, syllables_field }
+import ./pages {
+  cells_in, choose_for_line, dotted, line, open_new_poem, pattern_in, syllables_field, verdicts,
+  wordings,
+}
 
 with test_tabs
 
@@ -27,6 +30,30 @@ test "each line of the example has its closest wording, its guesses and its verd
   ]
   expect tab.texts(css(".verdict"))
     == ["Perfect fit", "Perfect fit", "Perfect fit", "1 extra", "Perfect fit", "Perfect fit"]
+}
+
+test "the README's worked example runs as it's shown" {
+  set_time_limit(2m)
+  tab = open_new_poem("")
+  tab.click("Strong")
+  for cell in [1, 3, 4, 7] { tab.click("Line 1, cell {cell}") }
+  tab.click("Weak")
+  tab.drag("Line 1, cell 5", "Line 1, cell 6")
+  expect pattern_in(tab, line(1)) == "SeS|SwwS"
+  tab.type("Your English", "[Emerald / Jade-green] stream, [deep / hidden] in the hills")
+  expect wordings(tab) == [
+    "Jade-green stream, deep in the hills",
+    "Emerald stream, deep in the hills",
+    "Jade-green stream, hidden in the hills",
+    "Emerald stream, hidden in the hills",
+  ]
+  expect verdicts(tab) == ["Perfect fit", "1 extra", "1 extra", "2 extra"]
+  expect tab.texts(css(".word .guess"))[0] == "em·er·ald"
+  for button in ["Correct “emerald”", "Join er and ald", "Save"] { tab.click(button) }
+  chosen = "Emerald stream, deep in the hills"
+  expect wordings(tab)[0] == chosen and verdicts(tab)[0] == "Perfect fit"
+  for button in ["Keep “{chosen}”", "Translation"] { tab.click(button) }
+  expect tab.texts(css(".english:not(.unsettled)")) == [chosen]
 }
 
 test "the welcome stays away once it's hidden, and the help is still there" {
