@@ -87,7 +87,7 @@ fn take_step(tab: BrowserTab, edit model: Model, step: Step, pick: Int) {
   }
 }
 
-fn judgment(shown: Candidate, lexicon: Lexicon) -> Text {
+fn expected_judgment(shown: Candidate, lexicon: Lexicon) -> Text {
   guesses = Set.of(shown.wording.words.filter(word => not is_told(word, lexicon))).size
   label = verdict(shown.fit).label()
   if guesses == 0 { label } else { "{guesses.with_noun("guess", "guesses")} {label}" }
@@ -116,7 +116,7 @@ fn expect_row(tab: BrowserTab, row: Str, shown: Candidate, given: Line, lexicon:
   expect tab.texts(css("{row} .cell")) == cells
   expect tab.texts(css("{row} .pause")) == pauses
   expect tab.texts(css("{row} .guess")) == dotted
-  expect tab.texts(css("{row} .judgment")) == [judgment(shown, lexicon)]
+  expect tab.texts(css("{row} .judgment")) == [expected_judgment(shown, lexicon)]
 }
 
 fn expect_screens(tab: BrowserTab, model: Model) {
@@ -127,7 +127,8 @@ fn expect_screens(tab: BrowserTab, model: Model) {
   sifting = model.sifted(model.selected)
   ranked = sifting.ranked
   expect wordings(tab) == ranked.map(shown => shown.wording.text)
-  expect tab.texts(css(".candidates .judgment")) == ranked.map(shown => judgment(shown, lexicon))
+  expect tab.texts(css(".candidates .judgment"))
+    == ranked.map(shown => expected_judgment(shown, lexicon))
   expect_row(tab, candidate(ranked.size), ranked[ranked.size - 1], lines[model.selected], lexicon)
   if sifting.kept_apart() is some(kept) {
     expect_row(tab, ".kept-apart", kept, lines[model.selected], lexicon)
@@ -135,7 +136,7 @@ fn expect_screens(tab: BrowserTab, model: Model) {
 
   tab.click("Translation")
   expect tab.texts(css(".english")) == standing.map(shown => shown.wording.identity.english)
-  expect tab.texts(css(".judgment")) == standing.map(shown => judgment(shown, lexicon))
+  expect tab.texts(css(".judgment")) == standing.map(shown => expected_judgment(shown, lexicon))
   tab.click("Copy the English")
   expect tab.copied() == standing.map(shown => shown.wording.identity.english).join("\n")
   tab.click("Grid")

@@ -2,7 +2,7 @@ fn poem_of(id: Int, title: Str, drafts: [Str]) -> Poem {
   Poem { id, title, lines: drafts.map(draft => Line { id: 7, rhythm: Rhythm("Sw"), draft }) }
 }
 
-fn listed(notebook: Notebook) -> Text {
+fn contents(notebook: Notebook) -> Text {
   notebook.poems
     .map(poem => "{poem.title}: {poem.lines.map(line => line.draft).join(" ")}")
     .join(", ")
@@ -19,7 +19,7 @@ test "another version of a poem is restored beside it, and the same one isn't" {
     lexicon: Lexicon(),
   })
 
-  expect listed(notebook) == "Snow: white, Snow: cold, Frost: white"
+  expect contents(notebook) == "Snow: white, Snow: cold, Frost: white"
 }
 
 test "each restored line can be changed by itself, whatever ids the file gave" {
@@ -31,7 +31,7 @@ test "each restored line can be changed by itself, whatever ids the file gave" {
 
   rain = notebook.poems[1]
   notebook.change_line(rain.id, rain.lines[1].id, line => line.draft = "warm")
-  expect listed(notebook) == "Snow: white, Rain: soft warm"
+  expect contents(notebook) == "Snow: white, Rain: soft warm"
 }
 
 test "a backup reads back as it was, and adds nothing to its own notebook" (notebook: Notebook) {

@@ -33,7 +33,9 @@ test "a backup adds what another browser lacks, once, and leaves its corrections
   expect away.texts(css(".word"))[0] == "em·erald"
 }
 
-fn listed(tab: BrowserTab) -> List<Text> { tab.texts(css(".differences tbody td:first-child")) }
+fn listed_words(tab: BrowserTab) -> List<Text> {
+  tab.texts(css(".differences tbody td:first-child"))
+}
 
 // She has confirmed the first line's words in both places, and corrected two of them at home.
 fn restore_on_laptop() -> (BrowserTab, List<u8>) {
@@ -54,7 +56,7 @@ fn restore_on_laptop() -> (BrowserTab, List<u8>) {
 test "a restore lists the words that differ, and one click takes the backup's reading until Undo" {
   set_time_limit(2m)
   (tab, _) = restore_on_laptop()
-  expect listed(tab) == ["deep", "emerald"]
+  expect listed_words(tab) == ["deep", "emerald"]
   expect tab.texts(css(".differences .sounded-out")) == ["deep", "deep", "em·er·ald", "em·erald"]
   expect tab.texts(css(".differences .stresses"))
     == ["stressed", "unstressed", "stressed, unstressed, either way", "stressed, either way"]
@@ -74,11 +76,11 @@ test "a reading that has been taken isn't listed by the next restore" {
   tab.click("Take the backup's “emerald”")
   tab.click("Close")
   choose_from_poems(tab, "Back up or restore…")
-  expect listed(tab).is_empty()
+  expect listed_words(tab).is_empty()
   restore(tab, backup)
-  expect listed(tab) == ["deep"]
+  expect listed_words(tab) == ["deep"]
   restore(tab, backup[..100])
-  expect listed(tab).is_empty()
+  expect listed_words(tab).is_empty()
 }
 
 test "a restore's list keeps up with her reading, if another tab changes it" {
@@ -98,7 +100,7 @@ test "a restore's list keeps up with her reading, if another tab changes it" {
 // cut.
 const readings: List<Text?> = [none, "RI-ver", "ri-VER", "RI-~ver", "RIV-er", "RIVER"]
 
-fn saying(words: [(Text, Text?)]) -> Notebook {
+fn notebook_saying(words: [(Text, Text?)]) -> Notebook {
   var notebook = example.first_notebook()
   for (word, reading) in words {
     if reading is some(notation) { notebook.lexicon.correct(word, from_notation(notation)) }
@@ -115,14 +117,14 @@ test "a restore lists just the words that differ, and changes just those that sh
     .filter(((_, here, there)) => here is not none and there is not none and here != there)
     .map(((word, _, _)) => word)
   tab = open_tab("/")
-  save_elsewhere(tab, saying(words.map(((word, here, _)) => (word, here))))
-  restore(tab, json.encode(saying(words.map(((word, _, there)) => (word, there)))))
-  expect differing.size == 20 and listed(tab) == differing
+  save_elsewhere(tab, notebook_saying(words.map(((word, here, _)) => (word, here))))
+  restore(tab, json.encode(notebook_saying(words.map(((word, _, there)) => (word, there)))))
+  expect differing.size == 20 and listed_words(tab) == differing
 
   taken = differing[..each(0, 7)]
   for word in taken { tab.double_click("Take the backup's “{word}”") }
   tab.click("Close")
-  expect saved(tab) == saying(words.map(((word, here, there)) => {
+  expect saved(tab) == notebook_saying(words.map(((word, here, there)) => {
     (word, if here is none or taken.has(word) { there } else { here })
   }))
 }
