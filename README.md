@@ -7,8 +7,8 @@ browser, with no server, and saves your work there.
 ## Start it
 
 Run `stet run --watch`, which needs Node 22.15 or later, and open http://127.0.0.1:8080. The first
-visit shows a sijo by Hwang Jini. The page is written in Stet, whose pages are experimental, and has
-been tried only in Chromium.
+visit shows a sijo by Hwang Jini. Stet's pages are experimental, and this one has been tried only
+in Chromium.
 
 ## Fit a line
 
@@ -68,14 +68,12 @@ made or loaded.
 - **The styles and the mouse** are tried by the scripts in test/. They check that a guess's dots and each
   flaw are drawn, though not that they're easy to see, and paint at five window sizes. High contrast was
   emulated, and not tried on Windows.
-- **The controls and your saved work** include the word editor, keeping, holding, the
-  tools, tracing, Undo, saving, unreadable work, two tabs, which poems a backup adds, and the list that a
-  restore shows. The drum's timing is tested, but nobody has listened to it.
+- **The controls and your saved work** are only tested. That covers the word editor, keeping, holding, the
+  tools, tracing, Undo, saving, unreadable work, two tabs, which poems a backup adds, and a restore's list.
+  The drum's timing is tested, but nobody has listened to it.
 - **The exact counts** of guesses and of each kind of flaw are only tested, as are ties that stops don't settle.
 
 ## The rules, by subject
-
-These settle what SPEC.md left open.
 
 ### Painting and tracing
 
@@ -199,13 +197,12 @@ Only a pause between two cells takes part in these rules.
 `stet prove` proves the claims, `stet test --scripts` runs the tests, which need Chromium, and
 `stet release` writes the site to site/dist.
 
-- **site/src/rules** has the rules, with no vars or views. A draft goes through brackets, closing_up and words
-  to become the wordings in draft. Then scan finds their syllables, search fits them, and ranking orders them.
-  The search's proof is in search_proof and taking.
+- **site/src/rules** has the rules, with no vars or views. draft.stet lists a line's wordings, scan.stet
+  finds their syllables, search.stet fits them, and ranking.stet orders them.
 - **site/src** has the state. saving.stet has the notebook and any unreadable work, desk.stet has where you're
   working, edits.stet has every change, history.stet has Undo, and painting.stet has the pointer and the keys.
 - **site/src/views** draws the page.
-- **The tests** are filed by subject, and app.tests runs the example above.
+- **The tests** are filed by subject, and site/src/app.tests runs the example above.
 
 The page uses Stet's look, dialogs, menus, tabs, toasts, tooltips, shortcuts, icons, uploads, undo, sortable
 and data table. The ranking isn't an extra/data_table, since it has one fixed order and its rows are drawings.
